@@ -1,0 +1,34 @@
+const a = Tooth.bottom_left_front
+const b = Tooth.bottom_right_front
+const c = Tooth.top_left_front
+
+test "a class that agrees has no doubt" {
+  steps = steps_of([History([a, b]), History([a]), History()])
+  expect steps.map(step => step.lost_by) == [2, 1]
+  expect steps.all(step => step.agreement() == :agreed and step.doubt() == 0.0)
+  expect not steps.any(step => step.is_uncertain())
+}
+
+test "the rival is the tooth with the largest share of the votes" {
+  // Here a beats b by 3 to 1, and c by 3 to 2.
+  steps =
+    steps_of([History([a, b]), History([a, b]), History([a, b]), History([c, b]), History([c])])
+  expect steps[0].contest == Contest { rival: c, votes: Tally { first: 3, second: 2 } }
+  expect steps[0].agreement() == :split and steps[0].doubt() == 0.8
+  expect not steps[0].is_uncertain()
+}
+
+test "both teeth of a tie are uncertain" {
+  steps = steps_of([History([a, b, c]), History([c, a, b])])
+  expect steps.map(step => step.tooth) == [a, c, b]
+  expect steps.map(step => step.tied_with) == [[c], [a, b], [c]]
+  expect steps.map(step => step.agreement()) == [:tied, :tied, :agreed]
+  expect steps.all(step => step.is_uncertain())
+}
+
+test "a tooth that falls ahead of one that beats it is uncertain" {
+  steps = steps_of([History([a, b, c]), History([b, c, a]), History([c, a, b])])
+  expect steps.map(step => step.tooth) == [c, a, b]
+  expect steps[0].contest == Contest { rival: b, votes: Tally { first: 1, second: 2 } }
+  expect steps[0].agreement() == :circle and steps[0].is_uncertain() and steps[0].doubt() == 1.0
+}
