@@ -1,0 +1,63 @@
+// The children of one class.
+import json { Json }
+import ./history { History }
+import ./names { Name, NameProblem }
+
+pub data Child { key id: u32, name: Name, history: History }
+pub Child is Json
+
+pub type Classroom { pub readonly children: List<Child> }
+  // Nobody is in the class twice, which would give them two votes.
+  claim every i, a in @children {
+    every j, b in @children { i == j or (a.id != b.id and a.name.key() != b.name.key()) }
+  }
+
+pub fn Classroom.new() -> Classroom { Classroom { children: [] } }
+
+// Adds a child, or replaces the one who has the same id.
+pub fn Classroom.put(edit self, child: Child) {
+  spec is_taken = any other in old @children {
+    other.id != child.id and other.name.key() == child.name.key()
+  }
+
+  claim fails == is_taken
+  claim if fails { identical(self, old self) }
+  claim if succeeds {
+    @children == (old @children).filter(other => other.id != child.id) + [child]
+  }
+
+  key = child.name.key()
+  if @children.any(other => other.id != child.id and other.name.key() == key) {
+    fail NameProblem.taken
+  }
+
+  @remove(child.id)
+  @children.push(child)
+}
+
+pub fn Classroom.remove(edit self, id: u32) {
+  claim @children == (old @children).filter(child => child.id != id)
+
+  @children.retain(child => child.id != id)
+}
+
+// The alphabet says nothing about anyone's teeth, so it's the order that smiles are shown in.
+pub fn Classroom.by_name(self) -> List<Child> {
+  claim is_permutation(result, @children)
+
+  @children.sorted_by(child => child.name.key())
+}
+
+// A class is saved as its list of children, and a list that has someone twice isn't loaded.
+pub Classroom is StandIn {
+  fn stand_in(self) -> List<Child> { @children }
+
+  fn from_stand_in(take children: List<Child>) -> Classroom? {
+    var class = Classroom()
+    for child in children {
+      class.put(child) catch _ { return none }
+    }
+
+    if class.children.size == children.size { class } else { none }
+  }
+}

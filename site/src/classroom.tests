@@ -1,0 +1,24 @@
+fn child(id: u32, name: Str) -> Child { Child { id, name: Name(name), history: History() } }
+
+test "saving a child again replaces their smile" {
+  var class = Classroom()
+  class.put(child(1, "Zed"))
+  class.put(child(2, "ada"))
+  class.put(Child { ..child(1, "Zed"), history: History([:top_left_front]) })
+  expect class.by_name().map(it => (it.id, it.history.lost.size)) == [(2, 0), (1, 1)]
+}
+
+test "a name can only be used once" {
+  var class = Classroom()
+  class.put(child(1, "Ada"))
+  expect class.put(child(2, " ADA")) fails NameProblem.taken
+  class.remove(1)
+  class.put(child(2, "ADA"))
+  expect class.children == [child(2, "ADA")]
+}
+
+test "a saved class that lists a child twice isn't loaded" {
+  (ada, bo) = (json.encode(child(1, "Ada")), json.encode(child(2, "Bo")))
+  expect json.try_decode<Classroom>("[{ada},{bo}]") is not none
+  expect json.try_decode<Classroom>("[{ada},{ada}]") is none
+}
