@@ -1,0 +1,90 @@
+// What the page says under the giant grin.
+import ./show { Scene }
+import ./steps { Step }
+import ./teeth { Tooth }
+
+pub data Caption { heading: Text, detail: Text }
+
+pub fn caption(scene: Scene, class_size: Size, step_count: Size) -> Caption {
+  match scene {
+    :ready => opening(class_size, step_count)
+    :wobbling(_, step) if step.contest is none => Caption {
+      heading: "Wobble, wobble…",
+      detail: "Nobody disagrees about this one.",
+    }
+    :wobbling(_, _) => Caption {
+      heading: "Hmm… A or B?",
+      detail: "The children remember these two differently.",
+    }
+    :fallen(place, step) => Caption {
+      heading: "{ordinal(place)}: {step.tooth.label()}",
+      detail: reason(step, class_size),
+    }
+    :finished => Caption {
+      heading: "That's the likely order!",
+      detail: leftovers(Tooth.all.size - step_count),
+    }
+  }
+}
+
+fn opening(class_size: Size, step_count: Size) -> Caption {
+  if class_size == 0 {
+    Caption {
+      heading: "This grin needs a class",
+      detail: "Add the first smile to get it wobbling.",
+    }
+  } else if step_count == 0 {
+    Caption {
+      heading: "Every tooth is in place",
+      detail: "Teeth that are still in place give no evidence, so every pair is uncertain.",
+    }
+  } else {
+    Caption {
+      heading: "{class_size.with_noun("smile", "smiles")}, one giant grin",
+      detail: "Which tooth will fall first? Make a guess, then press Play.",
+    }
+  }
+}
+
+fn reason(step: Step, class_size: Size) -> Text {
+  contest = step.contest
+    else return "{step.lost_by} of {class_size} lost this one, and nobody lost a later tooth before it."
+      + earlier_ties(step)
+
+  (rival, votes) = (contest.rival.label(), contest.votes)
+  match step.agreement() {
+    :agreed | :split =>
+      "It wins its closest vote, {votes.first} to {votes.second}." + earlier_ties(step)
+    :tied =>
+      "Uncertain: it ties {votes.first} to {votes.second} with the {rival}. Either could go first."
+    :circle => "Uncertain: the {rival} beats it {votes.second} to {votes.first}, but the votes go "
+      + "round in a circle, and one tooth has to go."
+  }
+}
+
+// This is for a tooth that beats all the later ones, so any tie that it has is with an earlier one.
+fn earlier_ties(step: Step) -> Text {
+  match step.tied_with {
+    [] => ""
+    [other] => " Its place is uncertain, since it tied with the {other.label()}."
+    else => " Its place is uncertain, since it tied with {step.tied_with.size} earlier teeth."
+  }
+}
+
+fn leftovers(count: Int) -> Text {
+  match count {
+    0 => "Between them, the children have lost all twenty teeth."
+    1 => "Nobody has lost the last tooth, so it stays."
+    else => "Nobody has lost the other {count} teeth. With no evidence, their order is uncertain."
+  }
+}
+
+// No mouth has a 21st tooth.
+table ordinal_ending(place: Int) -> Str {
+  1    => "st"
+  2    => "nd"
+  3    => "rd"
+  else => "th"
+}
+
+pub fn ordinal(place: Int) -> Text { "{place}{ordinal_ending(place)}" }

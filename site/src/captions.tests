@@ -1,0 +1,45 @@
+import ./history { History }
+import ./show { scene_at }
+import ./steps { steps_of }
+
+const a = Tooth.bottom_left_front
+const b = Tooth.bottom_right_front
+const c = Tooth.top_left_front
+
+fn said(histories: [History], beat: Size) -> Text {
+  steps = steps_of(histories)
+  words = caption(scene_at(steps, beat), histories.size, steps.size)
+  "{words.heading} / {words.detail}"
+}
+
+test "a class with nothing to compare is told so" {
+  expect said([], 0).starts_with("This grin needs a class")
+  expect said([History()], 0).ends_with("so every pair is uncertain.")
+}
+
+test "a split vote and an agreed one give their counts" {
+  histories = [History([a, b]), History([a]), History([b]), History()]
+  expect said(histories, 2) == "1st: bottom left front tooth / It wins its closest vote, 2 to 1."
+  expect said(histories, 4)
+    .ends_with("/ 2 of 4 lost this one, and nobody lost a later tooth before it.")
+}
+
+test "both teeth of a tie are called uncertain" {
+  histories = [History([a]), History([b])]
+  expect said(histories, 2).contains("Uncertain: it ties 1 to 1 with the bottom right front tooth.")
+  expect said(histories, 4).ends_with("uncertain, since it tied with the bottom left front tooth.")
+  expect said(histories + [History([c])], 6).ends_with("since it tied with 2 earlier teeth.")
+}
+
+test "a circle is owned up to" {
+  histories = [History([a, b, c]), History([b, c, a]), History([c, a, b])]
+  expect said(histories, 2).contains("Uncertain: the bottom right front tooth beats it 2 to 1")
+}
+
+test "the ending counts the teeth that nobody has lost" {
+  expect said([History([a, b])], 5).contains("the other 18 teeth")
+  expect said([History(Tooth.all[1..])], 39).ends_with("the last tooth, so it stays.")
+  expect said([History(Tooth.all)], 41).ends_with("all twenty teeth.")
+}
+
+expect [1, 2, 3, 4, 11, 12, 13].map(ordinal) == ["1st", "2nd", "3rd", "4th", "11th", "12th", "13th"]

@@ -1,0 +1,76 @@
+// What the giant grin does at each beat of its show. Every step takes two beats, one to wobble and
+// one to fall, and there's a beat before them all and a beat after.
+import ./steps { Step }
+import ./teeth { Tooth }
+
+// A step's `place` in the order counts from 1.
+pub type Scene =
+  | ready
+  | wobbling(place: Int, step: Step)
+  | fallen(place: Int, step: Step)
+  | finished
+
+pub fn last_beat(steps: [Step]) -> Size {
+  if steps.is_empty() { 0 } else { 2 * steps.size + 1 }
+}
+
+pub fn scene_at(steps: [Step], beat: Size) -> Scene {
+  if beat == 0 or steps.is_empty() { return :ready }
+  place = (beat + 1) / 2
+  step = steps.get(place - 1) else return :finished
+  if beat % 2 == 1 { :wobbling(place, step) } else { :fallen(place, step) }
+}
+
+// How long a scene stays while the show is playing.
+pub fn Scene.duration(self) -> Duration {
+  match self {
+    :ready | :finished => 0s
+    :wobbling(_, step) => 800ms + 28ms * (step.doubt() * 100.0).to_int_clamped(0, 100)
+    :fallen(_, _) => 2s
+  }
+}
+
+// The teeth that the page is asking about, which it calls A and B.
+pub type Spotlight = nothing | one(Tooth) | pair(a: Tooth, b: Tooth)
+
+pub fn Scene.spotlight(self) -> Spotlight {
+  match self {
+    :ready | :finished => :nothing
+    :wobbling(_, step) | :fallen(_, step) => {
+      rival = step.contest?.rival else return :one(step.tooth)
+
+      // The letters go by reading order, so that they don't give the winner away.
+      if Int(step.tooth) < Int(rival) { :pair(step.tooth, rival) } else { :pair(rival, step.tooth) }
+    }
+  }
+}
+
+pub type Letter = a | b
+
+pub fn Letter.text(self) -> Str {
+  if self == :a { "A" } else { "B" }
+}
+
+pub fn Spotlight.letter_of(self, tooth: Tooth) -> Letter? {
+  :pair(a, b) = self else return none
+  if tooth == a { :a } else if tooth == b { :b } else { none }
+}
+
+// A tooth is `unknown` if the show has ended without it, since nobody has lost it.
+pub type Pose = firm | loose | gone(place: Int, is_uncertain: Bool) | unknown
+
+pub fn pose_at(steps: [Step], beat: Size, tooth: Tooth) -> Pose {
+  // The grin drops the teeth in the steps' order, one at every second beat.
+  claim (result is :gone(_, _))
+    == any at, step in steps { step.tooth == tooth and 2 * (at + 1) <= beat }
+
+  if steps.find_where(step => step.tooth == tooth) is some(at) and 2 * (at + 1) <= beat {
+    return :gone(at + 1, steps[at].is_uncertain())
+  }
+
+  match scene_at(steps, beat) {
+    :wobbling(_, step) if step.tooth == tooth or step.contest?.rival == tooth => :loose
+    :finished => :unknown
+    else => :firm
+  }
+}
