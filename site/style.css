@@ -3,9 +3,60 @@
 @palette { color: #c2255c; gray: warm }
 
 :root {
+  /* The drawings keep these colors in dark mode too. */
   --ink: #35183a;
+  --sunny: #ffd35c;
+  --color-a: #7cc8ff;
+  --color-b: #ffa561;
+
+  --outline: light-dark(var(--ink), #6b566e);
   --radius: 14px;
-  --font-sans: ui-rounded, "Nunito", "Varela Round", "Trebuchet MS", system-ui, sans-serif;
+  --font-size: 16px;
+  --font-sans: ui-rounded, "Nunito", "Varela Round", "Trebuchet MS", "Liberation Sans", sans-serif;
+  --font-heading: var(--font-sans);
 }
 
-.smiles { display: grid; grid-template-columns: repeat(auto-fill, 18rem); list-style: none; }
+html, body { background: light-dark(#fff6e6, #1e1421); }
+main { max-width: 110rem; margin: 0 auto; padding: 0 clamp(0.75rem, 2vw, 2rem) 3rem; }
+h1, h2, h3 { font-weight: 800; }
+
+.masthead {
+  display: flex;
+  flex-wrap: wrap;
+  gap: 0.5rem 1rem;
+  align-items: center;
+  padding: 0.75rem 0;
+}
+
+.masthead hgroup { margin-inline-end: auto; }
+.masthead h1 { margin: 0; font-size: 1.7rem; line-height: 1.15; }
+.masthead p { margin: 0; color: var(--muted-foreground); font-size: 0.9rem; }
+
+.theater { display: grid; grid-template-columns: minmax(0, 1fr); gap: 1rem; }
+
+@media (width >= 62rem) {
+  .theater {
+    grid-template-columns: minmax(0, 1fr) max(24rem, 34%);
+    grid-template-rows: clamp(29rem, 100dvh - 13.5rem, 56rem);
+  }
+}
+
+/* Whatever stands for tooth A or tooth B has its color, anywhere on the page. */
+[data-letter="a"] { --enamel: var(--color-a); --on-enamel: var(--ink); }
+[data-letter="b"] { --enamel: var(--color-b); --on-enamel: var(--ink); }
+
+b.letter {
+  display: inline-grid;
+  flex: none;
+  place-items: center;
+  width: 1.4rem;
+  height: 1.4rem;
+  border: 2px solid var(--ink);
+  border-radius: 50%;
+  background: var(--enamel);
+  color: var(--ink);
+  font-size: 0.8rem;
+  line-height: 1;
+}
+
+.smiles { display: grid; grid-template-columns: repeat(auto-fill, 5rem); list-style: none; }

@@ -1,13 +1,22 @@
-import ./invented { invent_class }
+import ./lesson
 import ./mouth { Smile }
+import ./stage { Stage }
 
 view Page() {
   <main>
-    <h1>"The Whole Class Smiles"</h1>
-    <ul class="smiles">
-      for child in invent_class(1).by_name() {
-        <li><Smile child={child}/>{child.name.text}</li>
-      }
-    </ul>
+    <header class="masthead">
+      <hgroup>
+        <h1>"The Whole Class Smiles"</h1>
+        <p>"Which baby tooth falls out first? Let the class vote."</p>
+      </hgroup>
+    </header>
+    <div class="theater">
+      <Stage/>
+      <ul class="smiles">
+        for child in lesson.children {
+          <li><Smile child={child}/>{child.name.text}</li>
+        }
+      </ul>
+    </div>
   </main>
 }

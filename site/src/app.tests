@@ -1,8 +1,41 @@
-import test_tabs { css, open_tab }
+import test_tabs { BrowserTab, css, open_tab, wait }
 
 with test_tabs
 
-test "the page opens on an invented class" {
+fn heading(tab: BrowserTab) -> Text { tab.texts(css(".caption h2")).join("") }
+
+test "the page opens on an invented class, and waits to be played" {
   tab = open_tab("/")
+  wait(10s)
   expect tab.count(css(".smile")) == 24
+  expect heading(tab) == "24 smiles, one giant grin"
+  expect tab.count(css(".socket")) == 20 and tab.count(css(".gone")) == 0
+  expect tab.is_disabled("Step back")
+}
+
+test "the show plays to its end, and can be played again" {
+  tab = open_tab("/")
+  tab.click("Play")
+  wait(1m)
+  expect heading(tab) == "That's the likely order!"
+  expect tab.count(css(".gone")) == 9 and tab.count(css(".unknown")) == 11
+  expect tab.is_disabled("Step forward")
+  tab.click("Again")
+  wait(100ms)
+  expect tab.count(css(".gone")) == 0 and tab.count(css(".loose")) == 2
+}
+
+test "pausing or stepping holds the show where it is" {
+  tab = open_tab("/")
+  tab.click("Play")
+  wait(100ms)
+  tab.click("Pause")
+  wait(1m)
+  expect heading(tab) == "Hmm… A or B?"
+  tab.click("Play")
+  tab.click("Step forward")
+  wait(1m)
+  expect tab.count(css(".gone")) == 1 and tab.is_visible("Play")
+  tab.click("Step back")
+  expect tab.count(css(".gone")) == 0
 }

@@ -11,6 +11,19 @@
   transition: fill 200ms;
 }
 
+.marker circle { fill: var(--enamel, #ffffff26); }
+.marker.uncertain circle { stroke: var(--sunny); stroke-width: 4; stroke-dasharray: 8 7; }
+
+.marker text {
+  fill: var(--on-enamel, white);
+  font-size: 32px;
+  font-weight: 800;
+  text-anchor: middle;
+  dominant-baseline: central;
+}
+
+.marker.uncertain text { font-size: 25px; }
+
 .smile { display: block; width: 100%; }
 .smile .crown { stroke-width: 9; }
 .smile .tongue { display: none; }

@@ -17,6 +17,14 @@ pub view Crown(tooth: Tooth) {
   </g>
 }
 
+// The number that's left in a gap.
+pub view Marker(text: Str, is_uncertain: Bool = false) {
+  <g class="marker" class.uncertain={is_uncertain}>
+    <circle r="29"/>
+    <text>{text}</text>
+  </g>
+}
+
 const hairdos: List<Text> = [
   "M -150 -500 q -20 -110 70 -130 q -5 60 30 80 q 20 -90 120 -90 q -30 50 -10 90 q 50 -40 110 -20 q -50 40 -50 80 Z",
   "M -400 -330 a 125 125 0 1 1 150 -110 Z M 400 -330 a 125 125 0 1 0 -150 -110 Z",

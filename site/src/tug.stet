@@ -1,0 +1,21 @@
+// The votes on one pair of teeth, as a tug of war.
+import ./lesson
+import ./teeth { Tooth }
+import ./votes { tally }
+
+pub view Tug(a: Tooth, b: Tooth) {
+  live counted = tally(lesson.histories, a, b)
+
+  <div class="tug">
+    <p class="end-a"><b class="letter" data-letter="a">"A"</b>" {a.title()}"</p>
+    <p class="end-b">"{b.title()} "<b class="letter" data-letter="b">"B"</b></p>
+    <div
+      class="rope"
+      role="img"
+      aria-label="Votes: {@counted.first} for A first, {@counted.second} for B first"
+    >
+      <span data-letter="a" style.flex-grow={@counted.first}>"{@counted.first}"</span>
+      <span data-letter="b" style.flex-grow={@counted.second}>"{@counted.second}"</span>
+    </div>
+  </div>
+}
