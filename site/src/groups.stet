@@ -1,0 +1,108 @@
+// Sorts the small smiles into groups.
+import ./classroom { Child }
+import ./history { History }
+import ./teeth { Side, Tooth }
+
+// `history` compares the first `depth` teeth that each child lost.
+pub type Grouping = everyone | gaps | symmetry | history(depth: Size)
+
+// These are the only things that the page ever says about a smile. Each describes it, and none
+// measures it against an age or against the shared order.
+pub type Label =
+  | everyone
+  | gaps(Size)
+  | mirror
+  | more_on(Side)
+  | criss_cross
+  | story(List<Tooth>)
+  | one_of_a_kind
+
+pub fn Label.text(self) -> Text {
+  match self {
+    :everyone => "Everyone, A to Z"
+    :gaps(0) | :story([]) => "No gaps"
+    :gaps(count) => count.with_noun("gap", "gaps")
+    :mirror => "Both sides match"
+    :more_on(side) => "More gaps on the {side.name}"
+    :criss_cross => "Criss-cross gaps"
+    :story([only]) => only.title()
+    :story([first, second]) => "{first.title()}, then {second.label()}"
+    :story(teeth) => "Same {teeth.size} teeth, same order"
+    :one_of_a_kind => "One of a kind"
+  }
+}
+
+fn symmetry_of(history: History) -> Label {
+  claim (result == :mirror) == every tooth in history.lost { history.has_lost(tooth.twin()) }
+
+  if history.lost.all(tooth => history.has_lost(tooth.twin())) { return :mirror }
+  left = history.lost.count(tooth => tooth.side == :left)
+  right = history.lost.size - left
+  if left == right {
+    :criss_cross
+  } else {
+    :more_on(if left > right { :left } else { :right })
+  }
+}
+
+fn story_of(history: History, depth: Size) -> List<Tooth> {
+  history.lost[..min(depth, history.lost.size)]
+}
+
+fn label_of(child: Child, class: [Child], grouping: Grouping) -> Label {
+  match grouping {
+    :everyone => :everyone
+    :gaps => :gaps(child.history.lost.size)
+    :symmetry => symmetry_of(child.history)
+    :history(depth) => {
+      story = story_of(child.history, depth)
+      alike = class.count(other => story_of(other.history, depth) == story)
+      if alike > 1 { :story(story) } else { :one_of_a_kind }
+    }
+  }
+}
+
+table rank(label: Label) -> Int {
+  :gaps(count)         => count
+  :story(teeth)        => teeth.size
+  :everyone or :mirror => 0
+  :more_on(side)       => 1 + Int(side)
+  :criss_cross         => 3
+  :one_of_a_kind       => 21
+}
+
+pub data Group { key label: Label, members: List<Child> }
+
+pub fn groups_of(class: [Child], grouping: Grouping) -> List<Group> {
+  // Each child is in the group that has their label, and in no other.
+  claim every child in class {
+    any group in result { group.label == label_of(child, class, grouping) }
+  }
+
+  claim every group in result {
+    group.members == class.filter(child => label_of(child, class, grouping) == group.label)
+  }
+
+  claim every later in 0..result.size {
+    every earlier in 0..later { result[earlier].label != result[later].label }
+  }
+
+  labels = distinct(class.map(child => label_of(child, class, grouping)).sorted_by(rank))
+  labels.map(label => {
+    Group { label, members: class.filter(child => label_of(child, class, grouping) == label) }
+  })
+}
+
+fn distinct(labels: [Label]) -> List<Label> {
+  claim every label in labels { result.has(label) }
+  claim every later in 0..result.size {
+    every earlier in 0..later { result[earlier] != result[later] }
+  }
+
+  var seen = List<Label>()
+  for label in labels {
+    if not seen.has(label) { seen.push(label) }
+  }
+
+  seen
+}

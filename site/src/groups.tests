@@ -1,0 +1,50 @@
+import ./names { Name, is_judging }
+
+const left = Tooth.bottom_left_front
+const right = Tooth.bottom_right_front
+const top = Tooth.top_right_front
+
+fn child(name: Str, lost: [Tooth]) -> Child {
+  Child { id: 0, name: Name(name), history: History(lost) }
+}
+
+fn listed(grouping: Grouping) -> List<Text> {
+  class = [
+    child("Ada", [left, right, top]),
+    child("Bo", [left, right]),
+    child("Cy", [right, left]),
+    child("Di", []),
+    child("Ed", [left, right]),
+    child("Flo", [left, top]),
+    child("Gus", [left]),
+  ]
+
+  groups_of(class, grouping).map(group => {
+    "{group.label.text()}: {group.members.map(member => member.name.text).join(" ")}"
+  })
+}
+
+expect listed(:everyone) == ["Everyone, A to Z: Ada Bo Cy Di Ed Flo Gus"]
+expect listed(:gaps) == ["No gaps: Di", "1 gap: Gus", "2 gaps: Bo Cy Ed Flo", "3 gaps: Ada"]
+expect groups_of([], :gaps) == []
+
+test "symmetry needs each gap's twin, and not just as many gaps on each side" {
+  expect listed(:symmetry) == [
+    "Both sides match: Bo Cy Di Ed",
+    "More gaps on the left: Gus",
+    "More gaps on the right: Ada",
+    "Criss-cross gaps: Flo",
+  ]
+}
+
+test "histories match only if their order does" {
+  both = "Bottom left front tooth, then bottom right front tooth"
+  expect listed(:history(20)) == ["{both}: Bo Ed", "One of a kind: Ada Cy Di Flo Gus"]
+  expect listed(:history(2)) == ["{both}: Ada Bo Ed", "One of a kind: Cy Di Flo Gus"]
+  expect listed(:history(1))
+    == ["Bottom left front tooth: Ada Bo Ed Flo Gus", "One of a kind: Cy Di"]
+}
+
+test "no label calls a smile late or abnormal" (label: Label) {
+  expect not is_judging(label.text())
+}
