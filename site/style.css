@@ -36,7 +36,7 @@ h1, h2, h3 { font-weight: 800; }
 
 @media (width >= 62rem) {
   .theater {
-    grid-template-columns: minmax(0, 1fr) max(24rem, 34%);
+    grid-template-columns: minmax(0, 1fr) max(24rem, 37%);
     grid-template-rows: clamp(29rem, 100dvh - 13.5rem, 56rem);
   }
 }
@@ -58,5 +58,3 @@ b.letter {
   font-size: 0.8rem;
   line-height: 1;
 }
-
-.smiles { display: grid; grid-template-columns: repeat(auto-fill, 5rem); list-style: none; }

@@ -1,5 +1,4 @@
-import ./lesson
-import ./mouth { Smile }
+import ./gallery { Gallery }
 import ./stage { Stage }
 
 view Page() {
@@ -12,11 +11,7 @@ view Page() {
     </header>
     <div class="theater">
       <Stage/>
-      <ul class="smiles">
-        for child in lesson.children {
-          <li><Smile child={child}/>{child.name.text}</li>
-        }
-      </ul>
+      <Gallery/>
     </div>
   </main>
 }

@@ -39,3 +39,13 @@ test "pausing or stepping holds the show where it is" {
   tab.click("Step back")
   expect tab.count(css(".gone")) == 0
 }
+
+test "the smiles regroup, and nobody is lost on the way" {
+  tab = open_tab("/")
+  everyone = tab.texts(css(".portrait .name"))
+  for arrangement in ["Gaps", "Symmetry", "History", "Name"] {
+    tab.click(arrangement)
+    expect tab.texts(css(".portrait .name")).sorted() == everyone
+    expect (tab.count(css(".group")) == 1) == (arrangement == "Name")
+  }
+}

@@ -1,7 +1,9 @@
 // What the giant grin does at each beat of its show. Every step takes two beats, one to wobble and
 // one to fall, and there's a beat before them all and a beat after.
+import ./history { History }
 import ./steps { Step }
 import ./teeth { Tooth }
+import ./votes { vote }
 
 // A step's `place` in the order counts from 1.
 pub type Scene =
@@ -54,6 +56,16 @@ pub fn Letter.text(self) -> Str {
 pub fn Spotlight.letter_of(self, tooth: Tooth) -> Letter? {
   :pair(a, b) = self else return none
   if tooth == a { :a } else if tooth == b { :b } else { none }
+}
+
+// The tooth in the spotlight that this child votes for.
+pub fn Spotlight.vote_of(self, history: History) -> Letter? {
+  :pair(a, b) = self else return none
+  match vote(history, a, b) {
+    :first => :a
+    :second => :b
+    :no_vote => none
+  }
 }
 
 // A tooth is `unknown` if the show has ended without it, since nobody has lost it.

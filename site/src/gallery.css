@@ -1,0 +1,56 @@
+.gallery { display: flex; flex-direction: column; gap: 0.5rem; min-height: 0; }
+
+.choices {
+  display: grid;
+  grid-template-columns: auto minmax(0, 1fr);
+  gap: 0.4rem 0.6rem;
+  align-items: center;
+  font-size: 0.9rem;
+}
+
+.choices > span, .choices > label { padding-inline-start: 0.3rem; font-size: inherit; font-weight: 700; }
+.segmented { display: flex; }
+.segmented button { flex: auto; padding-inline: 0.3rem; font-size: inherit; }
+
+.groups {
+  display: flex;
+  flex: 1;
+  flex-wrap: wrap;
+  gap: 0.4rem;
+  align-content: start;
+  min-height: 0;
+  container-type: inline-size;
+  overflow: hidden auto;
+  scrollbar-width: thin;
+}
+
+.group {
+  flex: 1 1 auto;
+  padding: 0.35rem 0.4rem;
+  border: 1px solid var(--border);
+  border-radius: 1rem;
+  background: var(--card);
+}
+
+.group:only-child { align-self: stretch; min-height: 100%; }
+header { display: flex; gap: 0.5rem; align-items: baseline; margin: 0 0.25rem 0.1rem; }
+h3 { margin: 0; font-size: 0.85rem; line-height: 1.2; }
+.size { margin-inline-start: auto; color: var(--muted-foreground); font-size: 0.8rem; white-space: nowrap; }
+.size :global(svg) { display: inline; width: 0.9em; height: 0.9em; vertical-align: -0.1em; }
+ul { display: flex; flex-wrap: wrap; gap: 3px; margin: 0; padding: 0; list-style: none; }
+
+/* A row holds five smiles if they have the panel to themselves. Groups need smaller ones. */
+.portrait {
+  position: relative;
+  width: clamp(3.5rem, (100cqi - 2.25rem) / 7, 7rem);
+  padding: 2px;
+  border-radius: 0.8rem;
+  text-align: center;
+  transition: background 300ms;
+}
+
+.group:only-child .portrait { width: clamp(3.75rem, (100cqi - 1.75rem) / 5, 8rem); }
+.portrait[data-vote="a"] { background: color-mix(in srgb, var(--color-a) 35%, transparent); }
+.portrait[data-vote="b"] { background: color-mix(in srgb, var(--color-b) 35%, transparent); }
+.name { display: block; font-size: 0.78rem; line-height: 1.15; overflow-wrap: anywhere; }
+.letter { position: absolute; top: 1px; right: 1px; }
