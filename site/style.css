@@ -20,18 +20,6 @@ html, body { background: light-dark(#fff6e6, #1e1421); }
 main { max-width: 110rem; margin: 0 auto; padding: 0 clamp(0.75rem, 2vw, 2rem) 3rem; }
 h1, h2, h3 { font-weight: 800; }
 
-.masthead {
-  display: flex;
-  flex-wrap: wrap;
-  gap: 0.5rem 1rem;
-  align-items: center;
-  padding: 0.75rem 0;
-}
-
-.masthead hgroup { margin-inline-end: auto; }
-.masthead h1 { margin: 0; font-size: 1.7rem; line-height: 1.15; }
-.masthead p { margin: 0; color: var(--muted-foreground); font-size: 0.9rem; }
-
 .theater { display: grid; grid-template-columns: minmax(0, 1fr); gap: 1rem; }
 
 @media (width >= 62rem) {

@@ -1,17 +1,17 @@
+import widgets/dialog
+import ./editor { Editor }
 import ./gallery { Gallery }
+import ./masthead { Masthead }
 import ./stage { Stage }
 
 view Page() {
   <main>
-    <header class="masthead">
-      <hgroup>
-        <h1>"The Whole Class Smiles"</h1>
-        <p>"Which baby tooth falls out first? Let the class vote."</p>
-      </hgroup>
-    </header>
+    <Masthead/>
     <div class="theater">
       <Stage/>
       <Gallery/>
     </div>
+    <Editor/>
+    <dialog.ConfirmDialog/>
   </main>
 }

@@ -1,8 +1,7 @@
-import test_tabs { BrowserTab, css, open_tab, wait }
+import test_tabs { css, open_tab, wait }
+import ./helpers { heading }
 
 with test_tabs
-
-fn heading(tab: BrowserTab) -> Text { tab.texts(css(".caption h2")).join("") }
 
 test "the page opens on an invented class, and waits to be played" {
   tab = open_tab("/")

@@ -52,5 +52,12 @@ ul { display: flex; flex-wrap: wrap; gap: 3px; margin: 0; padding: 0; list-style
 .group:only-child .portrait { width: clamp(3.75rem, (100cqi - 1.75rem) / 5, 8rem); }
 .portrait[data-vote="a"] { background: color-mix(in srgb, var(--color-a) 35%, transparent); }
 .portrait[data-vote="b"] { background: color-mix(in srgb, var(--color-b) 35%, transparent); }
+.portrait button { display: block; width: 100%; padding: 0; border-radius: inherit; text-align: center; }
+.portrait button:hover :global(svg) { rotate: -6deg; scale: 1.08; }
+.portrait :global(svg) { width: 100%; height: auto; transition: rotate 150ms, scale 150ms; }
 .name { display: block; font-size: 0.78rem; line-height: 1.15; overflow-wrap: anywhere; }
-.letter { position: absolute; top: 1px; right: 1px; }
+.letter { position: absolute; top: 1px; right: 1px; pointer-events: none; }
+
+.nobody { display: grid; gap: 0.75rem; place-content: center; justify-items: center; padding: 2rem; text-align: center; }
+.nobody h3 { font-size: 1.2rem; }
+.nobody p { margin: 0; }

@@ -1,6 +1,7 @@
 // Each child's own smile, beside the giant grin.
 import icons { Icon }
 import ./classroom { Child }
+import ./editor
 import ./glide
 import ./groups { Grouping, groups_of }
 import ./lesson
@@ -45,7 +46,8 @@ action regroup(new_arrangement: Arrangement, new_depth: Depth) {
 pub view Gallery() {
   <section class="gallery" aria-label="Each child's smile">
     <GroupingChoices/>
-    <div class="groups">
+    <div class="groups" tabindex="-1">
+      if lesson.children.is_empty() { <NobodyYet/> }
       for group in @shown_groups {
         <div class="group">
           <header>
@@ -86,12 +88,28 @@ view GroupingChoices() {
   </div>
 }
 
+view NobodyYet() {
+  <div class="group nobody">
+    <h3>"No smiles here yet"</h3>
+    <p class="muted">
+      "Take turns at the screen. The smiles are kept in this browser, and sent nowhere."
+    </p>
+    <button on.click={editor.add_smile()}>"Add the first smile"</button>
+  </div>
+}
+
 view Portrait(child: Child) {
   live vote = player.spotlight.vote_of(child.history)
 
   <li class="portrait" data-glide={child.id} data-vote={@vote?.name}>
-    <Smile child={child}/>
-    <span class="name">{child.name.text}</span>
+    <button
+      class="plain"
+      aria-label="{child.name.text}'s smile"
+      on.click={editor.change_smile(child)}
+    >
+      <Smile child={child}/>
+      <span class="name">{child.name.text}</span>
+    </button>
     if @vote is some(letter) {
       <b class="letter" data-letter={letter.name}>{letter.text()}</b>
     }

@@ -1,10 +1,48 @@
-// The class that's on the screen, and what follows from it.
+// The class that's on the screen, and what follows from it. The real class is saved in this
+// browser, and the invented one lasts until the page is closed.
+import json { Json }
+import storage
+import ./classroom { Child, Classroom }
 import ./invented { invent_class }
 import ./steps { steps_of }
 
+pub table Source | label: Str {
+  invented       | "Invented class"
+  ours           | "Our class"
+}
+
+data Saved { class: Classroom }
+Saved is Json
+
+live store = storage.slot("whole-class-smiles", Saved { class: Classroom() })
+
 // This seed's class has a split vote, a tie and some agreement, so the first show has them all.
 var invented_class = invent_class(12)
+var chosen: Source? = none
 
-pub live children = @invented_class.by_name()
+// Until someone chooses, the page shows the real class if there is one.
+pub live source: Source = @chosen
+  else if @store.value.class.children.is_empty() { :invented } else { :ours }
+
+pub live children = if @source == :ours {
+  @store.value.class.by_name()
+} else {
+  @invented_class.by_name()
+}
+
 pub live histories = @children.map(child => child.history)
 pub live steps = steps_of(@histories)
+
+pub fn choose(source: Source) { @chosen = source }
+
+pub fn invent_another() { @invented_class = invent_class(Random.below(1_000_000_000)) }
+
+// Shows the class that the child was saved in. It fails if another child there has their name.
+pub fn save(source: Source, child: Child) {
+  match source {
+    :invented => @invented_class.put(child)
+    :ours => @store.change(saved => saved.class.put(child))
+  }
+
+  @chosen = source
+}

@@ -11,7 +11,7 @@
   transition: fill 200ms;
 }
 
-.marker circle { fill: var(--enamel, #ffffff26); }
+.marker circle { fill: var(--enamel, #7a2a52); }
 .marker.uncertain circle { stroke: var(--sunny); stroke-width: 4; stroke-dasharray: 8 7; }
 
 .marker text {

@@ -1,0 +1,29 @@
+/* The dialog hangs from the top, so that the teeth stay put while the list below them grows. */
+.editor {
+  width: min(50rem, 100% - 1rem);
+  max-width: none;
+  max-height: 94dvh;
+  margin-top: 3dvh;
+  padding: clamp(0.75rem, 3vw, 1.5rem);
+  padding-bottom: 0;
+}
+
+form { display: flex; flex-direction: column; gap: 0.6rem; max-width: none; }
+header { display: flex; flex-wrap: wrap; gap: 0.5rem 1rem; align-items: center; }
+h2 { flex: 1 1 12rem; margin: 0; font-size: 1.5rem; overflow-wrap: anywhere; }
+label { flex: 1 1 12rem; font-size: 0.85rem; }
+p { margin: 0; font-size: 0.95rem; }
+p:empty { margin-top: -0.6rem; }
+input { font-size: 1rem; }
+
+footer {
+  position: sticky;
+  bottom: 0;
+  display: flex;
+  flex-wrap: wrap;
+  gap: 0.5rem;
+  justify-content: end;
+  margin: 0;
+  padding: 0.75rem 0;
+  background: var(--popover);
+}

@@ -1,0 +1,106 @@
+import test_tabs { css, open_tab, role }
+import ./helpers { add_child, fill_in, high_left, low_left, low_right, names_shown }
+
+with test_tabs
+
+test "a new smile joins the real class, shows its gaps and outlasts a reload" {
+  tab = open_tab("/")
+  add_child(tab, " Ada ", [low_right, high_left])
+  tab.reload()
+  expect names_shown(tab) == ["Ada"]
+  expect tab.count(css(".smile .crown")) == 18
+  expect tab.count(css(".smile [data-tooth=bottom_right_front]")) == 0
+  expect tab.count(css(".smile [data-tooth=bottom_left_front]")) == 1
+  tab.click("Invented class")
+  expect names_shown(tab).size == 24
+}
+
+test "clicks are numbered in order, and a second click puts a tooth back" {
+  tab = open_tab("/")
+  fill_in(tab, "Ada", [low_right, high_left, low_left, high_left])
+  expect tab.texts(css(".entry")) == ["1st bottom right front tooth", "2nd bottom left front tooth"]
+  expect tab.texts(css("dialog .marker")) == ["2", "1"]
+  tab.press_in("Top left front tooth", "space")
+  tab.press_in("Bottom right front tooth", "enter")
+  expect tab.texts(css(".entry")) == ["1st bottom left front tooth", "2nd top left front tooth"]
+}
+
+test "a name that's refused is explained, and the teeth are kept" {
+  tab = open_tab("/")
+  add_child(tab, "Ada", [])
+  fill_in(tab, "", [low_left])
+  for (name, advice) in [
+    (" ", "Type a name"), ("ADA", "Someone has that"), ("late Bo", "just right"),
+  ] {
+    tab.type("First name or nickname", name)
+    tab.click("Save smile")
+    expect tab.has_text(css("#name-problem"), advice) and tab.is_focused("First name or nickname")
+  }
+
+  tab.type("First name or nickname", "Bo")
+  expect not tab.has_text(css("#name-problem"), "just right")
+  tab.click("Save smile")
+  expect names_shown(tab) == ["Ada", "Bo"] and tab.count(css(".smile .crown")) == 39
+}
+
+test "changing a smile replaces it" {
+  tab = open_tab("/")
+  add_child(tab, "Ada", [low_left])
+  tab.click("Ada's smile")
+  tab.click("Top left front tooth")
+  tab.click("Save smile")
+  expect names_shown(tab) == ["Ada"] and tab.count(css(".smile .crown")) == 18
+}
+
+test "leaving a half-filled form asks first, and the next child starts afresh" {
+  tab = open_tab("/")
+  fill_in(tab, "Ada", [low_left])
+  tab.press("escape")
+  tab.click("Keep going")
+  expect tab.count(css(".entry")) == 1
+  tab.click("Cancel")
+  tab.click("Leave")
+  tab.click("Add my smile")
+  expect tab.value("First name or nickname") == "" and tab.count(css(".entry")) == 0
+  tab.click("Cancel")
+  expect tab.count(css("dialog")) == 0 and names_shown(tab).size == 24
+}
+
+test "changing an invented smile leaves the real class alone" {
+  tab = open_tab("/")
+  tab.click("Hana's smile")
+  tab.type("First name or nickname", "Aaron")
+  tab.click("Save smile")
+  expect names_shown(tab)[0] == "Aaron" and names_shown(tab).size == 24
+  tab.click("Our class")
+  expect tab.is_visible("No smiles here yet") and tab.is_disabled("Play")
+}
+
+test "children at two tabs can add smiles at once, but not under one name" {
+  (first, second) = (open_tab("/"), open_tab("/"))
+  fill_in(first, "Ada", [low_left])
+  fill_in(second, "Ada", [low_right])
+  first.click("Save smile")
+  second.click("Save smile")
+  expect second.has_text(css("#name-problem"), "Someone has that name")
+  second.type("First name or nickname", "Ada B")
+  second.click("Save smile")
+  expect names_shown(first) == ["Ada", "Ada B"] and names_shown(second) == ["Ada", "Ada B"]
+}
+
+test "Enter after a name goes on to the teeth, and doesn't save a smile with none chosen" {
+  tab = open_tab("/")
+  fill_in(tab, "Ada", [])
+  tab.press_in("First name or nickname", "enter")
+  expect tab.is_focused(css("#teeth")) and tab.is_visible("Save smile")
+}
+
+test "a tooth can be dragged to an earlier place, and that order is saved" {
+  tab = open_tab("/")
+  fill_in(tab, "Ada", [low_right, high_left, low_left])
+  tab.drag("Move Bottom left front tooth", "Move Bottom right front tooth")
+  tab.click("Save smile")
+  tab.click("Ada's smile")
+  expect tab.texts(css(".entry"))
+    == ["1st bottom left front tooth", "2nd bottom right front tooth", "3rd top left front tooth"]
+}
