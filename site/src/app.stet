@@ -1,4 +1,5 @@
 import widgets/dialog
+import widgets/toasts
 import ./editor { Editor }
 import ./gallery { Gallery }
 import ./masthead { Masthead }
@@ -13,5 +14,6 @@ view Page() {
     </div>
     <Editor/>
     <dialog.ConfirmDialog/>
+    <toasts.ToastList/>
   </main>
 }

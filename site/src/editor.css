@@ -22,8 +22,11 @@ footer {
   display: flex;
   flex-wrap: wrap;
   gap: 0.5rem;
+  align-items: center;
   justify-content: end;
   margin: 0;
   padding: 0.75rem 0;
   background: var(--popover);
 }
+
+.aside { margin-inline-end: auto; font-size: 0.85rem; }

@@ -1,5 +1,6 @@
 // The dialog in which a child adds their smile, or changes it.
 import widgets/dialog
+import widgets/toasts
 import ./classroom { Child }
 import ./history { History }
 import ./lesson { Source }
@@ -25,6 +26,18 @@ pub fn change_smile(child: Child) {
 fn open(take new_visit: Visit) {
   player.pause()
   @visit = new_visit
+}
+
+action remove_smile(child: Child) {
+  overlap if running
+
+  @visit = none
+  lesson.remove(child.id)
+  if await toasts.show_with_button("Removed {child.name.text}'s smile.", "Undo") {
+    lesson.save(:ours, child) catch _ {
+      toasts.show("There's another {child.name.text} in the class now.", kind: :error)
+    }
+  }
 }
 
 pub view Editor() {
@@ -99,6 +112,15 @@ view SmileForm(visit: Visit, on.close) {
       </p>
       <Picker history={edit @history}/>
       <footer>
+        if visit.source == :invented {
+          <p class="aside muted">
+            "This child is invented, so changes last until the page is closed."
+          </p>
+        } else if visit.before is some(child) {
+          <button type="button" class="aside ghost danger" on.click={remove_smile(child)}>
+            "Remove"
+          </button>
+        }
         <button type="button" on.click={cancel()}>"Cancel"</button>
         <button class="primary">"Save smile"</button>
       </footer>

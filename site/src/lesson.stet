@@ -30,6 +30,7 @@ pub live children = if @source == :ours {
   @invented_class.by_name()
 }
 
+pub live is_unreadable = @store.is_unreadable
 pub live histories = @children.map(child => child.history)
 pub live steps = steps_of(@histories)
 
@@ -45,4 +46,14 @@ pub fn save(source: Source, child: Child) {
   }
 
   @chosen = source
+}
+
+pub fn remove(id: u32) {
+  @store.change(saved => saved.class.remove(id))
+  @chosen = :ours
+}
+
+pub fn clear() {
+  @store.set(Saved { class: Classroom() })
+  @chosen = :ours
 }

@@ -1,7 +1,8 @@
 .masthead { display: flex; flex-wrap: wrap; gap: 0.5rem 0.75rem; align-items: center; padding: 0.75rem 0; }
 hgroup { flex: 1 1 22rem; }
 h1 { margin: 0; font-size: 1.7rem; line-height: 1.15; }
-p { margin: 0; color: var(--muted-foreground); font-size: 0.9rem; }
+.alert { margin-bottom: 0.75rem; }
+hgroup p { margin: 0; color: var(--muted-foreground); font-size: 0.9rem; }
 button { font-size: 0.9rem; }
 
 .add {

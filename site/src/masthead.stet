@@ -1,7 +1,21 @@
 // The title, and the buttons that choose and change the class.
 import icons { Icon }
+import widgets/dialog
 import ./editor
 import ./lesson { Source }
+
+action clear_class() {
+  skip if running
+
+  is_sure = await dialog.confirm(
+    "Clear the whole class?",
+    detail: "This erases {lesson.children.size.with_noun("smile", "smiles")}, and can't be undone.",
+    accept: "Erase",
+    is_destructive: true,
+  )
+
+  if is_sure { lesson.clear() }
+}
 
 pub view Masthead() {
   <header class="masthead">
@@ -12,6 +26,10 @@ pub view Masthead() {
     if lesson.source == :invented {
       <button class="ghost" on.click={lesson.invent_another()}>
         <Icon name={icons.dices}/>"Invent another"
+      </button>
+    } else if not lesson.children.is_empty() {
+      <button class="ghost" on.click={clear_class()}>
+        <Icon name={icons.eraser}/>"Clear class"
       </button>
     }
     <div class="segmented" role="group" aria-label="Class to show">
@@ -25,4 +43,9 @@ pub view Masthead() {
       <Icon name={icons.plus}/>"Add my smile"
     </button>
   </header>
+  if lesson.is_unreadable {
+    <p class="alert warning" role="alert">
+      "The class that was saved in this browser couldn't be read. Adding a smile starts a new one."
+    </p>
+  }
 }
