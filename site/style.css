@@ -9,24 +9,39 @@
   --color-a: #7cc8ff;
   --color-b: #ffa561;
 
-  --outline: light-dark(var(--ink), #6b566e);
+  --paper: #fff6e6;
+  --hollow: #f6e6c8;
+  --outline: var(--ink);
+  --uncertain: #7343c9;
+
   --radius: 14px;
   --font-size: 16px;
   --font-sans: ui-rounded, "Nunito", "Varela Round", "Trebuchet MS", "Liberation Sans", sans-serif;
   --font-heading: var(--font-sans);
 }
 
-html, body { background: light-dark(#fff6e6, #1e1421); }
+@media (prefers-color-scheme: dark) {
+  :root {
+    --paper: #1e1421;
+    --hollow: #2d2031;
+    --outline: #6b566e;
+    --uncertain: #c9adff;
+  }
+}
+
+html, body { background: var(--paper); }
 main { max-width: 110rem; margin: 0 auto; padding: 0 clamp(0.75rem, 2vw, 2rem) 3rem; }
 h1, h2, h3 { font-weight: 800; }
 
 .theater { display: grid; grid-template-columns: minmax(0, 1fr); gap: 1rem; }
+.show { display: grid; grid-template-columns: minmax(0, 1fr); gap: 0.6rem; }
 
 @media (width >= 62rem) {
-  .theater {
-    grid-template-columns: minmax(0, 1fr) max(24rem, 37%);
-    grid-template-rows: clamp(29rem, 100dvh - 13.5rem, 56rem);
-  }
+  .theater { grid-template-columns: minmax(0, 1fr) max(24rem, 37%); }
+  .show { grid-template-rows: clamp(28rem, 100dvh - 12.75rem, 56rem); }
+
+  /* The show sets the height, and a large class scrolls beside it. */
+  .gallery { contain: size; }
 }
 
 /* Whatever stands for tooth A or tooth B has its color, anywhere on the page. */

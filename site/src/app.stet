@@ -4,12 +4,16 @@ import ./editor { Editor }
 import ./gallery { Gallery }
 import ./masthead { Masthead }
 import ./stage { Stage }
+import ./tray { Tray }
 
 view Page() {
   <main>
     <Masthead/>
     <div class="theater">
-      <Stage/>
+      <div class="show">
+        <Stage/>
+        <Tray/>
+      </div>
       <Gallery/>
     </div>
     <Editor/>

@@ -1,5 +1,5 @@
-import test_tabs { css, open_tab, wait }
-import ./helpers { heading }
+import test_tabs { BrowserTab, css, open_tab, wait }
+import ./helpers { heading, open_small_class }
 
 with test_tabs
 
@@ -47,4 +47,75 @@ test "the smiles regroup, and nobody is lost on the way" {
     expect tab.texts(css(".portrait .name")).sorted() == everyone
     expect (tab.count(css(".group")) == 1) == (arrangement == "Name")
   }
+}
+
+fn marker_in(tab: BrowserTab, socket: Str) -> List<Text> {
+  tab.texts(css("[data-socket={socket}] .marker"))
+}
+
+test "the grin and the tray show the order that was worked by hand" {
+  tab = open_small_class()
+  expect tab.texts(css(".slot")) == ["1st", "2nd", "3rd", "Show all"]
+  tab.click("Show all")
+  expect tab.texts(css(".slot")) == [
+    "1st bottom right front 3 to 1",
+    "2nd top left front uncertain",
+    "3rd bottom left front uncertain",
+    "17 more no evidence uncertain",
+  ]
+
+  expect marker_in(tab, "bottom_right_front") == ["1"]
+  expect marker_in(tab, "top_left_front") == ["2?"]
+  expect marker_in(tab, "bottom_left_front") == ["3?"]
+  expect tab.count(css(".gone")) == 3 and tab.count(css(".unknown")) == 17
+}
+
+test "at a hesitation, each child shows one vote, unless both teeth are in place" {
+  tab = open_small_class()
+  tab.click("Step forward")
+  expect tab.texts(css(".stage .tug p")) == ["A top left front", "bottom right front B"]
+  expect tab.texts(css(".stage .rope span")) == ["1", "3"]
+  expect tab.texts(css(".loose[data-socket=top_left_front]")) == ["A"]
+  expect tab.texts(css(".loose[data-socket=bottom_right_front]")) == ["B"]
+  expect tab.texts(css(".portrait[data-vote=a] .name")) == ["Di"]
+  expect tab.texts(css(".portrait[data-vote=b] .name")) == ["Ada", "Bo", "Cy"]
+  expect tab.texts(css(".portrait .letter")) == ["B", "B", "B", "A"]
+
+  tab.click("2nd")
+  expect heading(tab) == "2nd: top left front tooth"
+  expect tab.texts(css(".stage .rope span")) == ["2", "2"]
+  expect tab.texts(css(".portrait[data-vote=a] .name")) == ["Cy", "Di"]
+}
+
+test "the grin hesitates longer over a tie than over a clear vote" {
+  tab = open_small_class()
+  tab.click("Play")
+  wait(2300ms)
+  expect heading(tab) == "1st: bottom right front tooth"
+  wait(5300ms)
+  expect heading(tab) == "Hmm… A or B?"
+  wait(300ms)
+  expect heading(tab) == "2nd: top left front tooth"
+}
+
+test "each grouping shows the groups that were worked by hand" {
+  tab = open_small_class()
+  tab.click("Gaps")
+  expect groups_shown(tab) == ["No gaps 1 Eve", "2 gaps 4 Ada Bo Cy Di"]
+  tab.click("Symmetry")
+  expect groups_shown(tab)
+    == ["Both sides match 3 Ada Bo Eve", "More gaps on the left 1 Di", "Criss-cross gaps 1 Cy"]
+  tab.click("History")
+  expect groups_shown(tab) == [
+    "Bottom right front tooth, then bottom left front tooth 2 Ada Bo",
+    "One of a kind 3 Cy Di Eve",
+  ]
+  tab.type("Match on", "the first tooth")
+  expect groups_shown(tab) == ["Bottom right front tooth 3 Ada Bo Cy", "One of a kind 2 Di Eve"]
+}
+
+fn groups_shown(tab: BrowserTab) -> List<Text> {
+  List.filled_by(tab.count(css(".group")), at => {
+    tab.texts(css(".group:nth-child({at + 1}) :is(h3, .size, .name)")).join(" ")
+  })
 }

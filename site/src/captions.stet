@@ -79,6 +79,13 @@ fn leftovers(count: Int) -> Text {
   }
 }
 
+// How sure the class is of a step, in a word or two.
+pub fn summary(step: Step) -> Text {
+  if step.is_uncertain() { return "uncertain" }
+  contest = step.contest else return "agreed"
+  "{contest.votes.first} to {contest.votes.second}"
+}
+
 // No mouth has a 21st tooth.
 table ordinal_ending(place: Int) -> Str {
   1    => "st"

@@ -56,7 +56,7 @@ ul { display: flex; flex-wrap: wrap; gap: 3px; margin: 0; padding: 0; list-style
 .portrait button:hover :global(svg) { rotate: -6deg; scale: 1.08; }
 .portrait :global(svg) { width: 100%; height: auto; transition: rotate 150ms, scale 150ms; }
 .name { display: block; font-size: 0.78rem; line-height: 1.15; overflow-wrap: anywhere; }
-.letter { position: absolute; top: 1px; right: 1px; pointer-events: none; }
+.portrait .letter { position: absolute; top: -1px; right: -2px; scale: 0.85; pointer-events: none; }
 
 .nobody { display: grid; gap: 0.75rem; place-content: center; justify-items: center; padding: 2rem; text-align: center; }
 .nobody h3 { font-size: 1.2rem; }

@@ -1,4 +1,8 @@
+import json
 import test_tabs { BrowserTab, css, open_tab }
+import ./classroom { Child }
+import ./history { History }
+import ./names { Name }
 import ./teeth { Tooth }
 
 pub const low_left = Tooth.bottom_left_front
@@ -16,16 +20,26 @@ pub fn add_child(tab: BrowserTab, name: Str, lost: [Tooth]) {
   tab.click("Save smile")
 }
 
-// Worked by hand: low_right beats low_left by 3 to 1 and high_left by 3 to 1, and low_left ties
-// with high_left, 2 to 2. low_left's one vote against low_right gives it no lead over high_left,
-// so the tie goes by reading order. The order is low_right, high_left, low_left.
+// Worked by hand: low_right beats both of the others by 3 to 1, and they tie, 2 to 2. The tie goes
+// by reading order, so the order is low_right, high_left, low_left.
 pub fn open_small_class() -> BrowserTab {
+  open_class([
+    ("Eve", []),
+    ("Ada", [low_right, low_left]),
+    ("Bo", [low_right, low_left]),
+    ("Cy", [low_right, high_left]),
+    ("Di", [high_left, low_left]),
+  ])
+}
+
+// Opens the page on a class that's already saved.
+pub fn open_class(lists: List<(Text, List<Tooth>)>) -> BrowserTab {
+  children = List.filled_by(lists.size, at => {
+    Child { id: u32(at), name: Name(lists[at].0), history: History(lists[at].1) }
+  })
+
   tab = open_tab("/")
-  add_child(tab, "Eve", [])
-  add_child(tab, "Ada", [low_right, low_left])
-  add_child(tab, "Bo", [low_right, low_left])
-  add_child(tab, "Cy", [low_right, high_left])
-  add_child(tab, "Di", [high_left, low_left])
+  tab.store(:local, "whole-class-smiles", "\{\"class\":{json.encode(children)}}")
   tab
 }
 

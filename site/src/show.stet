@@ -16,6 +16,8 @@ pub fn last_beat(steps: [Step]) -> Size {
   if steps.is_empty() { 0 } else { 2 * steps.size + 1 }
 }
 
+pub fn beat_of_fall(place: Int) -> Int { 2 * place }
+
 pub fn scene_at(steps: [Step], beat: Size) -> Scene {
   if beat == 0 or steps.is_empty() { return :ready }
   place = (beat + 1) / 2
@@ -28,7 +30,8 @@ pub fn Scene.duration(self) -> Duration {
   match self {
     :ready | :finished => 0s
     :wobbling(_, step) => 800ms + 28ms * (step.doubt() * 100.0).to_int_clamped(0, 100)
-    :fallen(_, _) => 2s
+    // An uncertain step has more to read.
+    :fallen(_, step) => if step.is_uncertain() { 4s } else { 2s }
   }
 }
 
@@ -76,7 +79,7 @@ pub fn pose_at(steps: [Step], beat: Size, tooth: Tooth) -> Pose {
   claim (result is :gone(_, _))
     == any at, step in steps { step.tooth == tooth and 2 * (at + 1) <= beat }
 
-  if steps.find_where(step => step.tooth == tooth) is some(at) and 2 * (at + 1) <= beat {
+  if steps.find_where(step => step.tooth == tooth) is some(at) and beat_of_fall(at + 1) <= beat {
     return :gone(at + 1, steps[at].is_uncertain())
   }
 

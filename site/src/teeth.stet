@@ -44,6 +44,8 @@ pub Tooth is Json
 
 pub fn Tooth.label(self) -> Text { "{@jaw.name} {@side.name} {@kind.label}" }
 
+pub fn Tooth.short_label(self) -> Text { "{@jaw.name} {@side.name} {@kind.name}" }
+
 // The label, for the start of a sentence.
 pub fn Tooth.title(self) -> Text {
   "{if @jaw == :top { "Top" } else { "Bottom" }} {@side.name} {@kind.label}"

@@ -7,8 +7,8 @@ pub view Tug(a: Tooth, b: Tooth) {
   live counted = tally(lesson.histories, a, b)
 
   <div class="tug">
-    <p class="end-a"><b class="letter" data-letter="a">"A"</b>" {a.title()}"</p>
-    <p class="end-b">"{b.title()} "<b class="letter" data-letter="b">"B"</b></p>
+    <p class="end-a"><b class="letter" data-letter="a">"A"</b>" {a.short_label()}"</p>
+    <p class="end-b">"{b.short_label()} "<b class="letter" data-letter="b">"B"</b></p>
     <div
       class="rope"
       role="img"
