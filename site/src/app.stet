@@ -1,6 +1,7 @@
 import widgets/dialog
 import widgets/toasts
 import ./editor { Editor }
+import ./evidence { Evidence }
 import ./gallery { Gallery }
 import ./masthead { Masthead }
 import ./stage { Stage }
@@ -16,6 +17,7 @@ view Page() {
       </div>
       <Gallery/>
     </div>
+    <Evidence/>
     <Editor/>
     <dialog.ConfirmDialog/>
     <toasts.ToastList/>

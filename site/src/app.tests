@@ -6,7 +6,7 @@ with test_tabs
 test "the page opens on an invented class, and waits to be played" {
   tab = open_tab("/")
   wait(10s)
-  expect tab.count(css(".smile")) == 24
+  expect tab.count(css(".portrait .smile")) == 24
   expect heading(tab) == "24 smiles, one giant grin"
   expect tab.count(css(".socket")) == 20 and tab.count(css(".gone")) == 0
   expect tab.is_disabled("Step back")

@@ -8,9 +8,9 @@ test "a new smile joins the real class, shows its gaps and outlasts a reload" {
   add_child(tab, " Ada ", [low_right, high_left])
   tab.reload()
   expect names_shown(tab) == ["Ada"]
-  expect tab.count(css(".smile .crown")) == 18
-  expect tab.count(css(".smile [data-tooth=bottom_right_front]")) == 0
-  expect tab.count(css(".smile [data-tooth=bottom_left_front]")) == 1
+  expect tab.count(css(".portrait .crown")) == 18
+  expect tab.count(css(".portrait [data-tooth=bottom_right_front]")) == 0
+  expect tab.count(css(".portrait [data-tooth=bottom_left_front]")) == 1
   tab.click("Invented class")
   expect names_shown(tab).size == 24
 }
@@ -40,7 +40,7 @@ test "a name that's refused is explained, and the teeth are kept" {
   tab.type("First name or nickname", "Bo")
   expect not tab.has_text(css("#name-problem"), "just right")
   tab.click("Save smile")
-  expect names_shown(tab) == ["Ada", "Bo"] and tab.count(css(".smile .crown")) == 39
+  expect names_shown(tab) == ["Ada", "Bo"] and tab.count(css(".portrait .crown")) == 39
 }
 
 test "changing a smile replaces it" {
@@ -49,7 +49,7 @@ test "changing a smile replaces it" {
   tab.click("Ada's smile")
   tab.click("Top left front tooth")
   tab.click("Save smile")
-  expect names_shown(tab) == ["Ada"] and tab.count(css(".smile .crown")) == 18
+  expect names_shown(tab) == ["Ada"] and tab.count(css(".portrait .crown")) == 18
 }
 
 test "leaving a half-filled form asks first, and the next child starts afresh" {

@@ -32,7 +32,8 @@
   background: var(--card);
 }
 
-.group:only-child { align-self: stretch; min-height: 100%; }
+.group:only-child { display: flex; flex-direction: column; min-height: 100%; }
+.group:only-child ul { flex: 1; align-content: start; row-gap: 0.9rem; padding-top: 0.5rem; }
 header { display: flex; gap: 0.5rem; align-items: baseline; margin: 0 0.25rem 0.1rem; }
 h3 { margin: 0; font-size: 0.85rem; line-height: 1.2; }
 .size { margin-inline-start: auto; color: var(--muted-foreground); font-size: 0.8rem; white-space: nowrap; }
@@ -58,6 +59,6 @@ ul { display: flex; flex-wrap: wrap; gap: 3px; margin: 0; padding: 0; list-style
 .name { display: block; font-size: 0.78rem; line-height: 1.15; overflow-wrap: anywhere; }
 .portrait .letter { position: absolute; top: -1px; right: -2px; scale: 0.85; pointer-events: none; }
 
-.nobody { display: grid; gap: 0.75rem; place-content: center; justify-items: center; padding: 2rem; text-align: center; }
+.nobody { gap: 0.75rem; align-items: center; justify-content: center; padding: 2rem; text-align: center; }
 .nobody h3 { font-size: 1.2rem; }
 .nobody p { margin: 0; }

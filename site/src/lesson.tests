@@ -11,7 +11,7 @@ test "removing the last smile leaves an empty class, and Undo brings it back" {
   tab.click("Remove")
   expect tab.is_visible("No smiles here yet")
   tab.click("Undo")
-  expect names_shown(tab) == ["Ada"] and tab.count(css(".smile .crown")) == 18
+  expect names_shown(tab) == ["Ada"] and tab.count(css(".portrait .crown")) == 18
 }
 
 test "Undo doesn't give a second vote to a child who has added their smile again" {
@@ -22,7 +22,7 @@ test "Undo doesn't give a second vote to a child who has added their smile again
   add_child(tab, "Ada", [low_left])
   tab.click("Undo")
   expect tab.is_visible("There's another Ada in the class now.")
-  expect names_shown(tab) == ["Ada"] and tab.count(css(".smile .crown")) == 19
+  expect names_shown(tab) == ["Ada"] and tab.count(css(".portrait .crown")) == 19
 }
 
 test "clearing the class asks first" {

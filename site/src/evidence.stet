@@ -1,0 +1,54 @@
+// The lesson under the show: how the order is found, and the votes behind it.
+import ./ballot { Ballot }
+import ./chart { Chart }
+import ./lesson
+import ./pairs { all_teeth, pairs_of }
+import ./teeth { Tooth }
+
+var picked: (Tooth, Tooth)? = none
+
+live teeth = all_teeth(lesson.steps.map(step => step.tooth))
+live every_pair = pairs_of(lesson.histories, @teeth)
+live pair = @picked else (@teeth[0], @teeth[1])
+
+pub view Evidence() {
+  live uncertain = @every_pair.count(it => it.votes.verdict().is_uncertain)
+
+  <section class="evidence" aria-labelledby="evidence-title">
+    <h2 id="evidence-title">"How does the grin know?"</h2>
+    <Method/>
+    <div class="explorer">
+      <div class="panel">
+        <h3>"{@every_pair.size} pairs of teeth, {@uncertain} uncertain"</h3>
+        <Chart
+          teeth={@teeth}
+          pairs={@every_pair}
+          a={@pair.0}
+          b={@pair.1}
+          on.pick={@picked = (value.a, value.b)}
+        />
+      </div>
+      <div class="panel"><Ballot a={@pair.0} b={@pair.1} on.pick={@picked = value}/></div>
+    </div>
+  </section>
+}
+
+view Method() {
+  <ol class="method">
+    <li>
+      <h3>"Pick two teeth"</h3>
+      "Each child gets one vote, for the tooth that they lost first. A lost tooth comes before one "
+      "that's still there. If both are still there, that child doesn't vote."
+    </li>
+    <li>
+      <h3>"Count the votes"</h3>
+      "The tooth with more votes wins the pair. If it's a tie, or nobody could vote, then we can't "
+      "tell, and the pair is marked uncertain."
+    </li>
+    <li>
+      <h3>"Line them up"</h3>
+      "Of the teeth that are left, the one that loses the fewest pairs falls next. That's the class's "
+      "story. Your own can be quite different!"
+    </li>
+  </ol>
+}
