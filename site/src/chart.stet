@@ -8,7 +8,7 @@ const cell_height = 26
 
 pub view Chart(teeth: [Tooth], pairs: [Pair], a: Tooth, b: Tooth, on.pick: Pair) {
   <div class="scroller">
-    <svg viewBox="-2 -2 870 524" role="img" aria-label="A chart of the pairs.">
+    <svg viewBox="-2 -2 870 524" role="img" aria-label="A chart of the pairs. The table has the same votes.">
       for at, tooth in teeth key at {
         <text
           class="tooth"

@@ -39,6 +39,8 @@ h3 { margin: 0 0 0.2rem; color: var(--foreground); font-size: 1.05rem; }
 .explorer { display: grid; grid-template-columns: minmax(0, 1fr); gap: 1rem; }
 .panel { padding: 1rem; border: 1px solid var(--border); border-radius: 1.25rem; background: var(--card); }
 
+.panel header { display: flex; flex-wrap: wrap; gap: 0 1rem; margin-bottom: 0.5rem; align-items: center; justify-content: space-between; }
+
 @media (width >= 62rem) {
   .explorer { grid-template-columns: minmax(0, 1fr) max(22rem, 30%); }
 }

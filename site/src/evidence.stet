@@ -1,7 +1,9 @@
 // The lesson under the show: how the order is found, and the votes behind it.
+import widgets/tabs
 import ./ballot { Ballot }
 import ./chart { Chart }
 import ./lesson
+import ./pair_table { PairTable }
 import ./pairs { all_teeth, pairs_of }
 import ./teeth { Tooth }
 
@@ -12,25 +14,49 @@ live every_pair = pairs_of(lesson.histories, @teeth)
 live pair = @picked else (@teeth[0], @teeth[1])
 
 pub view Evidence() {
-  live uncertain = @every_pair.count(it => it.votes.verdict().is_uncertain)
-
   <section class="evidence" aria-labelledby="evidence-title">
     <h2 id="evidence-title">"How does the grin know?"</h2>
     <Method/>
     <div class="explorer">
-      <div class="panel">
-        <h3>"{@every_pair.size} pairs of teeth, {@uncertain} uncertain"</h3>
-        <Chart
-          teeth={@teeth}
-          pairs={@every_pair}
-          a={@pair.0}
-          b={@pair.1}
-          on.pick={@picked = (value.a, value.b)}
-        />
-      </div>
+      <div class="panel"><AllPairs/></div>
       <div class="panel"><Ballot a={@pair.0} b={@pair.1} on.pick={@picked = value}/></div>
     </div>
   </section>
+}
+
+table Display | label: Str {
+  chart       | "Chart"
+  list        | "Table"
+}
+
+view AllPairs() {
+  var display = Display.chart
+  live uncertain = @every_pair.count(it => it.votes.verdict().is_uncertain)
+
+  <header>
+    <h3>"{@every_pair.size} pairs of teeth, {@uncertain} uncertain"</h3>
+    <tabs.Tabs
+      id="pairs"
+      aria-label="Show the pairs as"
+      items={Display.all}
+      selected={@display}
+      on.select={@display = value}
+    >
+      view label(choice) { {choice.label} }
+    </tabs.Tabs>
+  </header>
+  <tabs.Panel id="pairs">
+    match @display {
+      :chart => <Chart
+        teeth={@teeth}
+        pairs={@every_pair}
+        a={@pair.0}
+        b={@pair.1}
+        on.pick={@picked = (value.a, value.b)}
+      />
+      :list => <PairTable pairs={@every_pair}/>
+    }
+  </tabs.Panel>
 }
 
 view Method() {

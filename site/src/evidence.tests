@@ -1,4 +1,4 @@
-import test_tabs { BrowserTab, css }
+import test_tabs { BrowserTab, css, wait }
 import ./helpers { high_left, low_left, low_right, open_class, open_small_class }
 
 with test_tabs
@@ -60,4 +60,15 @@ test "when the votes go round in a circle, the chart shows the pair that the ord
 test "in a class with no gaps, every pair is uncertain" {
   tab = open_class([("Ada", [])])
   expect tab.is_visible("190 pairs of teeth, 190 uncertain") and tab.is_disabled("Play")
+}
+
+test "the table has the same votes, and can be searched for ties" {
+  tab = open_small_class()
+  tab.click("Table")
+  expect tab.texts(css("tbody tr:first-child td, tbody tr:first-child th"))
+    == ["Bottom right front tooth", "Top left front tooth", "3", "1", "A first"]
+  tab.type(css("input[type=search]"), "tie")
+  wait(1s)
+  expect tab.texts(css("tbody td, tbody th"))
+    == ["Top left front tooth", "Bottom left front tooth", "2", "2", "Uncertain: a tie"]
 }
