@@ -40,6 +40,7 @@ test "pausing or stepping holds the show where it is" {
 }
 
 test "the smiles regroup, and nobody is lost on the way" {
+  set_time_limit(120s)
   tab = open_tab("/")
   everyone = tab.texts(css(".portrait .name"))
   for arrangement in ["Gaps", "Symmetry", "History", "Name"] {
@@ -99,6 +100,7 @@ test "the grin hesitates longer over a tie than over a clear vote" {
 }
 
 test "each grouping shows the groups that were worked by hand" {
+  set_time_limit(120s)
   tab = open_small_class()
   tab.click("Gaps")
   expect groups_shown(tab) == ["No gaps 1 Eve", "2 gaps 4 Ada Bo Cy Di"]

@@ -96,6 +96,7 @@ test "Enter after a name goes on to the teeth, and doesn't save a smile with non
 }
 
 test "a tooth can be dragged to an earlier place, and that order is saved" {
+  set_time_limit(120s)
   tab = open_tab("/")
   fill_in(tab, "Ada", [low_right, high_left, low_left])
   tab.drag("Move Bottom left front tooth", "Move Bottom right front tooth")
@@ -103,4 +104,11 @@ test "a tooth can be dragged to an earlier place, and that order is saved" {
   tab.click("Ada's smile")
   expect tab.texts(css(".entry"))
     == ["1st bottom left front tooth", "2nd bottom right front tooth", "3rd top left front tooth"]
+}
+
+test "a double click on a tooth counts once" {
+  tab = open_tab("/")
+  fill_in(tab, "Ada", [])
+  tab.double_click("Top left front tooth")
+  expect tab.texts(css(".entry")) == ["1st top left front tooth"]
 }

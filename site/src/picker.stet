@@ -37,7 +37,7 @@ view ToothButton(tooth: Tooth, position: Size?, on.toggle) {
     aria-label={tooth.title()}
     aria-pressed={position is not none}
     transform={shapes.position(tooth)}
-    on.click={on.toggle()}
+    on.click={if not is_second_click(event) { on.toggle() }}
     on.keydown.enter.prevent={on.toggle()}
     on.keydown.space.prevent={on.toggle()}
   >
@@ -45,6 +45,10 @@ view ToothButton(tooth: Tooth, position: Size?, on.toggle) {
     if position is some(at) { <Marker text="{at + 1}"/> }
   </g>
 }
+
+// Young children often double-click. The second click mustn't put the tooth back, or pull one if the
+// first click opened the dialog. Two quick taps of a finger may well be on different teeth.
+fn is_second_click(event: PointerEvent) -> Bool { event.click_count > 1 and not event.touch }
 
 view LostList(edit history: History) {
   fn reorder(move: sortable.Move<Tooth>) {
