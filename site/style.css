@@ -15,7 +15,7 @@
   --uncertain: #7343c9;
 
   --radius: 14px;
-  --font-size: 16px;
+  --font-size: 1rem;
   --font-sans: ui-rounded, "Nunito", "Varela Round", "Trebuchet MS", "Liberation Sans", sans-serif;
   --font-heading: var(--font-sans);
 }
@@ -23,12 +23,16 @@
 @media (prefers-color-scheme: dark) {
   :root {
     --paper: #1e1421;
-    --hollow: #2d2031;
+    --card: #2a1d2e;
+    --popover: #2a1d2e;
+    --hollow: #171019;
     --outline: #6b566e;
     --uncertain: #c9adff;
   }
 }
 
+/* Everything grows on a classroom's big screen. */
+html { font-size: clamp(100%, min(1.15vw, 2vh), 175%); }
 html, body { background: var(--paper); }
 main { max-width: 110rem; margin: 0 auto; padding: 0 clamp(0.75rem, 2vw, 2rem) 3rem; }
 h1, h2, h3 { font-weight: 800; }

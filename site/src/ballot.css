@@ -1,5 +1,5 @@
 .ballot { display: grid; gap: 0.5rem; align-content: start; }
-label { display: grid; grid-template-columns: auto minmax(0, 1fr); gap: 0.6rem; align-items: center; font-weight: 700; }
+label { gap: 0.15rem; font-size: 0.9rem; font-weight: 700; }
 select { font-weight: 400; }
 .outcome { margin: 0.25rem 0 0; font-size: 1.3rem; font-weight: 800; text-align: center; }
 .outcome.uncertain { color: var(--uncertain); }

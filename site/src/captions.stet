@@ -10,7 +10,7 @@ pub fn caption(scene: Scene, class_size: Size, step_count: Size) -> Caption {
     :ready => opening(class_size, step_count)
     :wobbling(_, step) if step.contest is none => Caption {
       heading: "Wobble, wobble…",
-      detail: "Nobody disagrees about this one.",
+      detail: "Of the teeth that are left, nobody lost another first.",
     }
     :wobbling(_, _) => Caption {
       heading: "Hmm… A or B?",
@@ -82,7 +82,7 @@ fn leftovers(count: Int) -> Text {
 // How sure the class is of a step, in a word or two.
 pub fn summary(step: Step) -> Text {
   if step.is_uncertain() { return "uncertain" }
-  contest = step.contest else return "agreed"
+  contest = step.contest else return "{step.lost_by} to 0"
   "{contest.votes.first} to {contest.votes.second}"
 }
 

@@ -43,3 +43,8 @@ test "the ending counts the teeth that nobody has lost" {
 }
 
 expect [1, 2, 3, 4, 11, 12, 13].map(ordinal) == ["1st", "2nd", "3rd", "4th", "11th", "12th", "13th"]
+
+test "a step that nobody disputes still shows how few votes it rests on" {
+  steps = steps_of([History([a, b]), History([a]), History()])
+  expect steps.map(summary) == ["2 to 0", "1 to 0"]
+}

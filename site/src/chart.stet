@@ -8,7 +8,11 @@ const cell_height = 26
 
 pub view Chart(teeth: [Tooth], pairs: [Pair], a: Tooth, b: Tooth, on.pick: Pair) {
   <div class="scroller">
-    <svg viewBox="-2 -2 870 524" role="img" aria-label="A chart of the pairs. The table has the same votes.">
+    <svg
+      viewBox="-2 -2 870 524"
+      role="img"
+      aria-label="A chart of the pairs. The table has the same votes."
+    >
       for at, tooth in teeth key at {
         <text
           class="tooth"
@@ -37,9 +41,11 @@ pub view Chart(teeth: [Tooth], pairs: [Pair], a: Tooth, b: Tooth, on.pick: Pair)
   </p>
 }
 
+// Clicking a square is a shortcut. From the keyboard, the ballot's two menus reach every pair.
 view Cell(pair: Pair, is_picked: Bool, on.pick) {
   <g
     class="cell"
+    role="presentation"
     class.picked={is_picked}
     data-pair="{pair.a.name} {pair.b.name}"
     data-verdict={pair.votes.verdict().name}

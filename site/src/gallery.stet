@@ -23,7 +23,7 @@ table Depth | label: Str              | teeth: Size {
 }
 
 var arrangement = Arrangement.by_name
-var depth = Depth.whole
+var depth = Depth.two
 
 live grouping: Grouping = match @arrangement {
   :by_name => :everyone

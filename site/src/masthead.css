@@ -14,3 +14,8 @@ button { font-size: 0.9rem; }
 }
 
 .add:hover { background: #ffe08a; }
+
+@media (width < 34rem) {
+  .masthead { justify-content: space-between; }
+  .add { width: 100%; }
+}

@@ -27,7 +27,13 @@ pub view PairTable(pairs: [Pair]) {
     column("result", "Result", filter: true),
   ]
 
-  live table = data_table.table(pairs.map(row_of), row => "{row.a}, {row.b}", @columns, @query, on.query: @query = value)
+  live table = data_table.table(
+    pairs.map(row_of),
+    row => "{row.a}, {row.b}",
+    @columns,
+    @query,
+    on.query: @query = value,
+  )
 
   <DataTable table={@table} label="Votes on each pair"/>
 }

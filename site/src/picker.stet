@@ -46,8 +46,8 @@ view ToothButton(tooth: Tooth, position: Size?, on.toggle) {
   </g>
 }
 
-// Young children often double-click. The second click mustn't put the tooth back, or pull one if the
-// first click opened the dialog. Two quick taps of a finger may well be on different teeth.
+// Young children often double-click. The second click mustn't put the tooth back, or pull one if
+// the first click opened the dialog. Two quick taps of a finger may well be on different teeth.
 fn is_second_click(event: PointerEvent) -> Bool { event.click_count > 1 and not event.touch }
 
 view LostList(edit history: History) {

@@ -41,14 +41,20 @@
 
 /* The desk keeps its height from beat to beat, so that the buttons don't move under a finger. */
 @container (width < 44rem) {
+  .desk { flex-wrap: wrap; align-content: start; min-height: 9.25rem; padding-inline: 0.75rem; }
+  .controls { height: 4.25rem; }
+  .votes { flex-basis: 100%; }
+}
+
+@container (width < 30rem) {
   .desk {
-    flex-direction: column;
+    flex-flow: column;
     align-items: stretch;
     min-height: 15.5rem;
     padding: 0.75rem 1rem;
     text-align: center;
   }
 
-  .controls { justify-content: center; gap: 0.75rem; }
+  .controls { justify-content: center; gap: 0.75rem; height: auto; }
   .votes { flex: none; text-align: start; }
 }
