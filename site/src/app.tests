@@ -1,5 +1,7 @@
 import test_tabs { BrowserTab, css, open_tab, wait }
-import ./helpers { heading, open_small_class }
+import ./helpers { heading, open_class, open_small_class }
+import ./names { is_judging }
+import ./teeth { Tooth }
 
 with test_tabs
 
@@ -120,4 +122,36 @@ fn groups_shown(tab: BrowserTab) -> List<Text> {
   List.filled_by(tab.count(css(".group")), at => {
     tab.texts(css(".group:nth-child({at + 1}) :is(h3, .size, .name)")).join(" ")
   })
+}
+
+test "nothing that the page says during a lesson judges a smile" {
+  set_time_limit(120s)
+  tab = open_small_class()
+  while not tab.is_disabled("Step forward") {
+    expect not is_judging(tab.screen())
+    tab.click("Step forward")
+  }
+
+  for control in ["Gaps", "Symmetry", "History", "Table", "Eve's smile"] {
+    tab.click(control)
+    expect not is_judging(tab.screen())
+  }
+}
+
+test "the page fits a phone, even with a long name and every tooth lost" {
+  set_time_limit(120s)
+  tab = open_class([("W".repeat(20), Tooth.all), ("Bo", Tooth.all.reversed())])
+  tab.resize(360, 740)
+  for control in ["Show all", "History", "Table"] {
+    tab.click(control)
+    expect not tab.overflows_horizontally(css("html"))
+  }
+
+  tab.click("{"W".repeat(20)}'s smile")
+  expect not tab.overflows_horizontally(css("dialog"))
+}
+
+test "clicking at random never breaks the page" {
+  set_time_limit(120s)
+  open_small_class().run_random_steps(40)
 }

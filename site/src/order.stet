@@ -5,6 +5,7 @@ import ./votes { remembers_before, tally }
 
 // Leaves out the teeth that nobody has lost, since nothing says when they would fall.
 pub fn shared_order(histories: [History]) -> List<Tooth> {
+  claim terminates
   claim every tooth: Tooth { result.has(tooth) == is_lost_by_anyone(histories, tooth) }
   claim every later in 0..result.size {
     every earlier in 0..later { result[earlier] != result[later] }
@@ -20,6 +21,7 @@ pub fn shared_order(histories: [History]) -> List<Tooth> {
   var waiting = Tooth.all.filter(tooth => is_lost_by_anyone(histories, tooth))
   var order = List<Tooth>()
   while not waiting.is_empty() {
+    decreases waiting.size
     invariant every tooth: Tooth { waiting.has(tooth) == is_waiting(histories, order, tooth) }
     invariant every tooth in order { is_lost_by_anyone(histories, tooth) }
     invariant every later in 0..order.size {

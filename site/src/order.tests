@@ -52,3 +52,35 @@ test "a child with no gaps changes nothing" (lists: List<List<Tooth>>) {
   histories = lists.map(teeth => History(teeth))
   expect shared_order(histories + [History()]) == shared_order(histories)
 }
+
+// A slow model that shares no code with the real one. Each child's list is walked once, and each
+// lost tooth gets a vote over every tooth that hasn't come up yet.
+fn order_by_model(lists: [List<Tooth>]) -> List<Tooth> {
+  var wins = List.filled(20, List.filled(20, 0))
+  for list in lists {
+    for at, winner in list {
+      for loser in Tooth.all {
+        if not list[..at + 1].has(loser) { wins[Int(winner)][Int(loser)] += 1 }
+      }
+    }
+  }
+
+  var left = Tooth.all.filter(tooth => lists.any(list => list.has(tooth)))
+  var order = List<Tooth>()
+  while left.size > 0 {
+    ranked = left.sorted_by(tooth => {
+      behind = left.map(other => wins[Int(other)][Int(tooth)] - wins[Int(tooth)][Int(other)])
+      (behind.count(margin => margin > 0), behind.sum())
+    })
+
+    order.push(ranked[0])
+    left.retain(tooth => not order.has(tooth))
+  }
+
+  order
+}
+
+test "the order matches a plain model" (lists: List<List<Tooth>>) {
+  histories = lists.map(teeth => History(teeth))
+  expect shared_order(histories) == order_by_model(histories.map(history => history.lost))
+}
