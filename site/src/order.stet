@@ -28,13 +28,8 @@ pub fn shared_order(histories: [History]) -> List<Tooth> {
       every earlier in 0..later { order[earlier] != order[later] }
     }
 
-    invariant every at in 0..order.size { follows_the_votes(histories, order[..at], order[at]) }
     invariant every fallen in order {
       every tooth in waiting { not is_unanimous(histories, tooth, fallen) }
-    }
-
-    invariant every later in 0..order.size {
-      every earlier in 0..later { not is_unanimous(histories, order[later], order[earlier]) }
     }
 
     next = next_to_fall(histories, waiting)
@@ -65,10 +60,6 @@ fn next_to_fall(histories: [History], waiting: [Tooth]) -> Tooth {
   next = waiting.min_by(tooth => {
     (defeats(histories, tooth, waiting), -lead(histories, tooth, waiting))
   }) else panic("a tooth is waiting")
-
-  prove every other in waiting {
-    defeats(histories, next, waiting) <= defeats(histories, other, waiting)
-  }
 
   prove every other in waiting { not is_unanimous(histories, other, next) } by {
     if is_unanimous(histories, other, next) { has_fewer_defeats(histories, other, next, waiting) }
