@@ -14,9 +14,12 @@ pub fn measure() -> Map<Text, Point> {
 
 pub fn slide_from(places: Map<Text, Point>) {
   if Window.matches_media("(prefers-reduced-motion: reduce)") { return }
+
+  // Measuring between one animation and the next would make the browser lay the page out each time.
+  places_now = measure()
   for element in document.query_selector_all("[data-glide]") {
     before = places.get(name_of(element)) else continue
-    now = place_of(element)
+    now = places_now.get(name_of(element)) else continue
     offset = "translate({before.x - now.x}px, {before.y - now.y}px)"
     frames = [Keyframe(transform: offset), Keyframe(transform: "none")]
     _ = element.animate(frames, duration: 700, easing: "ease-in-out")
