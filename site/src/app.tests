@@ -74,10 +74,14 @@ test "the grin and the tray show the order that was worked by hand" {
 }
 
 test "at a hesitation, each child shows one vote, unless both teeth are in place" {
+  set_time_limit(120s)
   tab = open_small_class()
   tab.click("Step forward")
   expect tab.texts(css(".stage .tug p")) == ["A top left front", "bottom right front B"]
   expect tab.texts(css(".stage .rope span")) == ["1", "3"]
+  expect tab.attribute(css(".stage .rope [data-letter=a]"), "style") == "flex-grow: 1;"
+  expect tab.attribute(css(".stage .rope [data-letter=b]"), "style") == "flex-grow: 3;"
+  expect tab.count(css(".slot.filled")) == 0
   expect tab.texts(css(".loose[data-socket=top_left_front]")) == ["A"]
   expect tab.texts(css(".loose[data-socket=bottom_right_front]")) == ["B"]
   expect tab.texts(css(".portrait[data-vote=a] .name")) == ["Di"]
@@ -116,6 +120,28 @@ test "each grouping shows the groups that were worked by hand" {
   ]
   tab.type("Match on", "the first tooth")
   expect groups_shown(tab) == ["Bottom right front tooth 3 Ada Bo Cy", "One of a kind 2 Di Eve"]
+}
+
+test "histories that begin alike only match until they part" {
+  set_time_limit(120s)
+  start = Tooth.all[..4]
+  tab = open_class([("Ada", start), ("Bo", start + [:bottom_left_front]), ("Cy", start)])
+  tab.click("History")
+  tab.type("Match on", "the first four teeth")
+  expect groups_shown(tab) == ["Same 4 teeth, same order 3 Ada Bo Cy"]
+  tab.type("Match on", "every tooth, in order")
+  expect groups_shown(tab) == ["Same 4 teeth, same order 2 Ada Cy", "One of a kind 1 Bo"]
+}
+
+test "a child's left is on the left in every mouth" {
+  set_time_limit(120s)
+  tab = open_class([("Ada", [])])
+  tab.click("Ada's smile")
+  for mouth in [".grin", ".portrait", ".mirror"] {
+    left = tab.bounding_box(css("{mouth} [data-tooth=top_left_back]"))
+    right = tab.bounding_box(css("{mouth} [data-tooth=top_right_back]"))
+    expect left.x < right.x
+  }
 }
 
 fn groups_shown(tab: BrowserTab) -> List<Text> {

@@ -1,4 +1,4 @@
-import test_tabs { css, open_tab, role }
+import test_tabs { css, open_tab, wait }
 import ./helpers { add_child, fill_in, high_left, low_left, low_right, names_shown }
 
 with test_tabs
@@ -111,4 +111,13 @@ test "a double click on a tooth counts once" {
   fill_in(tab, "Ada", [])
   tab.double_click("Top left front tooth")
   expect tab.texts(css(".entry")) == ["1st top left front tooth"]
+}
+
+test "the show waits while a smile is open" {
+  tab = open_tab("/")
+  tab.click("Play")
+  tab.click("Hana's smile")
+  wait(1m)
+  tab.click("Cancel")
+  expect tab.count(css(".gone")) == 0 and tab.is_visible("Play")
 }
