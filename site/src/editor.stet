@@ -113,9 +113,7 @@ view SmileForm(visit: Visit, on.close) {
       <Picker history={edit @history}/>
       <footer>
         if visit.source == :invented {
-          <p class="aside muted">
-            "This child is invented, so changes last until the page is closed."
-          </p>
+          <p class="aside muted">"This child is invented, so changes are gone after a reload."</p>
         } else if visit.before is some(child) {
           <button type="button" class="aside ghost danger" on.click={remove_smile(child)}>
             "Remove"

@@ -1,5 +1,5 @@
 // The class that's on the screen, and what follows from it. The real class is saved in this
-// browser, and the invented one lasts until the page is closed.
+// browser, and the invented one lasts until the page is reloaded.
 import json { Json }
 import storage
 import ./classroom { Child, Classroom }
