@@ -20,7 +20,7 @@ Mouths are drawn as they look in a mirror. A gap is any baby tooth that's been l
 
 ## How the order is found
 
-For each pair of teeth, a child votes for the one that they lost first, and a lost tooth comes before one that's still in place. Of the teeth that are left, the one that loses the fewest pairs falls next. If several are level, it's the one with the largest lead in votes, and then the first in reading order. Teeth that nobody has lost never fall.
+For each pair of teeth, a child votes for the one that they lost first, and a lost tooth comes before one that's still in place. Of the teeth that are left, the one that loses the fewest pairs falls next, though a tooth always waits for one that beats it unless the two are on a circle of votes. If several are level, it's the one with the largest lead in votes, and then the first in reading order. Teeth that nobody has lost never fall.
 
 ## The rules, and how they're kept
 
@@ -29,7 +29,7 @@ These are proved, for every class:
 - **One vote each.** A child adds at most one vote to any pair, for the tooth that they remember losing first. A class never holds two smiles with the same name. (That it ignores capitals in comparing them is only tested.) Nothing can stop a child from entering under two names.
 - **Two teeth still in place give no evidence.**
 - **A pair counts as uncertain** just when its votes are tied or there are none. A tooth that's in a tie has its step of the show marked uncertain, however far apart the two fall.
-- **The order follows the votes.** It has each tooth that anyone has lost, once, and no others. A tooth only falls ahead of one that beats it when the votes go round in a circle. Even then, it never goes against a pair on which all the voters agree.
+- **The order follows the votes.** It has each tooth that anyone has lost, once, and no others. A tooth only falls ahead of one that beats it when a circle of votes runs through them both, and no tooth that's left is unbeaten. Even then, it never goes against a pair on which all the voters agree.
 - **A step counts as disputed** just when some child lost one of the later teeth first.
 - **Regrouping** puts each child in exactly one group, and a smile counts as symmetric just when every gap's twin is a gap too.
 
@@ -43,7 +43,7 @@ It's in site/src, where a view's styles are in the .css file of the same name.
 
 | | |
 |-|-|
-| The rules | teeth, history, names, classroom, votes, order, steps, pairs, groups, show |
+| The rules | teeth, history, names, classroom, votes, circles, order, steps, pairs, groups, show |
 | Other plain functions | captions, shapes, invented |
 | The state | lesson, player |
 | The views | app, masthead, stage, grin, tug, tray, gallery, glide, mouth, editor, picker, evidence, chart, pair_table, ballot |

@@ -73,8 +73,9 @@ view Method() {
     </li>
     <li>
       <h3>"Line them up"</h3>
-      "Of the teeth that are left, the one that loses the fewest pairs falls next. That's the class's "
-      "story. Your own can be quite different!"
+      "Of the teeth that are left, the one that loses the fewest pairs falls next. It never skips "
+      "past a tooth that beats it, unless their votes go round in a circle. That's the class's story. "
+      "Your own can be quite different!"
     </li>
   </ol>
 }

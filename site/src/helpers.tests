@@ -1,4 +1,5 @@
 import json
+import random
 import test_tabs { BrowserTab, css, open_tab }
 import ./classroom { Child }
 import ./history { History }
@@ -46,3 +47,14 @@ pub fn open_class(lists: List<(Text, List<Tooth>)>) -> BrowserTab {
 pub fn names_shown(tab: BrowserTab) -> List<Text> { tab.texts(css(".portrait .name")) }
 
 pub fn heading(tab: BrowserTab) -> Text { tab.texts(css(".caption h2")).join("") }
+
+// A few children who lose the same few teeth in any order, which makes many ties and circles.
+pub fn muddled_class(seed: Int) -> List<History> {
+  var rng = random.new(seed), histories = List<History>()
+  teeth = rng.sample(Tooth.all, 4 + rng.below(5))
+  for _ in 0..3 + rng.below(5) {
+    histories.push(History(rng.sample(teeth, teeth.size - rng.below(3))))
+  }
+
+  histories
+}

@@ -1,17 +1,30 @@
 // Combines the children's incomplete lists into one likely order.
+import ./circles { free_among, free_to_fall, is_free, leads_back, leads_to }
 import ./history { History }
 import ./teeth { Tooth }
-import ./votes { remembers_before, tally }
+import ./votes { beats, remembers_before, tally }
+
+part order_proofs
 
 // Leaves out the teeth that nobody has lost, since nothing says when they would fall.
 pub fn shared_order(histories: [History]) -> List<Tooth> {
   claim terminates
+  claim never panics
   claim every tooth: Tooth { result.has(tooth) == is_lost_by_anyone(histories, tooth) }
   claim every later in 0..result.size {
     every earlier in 0..later { result[earlier] != result[later] }
   }
 
   claim every at in 0..result.size { follows_the_votes(histories, result[..at], result[at]) }
+
+  // A tooth only falls ahead of one that beats it if a circle of votes runs through them both.
+  claim every later in 0..result.size {
+    every earlier in 0..later {
+      if beats(histories, result[later], result[earlier]) {
+        leads_to(histories, result[earlier..], result[earlier], result[later])
+      }
+    }
+  }
 
   // Even in a circle, the order never goes against something that the whole class agrees on.
   claim every later in 0..result.size {
@@ -22,10 +35,16 @@ pub fn shared_order(histories: [History]) -> List<Tooth> {
   var order = List<Tooth>()
   while not waiting.is_empty() {
     decreases waiting.size
+    invariant order.size + waiting.size <= 20
     invariant every tooth: Tooth { waiting.has(tooth) == is_waiting(histories, order, tooth) }
     invariant every tooth in order { is_lost_by_anyone(histories, tooth) }
     invariant every later in 0..order.size {
       every earlier in 0..later { order[earlier] != order[later] }
+    }
+
+    invariant every at in 0..order.size { follows_the_votes(histories, order[..at], order[at]) }
+    invariant every at in 0..order.size {
+      is_free(histories, still_waiting(histories, order[..at]), order[at])
     }
 
     invariant every fallen in order {
@@ -33,23 +52,41 @@ pub fn shared_order(histories: [History]) -> List<Tooth> {
     }
 
     next = next_to_fall(histories, waiting)
-    prove follows_the_votes(histories, order, next)
+    proof may_come_next(histories, order, waiting, next)
     waiting.retain(tooth => tooth != next)
     order.push(next)
+  }
+
+  prove every at in 0..order.size {
+    every later in at + 1..order.size {
+      if beats(histories, order[later], order[at]) {
+        leads_to(histories, order[at..], order[at], order[later])
+      }
+    }
+  } by {
+    free_among_the_later(histories, order, at)
   }
 
   order
 }
 
 pub fn is_lost_by_anyone(histories: [History], tooth: Tooth) -> Bool {
+  claim result == any history in histories { history.lost.has(tooth) }
+
   histories.any(history => history.has_lost(tooth))
 }
 
-// The next to fall is the tooth that the fewest of the waiting teeth beat. Among equals it's the
-// one with the largest lead, and after that the first in reading order.
+// Of the teeth that are free to fall, the next is the one that the fewest waiting teeth beat. Among
+// equals it's the one with the largest lead, and after that the first in reading order.
 fn next_to_fall(histories: [History], waiting: [Tooth]) -> Tooth {
-  require not waiting.is_empty()
-  claim waiting.has(result)
+  require not waiting.is_empty(), waiting.size <= 20
+  claim waiting.has(result) and is_free(histories, waiting, result)
+  claim every other in waiting {
+    if is_free(histories, waiting, other) {
+      defeats(histories, result, waiting) <= defeats(histories, other, waiting)
+    }
+  }
+
   claim (every other in waiting { not beats(histories, other, result) })
     or (every tooth in waiting {
       any other in waiting { beats(histories, other, tooth) }
@@ -57,20 +94,25 @@ fn next_to_fall(histories: [History], waiting: [Tooth]) -> Tooth {
 
   claim every other in waiting { not is_unanimous(histories, other, result) }
 
-  next = waiting.min_by(tooth => {
+  // An unbeaten tooth is free and has the fewest defeats, so then there's no need to find circles.
+  unbeaten = waiting.filter(tooth => defeats(histories, tooth, waiting) == 0)
+  candidates = if unbeaten.is_empty() { free_to_fall(histories, waiting) } else { unbeaten }
+  next = candidates.min_by(tooth => {
     (defeats(histories, tooth, waiting), -lead(histories, tooth, waiting))
-  }) else panic("a tooth is waiting")
+  }) else panic("some tooth is always free to fall")
+
+  prove waiting.has(next) and is_free(histories, waiting, next)
+  prove every other in waiting {
+    if is_free(histories, waiting, other) {
+      defeats(histories, next, waiting) <= defeats(histories, other, waiting)
+    }
+  }
 
   prove every other in waiting { not is_unanimous(histories, other, next) } by {
-    if is_unanimous(histories, other, next) { has_fewer_defeats(histories, other, next, waiting) }
+    if is_unanimous(histories, other, next) { goes_first(histories, other, next, waiting) }
   }
 
   next
-}
-
-// Whether more children put `a` before `b` than put `b` before `a`.
-fn beats(histories: [History], a: Tooth, b: Tooth) -> Bool {
-  tally(histories, a, b).verdict() == :first_leads
 }
 
 fn defeats(histories: [History], tooth: Tooth, waiting: [Tooth]) -> Int {
@@ -81,6 +123,8 @@ fn defeats(histories: [History], tooth: Tooth, waiting: [Tooth]) -> Int {
 
 // The votes for a tooth, less the votes against it, over all its pairs with the waiting teeth.
 fn lead(histories: [History], tooth: Tooth, waiting: [Tooth]) -> Int {
+  require waiting.size <= 20
+
   waiting.sum(other => {
     counted = tally(histories, tooth, other)
     counted.first - counted.second
@@ -91,15 +135,24 @@ spec fn is_waiting(histories: [History], fallen: [Tooth], tooth: Tooth) -> Bool 
   is_lost_by_anyone(histories, tooth) and not fallen.has(tooth)
 }
 
+spec fn still_waiting(histories: [History], fallen: [Tooth]) -> [Tooth] {
+  opaque
+
+  claim every tooth: Tooth { result.has(tooth) == is_waiting(histories, fallen, tooth) }
+
+  Tooth.all.filter(tooth => is_waiting(histories, fallen, tooth))
+}
+
 spec fn is_beaten(histories: [History], fallen: [Tooth], tooth: Tooth) -> Bool {
   any other: Tooth {
     is_waiting(histories, fallen, other) and beats(histories, other, tooth)
   }
 }
 
-// A tooth only falls ahead of one that beats it if every waiting tooth is beaten by another, which
-// means that the votes go round in a circle.
+// A circle is only broken when it has to be, since every waiting tooth is beaten by another.
 spec fn follows_the_votes(histories: [History], fallen: [Tooth], next: Tooth) -> Bool {
+  opaque
+
   not is_beaten(histories, fallen, next) or every tooth: Tooth {
     if is_waiting(histories, fallen, tooth) { is_beaten(histories, fallen, tooth) }
   }
@@ -109,23 +162,4 @@ spec fn follows_the_votes(histories: [History], fallen: [Tooth], next: Tooth) ->
 spec fn is_unanimous(histories: [History], a: Tooth, b: Tooth) -> Bool {
   (any history in histories { remembers_before(history, a, b) })
     and (every history in histories { not remembers_before(history, b, a) })
-}
-
-// If the whole class puts `a` before `b`, then whatever beats `a` beats `b` too, and so does `a`.
-proof fn has_fewer_defeats(histories: [History], a: Tooth, b: Tooth, waiting: [Tooth]) {
-  require is_unanimous(histories, a, b), waiting.has(a)
-  claim defeats(histories, a, waiting) < defeats(histories, b, waiting)
-
-  prove beats(histories, a, b) and not beats(histories, a, a)
-  prove every c in waiting {
-    if beats(histories, c, a) { beats(histories, c, b) }
-  } by {
-    does_no_worse(histories, a, b, c)
-  }
-}
-
-proof fn does_no_worse(histories: [History], a: Tooth, b: Tooth, c: Tooth) {
-  require every history in histories { not remembers_before(history, b, a) }
-  claim tally(histories, a, c).first >= tally(histories, b, c).first
-  claim tally(histories, a, c).second <= tally(histories, b, c).second
 }

@@ -1,7 +1,12 @@
+import random
+import ./helpers { muddled_class }
+import ./votes { Tally }
+
 const a = Tooth.bottom_left_front
 const b = Tooth.bottom_right_front
 const c = Tooth.top_left_front
 const d = Tooth.top_right_front
+const side = Tooth.bottom_left_side
 
 expect shared_order([]) == []
 expect shared_order([History(), History()]) == []
@@ -43,6 +48,24 @@ test "a circle is broken in favor of the tooth with the largest lead" {
   expect shared_order(others) == [b, c, a]
 }
 
+// The only circle is a, side, d. No tooth loses fewer pairs than c, but a beats it.
+fn class_with_a_tooth_off_the_circle() -> List<History> {
+  lists: List<List<Tooth>> = [
+    [a],
+    [c, b, a, side],
+    [side, d, a, c],
+    [side, c, d],
+    [d, a, c, b, side],
+  ]
+  lists.map(teeth => History(teeth))
+}
+
+test "a tooth that's on no circle waits for the one that beats it" {
+  histories = class_with_a_tooth_off_the_circle()
+  expect tally(histories, a, c) == Tally { first: 3, second: 2 }
+  expect shared_order(histories) == [a, c, side, d, b]
+}
+
 test "it doesn't matter which child comes to the screen first" (lists: List<List<Tooth>>) {
   histories = lists.map(teeth => History(teeth))
   expect shared_order(histories) == shared_order(histories.reversed())
@@ -68,7 +91,23 @@ fn order_by_model(lists: [List<Tooth>]) -> List<Tooth> {
   var left = Tooth.all.filter(tooth => lists.any(list => list.has(tooth)))
   var order = List<Tooth>()
   while left.size > 0 {
-    ranked = left.sorted_by(tooth => {
+    // This is Warshall's way to find every chain of wins.
+    var leads = List.filled_by(20, x => List.filled_by(20, y => wins[x][y] > wins[y][x]))
+    places = left.map(tooth => Int(tooth))
+    for via in places {
+      for x in places {
+        for y in places {
+          if leads[x][via] and leads[via][y] { leads[x][y] = true }
+        }
+      }
+    }
+
+    free = left.filter(tooth => {
+      x = Int(tooth)
+      places.all(y => wins[y][x] <= wins[x][y] or leads[x][y])
+    })
+
+    ranked = free.sorted_by(tooth => {
       behind = left.map(other => wins[Int(other)][Int(tooth)] - wins[Int(tooth)][Int(other)])
       (behind.count(margin => margin > 0), behind.sum())
     })
@@ -83,4 +122,24 @@ fn order_by_model(lists: [List<Tooth>]) -> List<Tooth> {
 test "the order matches a plain model" (lists: List<List<Tooth>>) {
   histories = lists.map(teeth => History(teeth))
   expect shared_order(histories) == order_by_model(histories.map(history => history.lost))
+}
+
+// Generated lists seldom make a circle, so these classes are shuffled from a few teeth.
+test "the order matches the model in classes that are full of circles" {
+  set_time_limit(120s)
+  for seed in 0..400 {
+    histories = muddled_class(seed)
+    expect shared_order(histories) == order_by_model(histories.map(history => history.lost))
+  }
+}
+
+// Fewer than one shuffled class in a hundred holds a tooth back, so these start from one that does.
+test "the order matches the model when more children join a class that holds a tooth back" {
+  set_time_limit(120s)
+  var rng = random.new(1)
+  for _ in 0..400 {
+    extra = List.filled_by(2, _ => History(rng.sample([a, b, c, d, side], rng.below(6))))
+    histories = class_with_a_tooth_off_the_circle() + extra
+    expect shared_order(histories) == order_by_model(histories.map(history => history.lost))
+  }
 }

@@ -72,3 +72,10 @@ pub fn Tally.verdict(self) -> Verdict {
   if @second > @first { return :second_leads }
   if @first == 0 { :no_evidence } else { :tied }
 }
+
+// Whether more children put `a` before `b` than put `b` before `a`.
+pub fn beats(histories: [History], a: Tooth, b: Tooth) -> Bool {
+  claim result == (tally(histories, a, b).first > tally(histories, a, b).second)
+
+  tally(histories, a, b).verdict() == :first_leads
+}

@@ -1,0 +1,100 @@
+// Votes can go round in a circle, in which one tooth beats a second, that beats a third, and the
+// third beats the first. No order can follow them all, so this finds the ones that may be broken.
+import ./history { History }
+import ./teeth { Tooth }
+import ./votes { beats }
+
+part circle_proofs
+
+pub spec data Chain { teeth: List<Tooth> }
+
+// Whether these are all waiting teeth, and each of them beats the next.
+pub spec fn is_chain(histories: [History], waiting: [Tooth], teeth: [Tooth]) -> Bool {
+  teeth.size > 0
+    and (every tooth in teeth { waiting.has(tooth) })
+    and every at in 1..teeth.size { beats(histories, teeth[at - 1], teeth[at]) }
+}
+
+// Whether a chain runs from `start` to `end`. If `end` beats `start` too, that closes a circle.
+pub spec fn leads_to(histories: [History], waiting: [Tooth], start: Tooth, end: Tooth) -> Bool {
+  opaque
+
+  any chain: Chain {
+    is_chain(histories, waiting, chain.teeth)
+      and chain.teeth[0] == start
+      and chain.teeth[chain.teeth.size - 1] == end
+  }
+}
+
+// Each waiting tooth that beats this one is on a circle with it.
+pub spec fn is_free(histories: [History], waiting: [Tooth], tooth: Tooth) -> Bool {
+  every rival in waiting {
+    if beats(histories, rival, tooth) { leads_to(histories, waiting, tooth, rival) }
+  }
+}
+
+// The teeth that can fall next without going against any vote that isn't part of a circle.
+pub fn free_to_fall(histories: [History], waiting: [Tooth]) -> List<Tooth> {
+  claim every tooth: Tooth {
+    result.has(tooth) == (waiting.has(tooth) and is_free(histories, waiting, tooth))
+  }
+
+  claim result.is_empty() == waiting.is_empty() by {
+    if not waiting.is_empty() { some_tooth_is_free(histories, waiting, waiting[0]) }
+  }
+
+  var free = List<Tooth>()
+  for at, tooth in waiting {
+    invariant every other: Tooth {
+      free.has(other) == (waiting[..at].has(other) and is_free(histories, waiting, other))
+    }
+
+    reached = reached_from(histories, waiting, tooth)
+    if waiting.all(rival => reached.has(rival) or not beats(histories, rival, tooth)) {
+      free.push(tooth)
+    }
+  }
+
+  free
+}
+
+fn reached_from(histories: [History], waiting: [Tooth], start: Tooth) -> List<Tooth> {
+  require waiting.has(start)
+  claim every tooth in waiting {
+    result.has(tooth) == leads_to(histories, waiting, start, tooth)
+  }
+
+  var reached: List<Tooth> = [start]
+  var rest = waiting.filter(tooth => tooth != start)
+  var done = 0
+  proof leads_to_itself(histories, waiting, start)
+  while done < reached.size {
+    decreases rest.size + reached.size - done
+    invariant 0 <= done <= reached.size and reached.has(start)
+    invariant rest.size + reached.size <= waiting.size + 1
+    invariant every tooth in rest { waiting.has(tooth) }
+    invariant every tooth in waiting { reached.has(tooth) or rest.has(tooth) }
+    invariant every tooth in reached { leads_to(histories, waiting, start, tooth) }
+    invariant every tooth in reached[..done] {
+      every other in rest { not beats(histories, tooth, other) }
+    }
+
+    winner = reached[done]
+    beaten = rest.filter(tooth => beats(histories, winner, tooth))
+    prove every tooth in beaten { leads_to(histories, waiting, start, tooth) } by {
+      leads_on(histories, waiting, start, winner, tooth)
+    }
+
+    rest.retain(tooth => not beats(histories, winner, tooth))
+    reached.extend(beaten)
+    done += 1
+  }
+
+  prove every tooth in waiting {
+    if leads_to(histories, waiting, start, tooth) { reached.has(tooth) }
+  } by {
+    stays_inside(histories, waiting, reached, start, tooth)
+  }
+
+  reached
+}
