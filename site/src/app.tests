@@ -1,5 +1,5 @@
 import test_tabs { BrowserTab, css, open_tab, wait }
-import ./helpers { heading, open_class, open_small_class }
+import ./helpers { heading, open_circle_class, open_class, open_small_class }
 import ./names { is_judging }
 import ./teeth { Tooth }
 
@@ -71,6 +71,17 @@ test "the grin and the tray show the order that was worked by hand" {
   expect marker_in(tab, "top_left_front") == ["2?"]
   expect marker_in(tab, "bottom_left_front") == ["3?"]
   expect tab.count(css(".gone")) == 3 and tab.count(css(".unknown")) == 17
+}
+
+test "the grin and the tray mark the step that breaks a circle, and no other" {
+  tab = open_circle_class()
+  tab.click("Show all")
+  expect marker_in(tab, "top_left_front") == ["1?"]
+  expect marker_in(tab, "bottom_left_front") == ["2"]
+  expect marker_in(tab, "bottom_right_front") == ["3"]
+  expect tab.texts(css(".marker.uncertain")) == ["1?"]
+  expect tab.texts(css(".slot.uncertain"))
+    == ["1st top left front uncertain", "17 more no evidence uncertain"]
 }
 
 test "at a hesitation, each child shows one vote, unless both teeth are in place" {

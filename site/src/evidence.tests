@@ -1,5 +1,5 @@
 import test_tabs { BrowserTab, css, wait }
-import ./helpers { high_left, low_left, low_right, open_class, open_small_class }
+import ./helpers { open_circle_class, open_class, open_small_class }
 
 with test_tabs
 
@@ -46,12 +46,7 @@ test "any two teeth can be compared, but not a tooth with itself" {
 }
 
 test "when the votes go round in a circle, the chart shows the pair that the order goes against" {
-  tab = open_class([
-    ("Ada", [low_left, low_right, high_left]),
-    ("Bo", [low_right, high_left, low_left]),
-    ("Cy", [high_left, low_left, low_right]),
-  ])
-
+  tab = open_circle_class()
   expect tab.texts(css(".cell[data-verdict=second_leads]")) == ["1–2"]
   tab.click("1st")
   expect tab.has_text(css(".caption"), "the votes go round in a circle")

@@ -33,6 +33,15 @@ pub fn open_small_class() -> BrowserTab {
   ])
 }
 
+// Each of the three teeth beats the next by 2 to 1, and reading order puts high_left first.
+pub fn open_circle_class() -> BrowserTab {
+  open_class([
+    ("Ada", [low_left, low_right, high_left]),
+    ("Bo", [low_right, high_left, low_left]),
+    ("Cy", [high_left, low_left, low_right]),
+  ])
+}
+
 // Opens the page on a class that's already saved.
 pub fn open_class(lists: List<(Text, List<Tooth>)>) -> BrowserTab {
   children = List.filled_by(lists.size, at => {

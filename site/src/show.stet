@@ -1,9 +1,10 @@
 // What the giant grin does at each beat of its show. Every step takes two beats, one to wobble and
 // one to fall, and there's a beat before them all and a beat after.
 import ./history { History }
-import ./steps { Step }
+import ./order { shared_order }
+import ./steps { Step, is_in_doubt, steps_of }
 import ./teeth { Tooth }
-import ./votes { vote }
+import ./votes { remembers_before, vote }
 
 // A step's `place` in the order counts from 1.
 pub type Scene =
@@ -19,6 +20,14 @@ pub fn last_beat(steps: [Step]) -> Size {
 pub fn beat_of_fall(place: Int) -> Int { 2 * place }
 
 pub fn scene_at(steps: [Step], beat: Size) -> Scene {
+  // The caption is about the step whose turn it is.
+  claim every at, step in steps {
+    (if beat == 2 * at + 1 { result == :wobbling(at + 1, step) })
+      and if beat == 2 * at + 2 { result == :fallen(at + 1, step) }
+  }
+
+  claim (result == :finished) == (steps.size > 0 and beat > 2 * steps.size)
+
   if beat == 0 or steps.is_empty() { return :ready }
   place = (beat + 1) / 2
   step = steps.get(place - 1) else return :finished
@@ -63,6 +72,13 @@ pub fn Spotlight.letter_of(self, tooth: Tooth) -> Letter? {
 
 // The tooth in the spotlight that this child votes for.
 pub fn Spotlight.vote_of(self, history: History) -> Letter? {
+  claim if self is :pair(a, b) {
+    (result == :a) == remembers_before(history, a, b)
+      and (result == :b) == remembers_before(history, b, a)
+  } else {
+    result is none
+  }
+
   :pair(a, b) = self else return none
   match vote(history, a, b) {
     :first => :a
@@ -88,4 +104,15 @@ pub fn pose_at(steps: [Step], beat: Size, tooth: Tooth) -> Pose {
     :finished => :unknown
     else => :firm
   }
+}
+
+// From the children's lists to the grin, each gap shows its tooth's place in the shared order, and
+// is marked uncertain just when that place is in doubt.
+pub proof fn gaps_show_the_order(histories: [History], at: Size, beat: Size) {
+  spec order = shared_order(histories)
+
+  require at < order.size, 2 * (at + 1) <= beat
+
+  claim pose_at(steps_of(histories), beat, order[at])
+    == :gone(at + 1, is_in_doubt(histories, order, at))
 }

@@ -2,7 +2,7 @@
 import ./history { History }
 import ./order { shared_order }
 import ./teeth { Tooth }
-import ./votes { Tally, tally }
+import ./votes { Tally, beats, tally }
 
 // How a tooth fares against the teeth that fall after it, from most sure to least.
 pub type Agreement = agreed | split | tied | circle
@@ -17,6 +17,15 @@ pub data Step {
   contest: Contest?,
   // Every tooth that this one is tied with, whether that falls before it or after.
   tied_with: List<Tooth>,
+}
+
+// The tooth at this place in the order ties with another, or goes ahead of one that beats it.
+pub spec fn is_in_doubt(histories: [History], order: [Tooth], at: Int) -> Bool {
+  require 0 <= at < order.size
+
+  (any other: Tooth {
+    0 < tally(histories, order[at], other).first == tally(histories, order[at], other).second
+  }) or any rival in order[at + 1..] { beats(histories, rival, order[at]) }
 }
 
 pub fn steps_of(histories: [History]) -> List<Step> {
@@ -36,11 +45,30 @@ pub fn steps_of(histories: [History]) -> List<Step> {
     }
   }
 
+  // So is a step that breaks a circle, and no other step is.
+  claim every at, step in result { step.is_uncertain() == is_in_doubt(histories, teeth, at) }
+
+  // A circle is blamed just when a later tooth beats this one.
+  claim every at, step in result {
+    (step.agreement() == :circle)
+      == any rival in teeth[at + 1..] { beats(histories, rival, step.tooth) }
+  }
+
+  // The rival that wobbles is the later tooth with the largest share of the votes against this one.
+  claim every at, step in result {
+    if step.contest is some(contest) { is_hardest(histories, step.tooth, teeth[at + 1..], contest) }
+  }
+
   order = shared_order(histories)
   List.filled_by(order.size, at => step_at(histories, order, at))
 }
 
 fn step_at(histories: [History], order: [Tooth], at: Size) -> Step {
+  require at < order.size
+  claim result.is_uncertain() == is_in_doubt(histories, order, at)
+  claim (result.agreement() == :circle)
+    == any rival in order[at + 1..] { beats(histories, rival, order[at]) }
+
   tooth = order[at]
   Step {
     tooth,
@@ -50,16 +78,58 @@ fn step_at(histories: [History], order: [Tooth], at: Size) -> Step {
   }
 }
 
+spec fn is_hardest(histories: [History], tooth: Tooth, later: [Tooth], contest: Contest) -> Bool {
+  later.has(contest.rival)
+    and contest.votes == tally(histories, tooth, contest.rival)
+    and contest.votes.second > 0
+    and every rival in later {
+      votes = tally(histories, tooth, rival)
+      votes.second * contest.votes.first <= contest.votes.second * votes.first
+    }
+}
+
 fn hardest_contest(histories: [History], tooth: Tooth, later: [Tooth]) -> Contest? {
   claim (result is none) == every rival in later { tally(histories, tooth, rival).second == 0 }
-  claim if result is some(contest) {
-    later.has(contest.rival) and contest.votes == tally(histories, tooth, contest.rival)
+  claim if result is some(contest) { is_hardest(histories, tooth, later, contest) }
+  claim (result is some(contest) and contest.votes.second > contest.votes.first)
+    == any rival in later { beats(histories, rival, tooth) }
+
+  var hardest: Contest? = none
+  for at, rival in later {
+    invariant (hardest is none)
+      == every seen in later[..at] { tally(histories, tooth, seen).second == 0 }
+    invariant if hardest is some(contest) { is_hardest(histories, tooth, later[..at], contest) }
+
+    votes = tally(histories, tooth, rival)
+    if votes.second == 0 { continue }
+    if hardest is some(so_far) and not is_harder(votes, so_far.votes) { continue }
+    hardest = Contest { rival, votes }
   }
 
-  rivals = later.filter(rival => tally(histories, tooth, rival).second > 0)
-  hardest = try rivals.max_by(rival => share_against(tally(histories, tooth, rival)))
-  Contest { rival: hardest, votes: tally(histories, tooth, hardest) }
+  prove every rival in later {
+    beats(histories, rival, tooth)
+      == (tally(histories, tooth, rival).second > tally(histories, tooth, rival).first)
+  }
+
+  prove every rival in later {
+    if beats(histories, rival, tooth) and hardest is some(contest) {
+      contest.votes.second > contest.votes.first
+    }
+  } by {
+    if hardest is some(contest) { loses_too(tally(histories, tooth, rival), contest.votes) }
+  }
+
+  hardest
 }
+
+proof fn loses_too(lost: Tally, harder: Tally) {
+  require lost.second > lost.first, harder.second > 0
+  require lost.second * harder.first <= harder.second * lost.first
+  claim harder.second > harder.first
+}
+
+// Whether the rival has the larger share of the votes in `a`. Whole numbers keep that exact.
+fn is_harder(a: Tally, b: Tally) -> Bool { Int(a.second) * b.first > Int(b.second) * a.first }
 
 fn share_against(votes: Tally) -> F64 { F64(votes.second) / F64(votes.first + votes.second) }
 

@@ -1,6 +1,7 @@
 const a = Tooth.bottom_left_front
 const b = Tooth.bottom_right_front
 const c = Tooth.top_left_front
+const d = Tooth.top_right_front
 
 test "a class that agrees has no doubt" {
   steps = steps_of([History([a, b]), History([a]), History()])
@@ -31,4 +32,18 @@ test "a tooth that falls ahead of one that beats it is uncertain" {
   expect steps.map(step => step.tooth) == [c, a, b]
   expect steps[0].contest == Contest { rival: b, votes: Tally { first: 1, second: 2 } }
   expect steps[0].agreement() == :circle and steps[0].is_uncertain() and steps[0].doubt() == 1.0
+}
+
+test "a tooth that only waits for a circle to be broken isn't uncertain" {
+  steps = steps_of([History([a, b, c, d]), History([b, c, a, d]), History([c, a, b, d])])
+  expect steps.map(step => step.is_uncertain()) == [true, false, false, false]
+}
+
+test "a tooth that's both tied and beaten blames the circle" {
+  // Here c ties with d, 3 to 3, and loses to b by 2 to 4.
+  circle = [History([a, b, c]), History([b, c, a]), History([c, a, b])]
+  histories = circle + circle.map(history => History([d] + history.lost))
+  step = step_at(histories, [c, d, a, b], 0)
+  expect step.tied_with == [d] and step.agreement() == :circle
+  expect step.contest == Contest { rival: b, votes: Tally { first: 2, second: 4 } }
 }
