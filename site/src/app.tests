@@ -84,6 +84,14 @@ test "the grin and the tray mark the step that breaks a circle, and no other" {
     == ["1st top left front uncertain", "17 more no evidence uncertain"]
 }
 
+test "when all twenty teeth fall, the tray gives the last of them no score" {
+  tab = open_class([("Ada", Tooth.all), ("Bo", Tooth.all), ("Cy", Tooth.all[1..2])])
+  tab.click("Show all")
+  scores = tab.texts(css(".slot .summary"))
+  expect scores[..2] == ["2 to 1", "3 to 0"] and scores[2..19].all(score => score == "2 to 0")
+  expect tab.texts(css(".slot"))[19..] == ["20th bottom right back last one", "The end"]
+}
+
 test "at a hesitation, each child shows one vote, unless both teeth are in place" {
   set_time_limit(120s)
   tab = open_small_class()

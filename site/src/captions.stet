@@ -8,6 +8,10 @@ pub data Caption { heading: Text, detail: Text }
 pub fn caption(scene: Scene, class_size: Size, step_count: Size) -> Caption {
   match scene {
     :ready => opening(class_size, step_count)
+    :wobbling(_, step) if step.score is none => Caption {
+      heading: "Wobble, wobble…",
+      detail: "There's just one tooth left.",
+    }
     :wobbling(_, step) if step.contest is none => Caption {
       heading: "Wobble, wobble…",
       detail: "Of the teeth that are left, nobody lost another first.",
@@ -47,9 +51,13 @@ fn opening(class_size: Size, step_count: Size) -> Caption {
 }
 
 fn reason(step: Step, class_size: Size) -> Text {
+  losses = "{step.lost_by} of {class_size} lost this one"
+  if step.score is none {
+    return "{losses}, and it's the only tooth left." + earlier_ties(step)
+  }
+
   contest = step.contest
-    else return "{step.lost_by} of {class_size} lost this one, and nobody lost a later tooth before it."
-      + earlier_ties(step)
+    else return "{losses}, and nobody lost a later tooth before it." + earlier_ties(step)
 
   (rival, votes) = (contest.rival.label(), contest.votes)
   match step.agreement() {
@@ -81,9 +89,17 @@ fn leftovers(count: Int) -> Text {
 
 // How sure the class is of a step, in a word or two.
 pub fn summary(step: Step) -> Text {
+  claim if step.is_uncertain() {
+    result == "uncertain"
+  } else if step.score is some(votes) {
+    result == "{votes.first} to {votes.second}"
+  } else {
+    result == "last one"
+  }
+
   if step.is_uncertain() { return "uncertain" }
-  contest = step.contest else return "{step.lost_by} to 0"
-  "{contest.votes.first} to {contest.votes.second}"
+  votes = step.score else return "last one"
+  "{votes.first} to {votes.second}"
 }
 
 // No mouth has a 21st tooth.

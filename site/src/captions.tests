@@ -48,3 +48,20 @@ test "a step that nobody disputes still shows how few votes it rests on" {
   steps = steps_of([History([a, b]), History([a]), History()])
   expect steps.map(summary) == ["2 to 0", "1 to 0"]
 }
+
+test "the twentieth tooth has no score, since no tooth is left for it to beat" {
+  histories = List.filled(7, History(Tooth.all))
+  expect steps_of(histories).map(summary)[18..] == ["7 to 0", "last one"]
+  expect said(histories, 39).ends_with("/ There's just one tooth left.")
+  expect said(histories, 40).ends_with("/ 7 of 7 lost this one, and it's the only tooth left.")
+}
+
+test "the nineteenth tooth beats the one that nobody has lost" {
+  expect steps_of([History(Tooth.all[1..])]).map(summary)[18] == "1 to 0"
+}
+
+test "the twentieth tooth is still uncertain if it tied" {
+  histories = [History(Tooth.all[..19]), History(Tooth.all[..18] + Tooth.all[19..])]
+  expect steps_of(histories).map(summary)[17..] == ["2 to 0", "uncertain", "uncertain"]
+  expect said(histories, 40).ends_with("since it tied with the bottom right first molar.")
+}

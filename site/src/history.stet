@@ -23,7 +23,11 @@ pub fn History.new(teeth: [Tooth] = []) -> History {
   history
 }
 
-pub fn History.has_lost(self, tooth: Tooth) -> Bool { @lost.has(tooth) }
+pub fn History.has_lost(self, tooth: Tooth) -> Bool {
+  claim result == any gap in @lost { gap == tooth }
+
+  @lost.has(tooth)
+}
 
 // Makes a tooth the latest to be lost, or puts it back if it was lost already.
 pub fn History.toggle(edit self, tooth: Tooth) {

@@ -17,6 +17,8 @@ pub data Step {
   contest: Contest?,
   // Every tooth that this one is tied with, whether that falls before it or after.
   tied_with: List<Tooth>,
+  // This tooth's closest vote against one that's still in the grin. The twentieth has no such vote.
+  score: Tally?,
 }
 
 // The tooth at this place in the order ties with another, or goes ahead of one that beats it.
@@ -59,22 +61,68 @@ pub fn steps_of(histories: [History]) -> List<Step> {
     if step.contest is some(contest) { is_hardest(histories, step.tooth, teeth[at + 1..], contest) }
   }
 
+  // The score in the tray is the vote on a real pair, and is the contest's if there is one.
+  claim every step in result {
+    if step.contest is some(contest) { step.score == contest.votes }
+  }
+
+  claim every at, step in result { is_fair_score(histories, teeth, at, step.score) }
+  claim every step in result {
+    step.lost_by == histories.count(history => history.has_lost(step.tooth))
+  }
+
   order = shared_order(histories)
   List.filled_by(order.size, at => step_at(histories, order, at))
 }
 
 fn step_at(histories: [History], order: [Tooth], at: Size) -> Step {
   require at < order.size
+  proved require every later in 0..order.size {
+    every earlier in 0..later { order[earlier] != order[later] }
+  }
+
+  claim result.lost_by == histories.count(history => history.has_lost(order[at]))
+  claim is_fair_score(histories, order, at, result.score)
+  claim if result.contest is some(contest) { result.score == contest.votes }
   claim result.is_uncertain() == is_in_doubt(histories, order, at)
   claim (result.agreement() == :circle)
     == any rival in order[at + 1..] { beats(histories, rival, order[at]) }
 
   tooth = order[at]
+  contest = hardest_contest(histories, tooth, order[at + 1..])
+
+  // If nobody disagrees, the tooth wins each of its remaining pairs by the same score.
+  opponent = if contest is some(found) {
+    some(found.rival)
+  } else {
+    first_standing(order[..at + 1])
+  }
+
   Step {
     tooth,
     lost_by: histories.count(history => history.has_lost(tooth)),
-    contest: hardest_contest(histories, tooth, order[at + 1..]),
+    contest,
     tied_with: Tooth.all.filter(other => tally(histories, tooth, other).verdict() == :tied),
+    score: opponent.map(other => tally(histories, tooth, other)),
+  }
+}
+
+fn first_standing(fallen: [Tooth]) -> Tooth? {
+  claim (result is none) == every tooth: Tooth { fallen.has(tooth) }
+  claim if result is some(tooth) { not fallen.has(tooth) }
+
+  Tooth.all.first_where(tooth => not fallen.has(tooth))
+}
+
+// A score is the vote between the tooth at this place and one that's still in the grin. There's
+// no score only if the grin has no teeth left.
+spec fn is_fair_score(histories: [History], order: [Tooth], at: Int, score: Tally?) -> Bool {
+  require 0 <= at < order.size
+
+  fallen = order[..at + 1]
+  votes = score else return every tooth: Tooth { fallen.has(tooth) }
+  any other: Tooth {
+    not fallen.has(other) and votes == tally(histories, order[at], other)
   }
 }
 
