@@ -1,5 +1,7 @@
 import test_tabs { BrowserTab, css, wait }
-import ./helpers { open_circle_class, open_class, open_small_class }
+import ./helpers { muddled_class, open_circle_class, open_class, open_small_class }
+import ./history { History }
+import ./teeth { Tooth }
 
 with test_tabs
 
@@ -66,4 +68,34 @@ test "the table has the same votes, and can be searched for ties" {
   wait(1s)
   expect tab.texts(css("tbody td, tbody th"))
     == ["Top left front tooth", "Bottom left front tooth", "2", "2", "Uncertain: a tie"]
+}
+
+// This counts the children who lost `a` while `b` was in place, without the page's own code.
+fn votes_for(histories: [History], a: Tooth, b: Tooth) -> Int {
+  histories.count(history => history.lost.first_where(tooth => tooth == a or tooth == b) == a)
+}
+
+test "every square of the chart shows the votes on the two teeth that label it" {
+  set_time_limit(120s)
+  for seed in 0..5 {
+    histories = muddled_class(seed)
+    tab = open_class(List.filled_by(histories.size, at => ("Child {at}", histories[at].lost)))
+    labeled = tab.texts(css(".scroller .tooth"))
+      .filter_map(label => Tooth.all.first_where(tooth => tooth.short_label() == label))
+    expect labeled.sorted_by(tooth => Int(tooth)) == Tooth.all and tab.count(css(".cell")) == 190
+
+    var uncertain = 0
+    for column, a in labeled {
+      for row in column + 1..20 {
+        (for_a, for_b) =
+          (votes_for(histories, a, labeled[row]), votes_for(histories, labeled[row], a))
+        square = css(".cell[transform='translate({37 * column} {26 * row})']")
+        expect tab.texts(square) == [if for_a == for_b { "?" } else { "{for_a}–{for_b}" }]
+        if for_a == for_b { uncertain += 1 }
+      }
+    }
+
+    expect tab.is_visible("190 pairs of teeth, {uncertain} uncertain")
+    tab.close()
+  }
 }
