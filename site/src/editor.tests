@@ -43,6 +43,25 @@ test "a name that's refused is explained, and the teeth are kept" {
   expect names_shown(tab) == ["Ada", "Bo"] and tab.count(css(".portrait .crown")) == 39
 }
 
+test "extra spaces and invisible characters don't get a name past its checks" {
+  tab = open_tab("/")
+  add_child(tab, "Mary Ann", [])
+  fill_in(tab, "", [low_left])
+  for (name, advice) in [
+    ("Mary  Ann", "Someone has that"),
+    ("Ma\u{200B}ry Ann", "Someone has that"),
+    ("\u{200B}", "Type a name"),
+    ("la\u{200B}te", "just right"),
+  ] {
+    tab.type("First name or nickname", name)
+    tab.click("Save smile")
+    expect tab.has_text(css("#name-problem"), advice)
+  }
+
+  tab.reload()
+  expect names_shown(tab) == ["Mary Ann"]
+}
+
 test "changing a smile replaces it" {
   tab = open_tab("/")
   add_child(tab, "Ada", [low_left])

@@ -49,7 +49,7 @@ pub fn open_class(lists: List<(Text, List<Tooth>)>) -> BrowserTab {
   })
 
   tab = open_tab("/")
-  tab.store(:local, "whole-class-smiles", "\{\"class\":{json.encode(children)}}")
+  tab.store(:local, "whole-class-smiles", "\{\"stet_version\":2,\"class\":{json.encode(children)}}")
   tab
 }
 

@@ -4,6 +4,7 @@ import json { Json }
 import storage
 import ./classroom { Child, Classroom }
 import ./invented { invent_class }
+import ./old_saves { SavedV1 }
 import ./steps { steps_of }
 
 pub table Source | label: Str {
@@ -12,7 +13,12 @@ pub table Source | label: Str {
 }
 
 data Saved { class: Classroom }
-Saved is Json
+
+Saved is Json {
+  is_saved = true
+  version = 2
+  fn upgrade(take old: SavedV1) -> Saved { Saved { class: old.upgraded() } }
+}
 
 live store = storage.slot("whole-class-smiles", Saved { class: Classroom() })
 

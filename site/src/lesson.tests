@@ -65,3 +65,24 @@ test "the show starts over when the class changes under it" {
   wait(5s)
   expect names_shown(tab) != before and heading(tab) == "24 smiles, one giant grin"
 }
+
+test "a class that the first version saved keeps its smiles, under names that can be told apart" {
+  lost = `"history":{"lost":["bottom_left_front","top_left_front"]}`
+  saved_children = [
+    (3330359800, "Mary  Ann"),
+    (2788639468, "Mary Ann"),
+    (4196761589, "la\u{200B}te"),
+    (1236671816, "\u{200B}"),
+  ].map(((id, name)) => "\{\"id\":{id},\"name\":\{\"text\":\"{name}\"},{lost}}")
+
+  tab = open_tab("/")
+  tab.store(:local, "whole-class-smiles", "\{\"class\":[{saved_children.join(",")}]}")
+  tab.reload()
+  expect names_shown(tab) == ["Mary Ann", "Mary Ann 2", "Smile 2", "Smile 3"]
+  expect tab.count(css(".alert")) == 0 and tab.count(css(".portrait .crown")) == 4 * 18
+
+  add_child(tab, "Ada", [])
+  tab.reload()
+  expect names_shown(tab) == ["Ada", "Mary Ann", "Mary Ann 2", "Smile 2", "Smile 3"]
+  expect (tab.stored(:local, "whole-class-smiles") else "").starts_with(`{"stet_version":2,`)
+}

@@ -38,14 +38,26 @@ pub fn pairs_of(histories: [History], teeth: [Tooth]) -> List<Pair> {
 
   var pairs = List<Pair>()
   for column, a in teeth {
-    invariant every pair in pairs { is_in_its_square(histories, teeth, pair) and pair.column < column }
+    invariant every pair in pairs {
+      is_in_its_square(histories, teeth, pair) and pair.column < column
+    }
+
     invariant is_in_chart_order(pairs)
-    invariant every x in 0..column { every y in x + 1..teeth.size { has_square(pairs, x, y) } }
+    invariant every x in 0..column {
+      every y in x + 1..teeth.size { has_square(pairs, x, y) }
+    }
 
     for row in column + 1..teeth.size {
-      invariant every pair in pairs { is_in_its_square(histories, teeth, pair) and (pair.column < column or (pair.column == column and pair.row < row)) }
+      invariant every pair in pairs {
+        is_in_its_square(histories, teeth, pair)
+          and (pair.column < column or (pair.column == column and pair.row < row))
+      }
+
       invariant is_in_chart_order(pairs)
-      invariant every x in 0..column { every y in x + 1..teeth.size { has_square(pairs, x, y) } }
+      invariant every x in 0..column {
+        every y in x + 1..teeth.size { has_square(pairs, x, y) }
+      }
+
       invariant every y in column + 1..row { has_square(pairs, column, y) }
 
       b = teeth[row]
@@ -89,7 +101,9 @@ pub proof fn lists_each_pair_once(histories: [History], a: Tooth, b: Tooth) {
   spec pairs = pairs_of(histories, teeth)
   claim any pair in pairs { is_about(pair, a, b) }
   claim every i, one in pairs {
-    every j, other in pairs { if is_about(one, a, b) and is_about(other, a, b) { i == j } }
+    every j, other in pairs {
+      if is_about(one, a, b) and is_about(other, a, b) { i == j }
+    }
   }
 
   claim every pair in pairs { pair.a != pair.b }
@@ -107,7 +121,9 @@ pub table outcome(verdict: Verdict) -> Str {
   :no_evidence  => "Uncertain: no evidence"
 }
 
-claim every verdict: Verdict { outcome(verdict).starts_with("Uncertain") == verdict.is_uncertain }
+claim every verdict: Verdict {
+  outcome(verdict).starts_with("Uncertain") == verdict.is_uncertain
+}
 
 test "each of the 190 pairs is listed once" (lost: List<Tooth>) {
   history = History(lost)
