@@ -80,3 +80,9 @@ test "any name that's accepted loads again as it was" (text: Text, picks: List<u
     expect json.try_decode<Name>(json.encode(name)) == name
   }
 }
+
+test "each of the six judging words is refused" {
+  for word in ["Late", "Abnormal", "Delayed", "Behind", "Slow", "Weird"] {
+    expect Name("{word} Bo") fails NameProblem.judging
+  }
+}
