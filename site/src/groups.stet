@@ -49,7 +49,35 @@ fn story_of(history: History, depth: Size) -> List<Tooth> {
   history.lost[..min(depth, history.lost.size)]
 }
 
+// What a label means. Only the matching of histories looks at any other child.
+pub spec fn describes(label: Label, child: Child, class: [Child], grouping: Grouping) -> Bool {
+  lost = child.history.lost
+  is_mirrored = every tooth in lost { lost.has(tooth.twin()) }
+  left = lost.count(tooth => tooth.side == :left)
+  right = lost.count(tooth => tooth.side == :right)
+  match (grouping, label) {
+    (:everyone, :everyone) => true
+    (:gaps, :gaps(count)) => count == lost.size
+    (:symmetry, :mirror) => is_mirrored
+    (:symmetry, :more_on(:left)) => not is_mirrored and left > right
+    (:symmetry, :more_on(:right)) => not is_mirrored and right > left
+    (:symmetry, :criss_cross) => not is_mirrored and left == right
+    (:history(depth), :story(teeth)) =>
+      begins(child, depth, teeth) and class.count(other => begins(other, depth, teeth)) > 1
+    (:history(depth), :one_of_a_kind) =>
+      class.count(other => begins(other, depth, lost[..min(depth, lost.size)])) <= 1
+    else => false
+  }
+}
+
+// Whether these are the child's first `depth` teeth, or all their teeth if they've lost fewer.
+spec fn begins(child: Child, depth: Size, teeth: [Tooth]) -> Bool {
+  teeth == child.history.lost[..min(depth, child.history.lost.size)]
+}
+
 fn label_of(child: Child, class: [Child], grouping: Grouping) -> Label {
+  claim describes(result, child, class, grouping)
+
   match grouping {
     :everyone => :everyone
     :gaps => :gaps(child.history.lost.size)
@@ -87,6 +115,12 @@ pub fn groups_of(class: [Child], grouping: Grouping) -> List<Group> {
     every earlier in 0..later { result[earlier].label != result[later].label }
   }
 
+  // No group is empty, and its label is true of everyone in it.
+  claim every group in result {
+    not group.members.is_empty()
+      and every child in group.members { describes(group.label, child, class, grouping) }
+  }
+
   labels = distinct(class.map(child => label_of(child, class, grouping)).sorted_by(rank))
   labels.map(label => {
     Group { label, members: class.filter(child => label_of(child, class, grouping) == label) }
@@ -95,6 +129,7 @@ pub fn groups_of(class: [Child], grouping: Grouping) -> List<Group> {
 
 fn distinct(labels: [Label]) -> List<Label> {
   claim every label in labels { result.has(label) }
+  claim every label in result { labels.has(label) }
   claim every later in 0..result.size {
     every earlier in 0..later { result[earlier] != result[later] }
   }

@@ -15,8 +15,13 @@ pub History is Json
 pub fn History.new(teeth: [Tooth] = []) -> History {
   claim every tooth: Tooth { result.has_lost(tooth) == teeth.has(tooth) }
 
+  // Dragging a tooth rebuilds the history from a list, whose order has to be kept.
+  claim if teeth.all_distinct(tooth => tooth) { result.lost == teeth }
+
   var history = History { lost: [] }
-  for tooth in teeth {
+  for at, tooth in teeth {
+    invariant if teeth.all_distinct(it => it) { history.lost == teeth[..at] }
+
     if not history.has_lost(tooth) { history.lost.push(tooth) }
   }
 
