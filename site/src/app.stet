@@ -3,9 +3,13 @@ import widgets/toasts
 import ./editor { Editor }
 import ./evidence { Evidence }
 import ./gallery { Gallery }
+import ./lesson
 import ./masthead { Masthead }
 import ./stage { Stage }
 import ./tray { Tray }
+
+// Clearing the class can't be undone.
+claim before lesson.clear() { dialog.confirm returned true }
 
 view Page() {
   <main>
