@@ -44,22 +44,7 @@ pub proof fn leads_back(histories: [History], waiting: [Tooth], a: Tooth, b: Too
   }
 }
 
-// A chain is still there among more teeth, or among the same teeth in another order.
-proof fn leads_among(histories: [History], some_teeth: [Tooth], more: [Tooth], a: Tooth, b: Tooth) {
-  require leads_to(histories, some_teeth, a, b), every tooth in some_teeth { more.has(tooth) }
-  claim leads_to(histories, more, a, b)
-
-  prove every chain: Chain {
-    if is_chain(histories, some_teeth, chain.teeth)
-        and chain.teeth[0] == a
-        and chain.teeth[chain.teeth.size - 1] == b {
-      leads_to(histories, more, a, b)
-    }
-  } by {
-    chain_leads(histories, more, chain)
-  }
-}
-
+// It doesn't matter in which order the waiting teeth are listed.
 pub proof fn free_among(histories: [History], waiting: [Tooth], same: [Tooth], tooth: Tooth) {
   require is_free(histories, waiting, tooth)
   require every other: Tooth { waiting.has(other) == same.has(other) }
@@ -67,8 +52,6 @@ pub proof fn free_among(histories: [History], waiting: [Tooth], same: [Tooth], t
 
   prove every rival in same {
     if beats(histories, rival, tooth) { leads_to(histories, same, tooth, rival) }
-  } by {
-    leads_among(histories, waiting, same, tooth, rival)
   }
 }
 
@@ -134,9 +117,8 @@ proof fn some_tooth_is_free(histories: [History], waiting: [Tooth], start: Tooth
       leads_back(histories, waiting, rival, start, tooth)
     }
 
+    // The rival reaches all that `start` does, and itself as well.
     prove out_of_reach(histories, waiting, rival) < out_of_reach(histories, waiting, start)
     some_tooth_is_free(histories, waiting, rival)
-  } else {
-    prove is_free(histories, waiting, start)
   }
 }

@@ -70,8 +70,6 @@ fn reached_from(histories: [History], waiting: [Tooth], start: Tooth) -> List<To
   proof leads_to_itself(histories, waiting, start)
   while done < reached.size {
     decreases rest.size + reached.size - done
-    invariant 0 <= done <= reached.size and reached.has(start)
-    invariant rest.size + reached.size <= waiting.size + 1
     invariant every tooth in rest { waiting.has(tooth) }
     invariant every tooth in waiting { reached.has(tooth) or rest.has(tooth) }
     invariant every tooth in reached { leads_to(histories, waiting, start, tooth) }

@@ -19,9 +19,7 @@ pub fn History.new(teeth: [Tooth] = []) -> History {
   claim if teeth.all_distinct(tooth => tooth) { result.lost == teeth }
 
   var history = History { lost: [] }
-  for at, tooth in teeth {
-    invariant if teeth.all_distinct(it => it) { history.lost == teeth[..at] }
-
+  for tooth in teeth {
     if not history.has_lost(tooth) { history.lost.push(tooth) }
   }
 

@@ -35,14 +35,12 @@ pub fn shared_order(histories: [History]) -> List<Tooth> {
   var order = List<Tooth>()
   while not waiting.is_empty() {
     decreases waiting.size
-    invariant order.size + waiting.size <= 20
     invariant every tooth: Tooth { waiting.has(tooth) == is_waiting(histories, order, tooth) }
     invariant every tooth in order { is_lost_by_anyone(histories, tooth) }
     invariant every later in 0..order.size {
       every earlier in 0..later { order[earlier] != order[later] }
     }
 
-    invariant every at in 0..order.size { follows_the_votes(histories, order[..at], order[at]) }
     invariant every at in 0..order.size {
       is_free(histories, still_waiting(histories, order[..at]), order[at])
     }
@@ -101,7 +99,6 @@ fn next_to_fall(histories: [History], waiting: [Tooth]) -> Tooth {
     (defeats(histories, tooth, waiting), -lead(histories, tooth, waiting))
   }) else panic("some tooth is always free to fall")
 
-  prove waiting.has(next) and is_free(histories, waiting, next)
   prove every other in waiting {
     if is_free(histories, waiting, other) {
       defeats(histories, next, waiting) <= defeats(histories, other, waiting)

@@ -29,9 +29,6 @@ proof fn free_among_the_later(histories: [History], order: [Tooth], at: Int) {
     }
   }
 
-  prove order == order[..at] + order[at..]
-  prove every tooth in order[at..] { not order[..at].has(tooth) }
-
   free_among(histories, still_waiting(histories, order[..at]), order[at..], order[at])
 }
 

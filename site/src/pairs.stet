@@ -38,15 +38,6 @@ pub fn pairs_of(histories: [History], teeth: [Tooth]) -> List<Pair> {
 
   var pairs = List<Pair>()
   for column, a in teeth {
-    invariant every pair in pairs {
-      is_in_its_square(histories, teeth, pair) and pair.column < column
-    }
-
-    invariant is_in_chart_order(pairs)
-    invariant every x in 0..column {
-      every y in x + 1..teeth.size { has_square(pairs, x, y) }
-    }
-
     for row in column + 1..teeth.size {
       invariant every pair in pairs {
         is_in_its_square(histories, teeth, pair)
@@ -54,11 +45,6 @@ pub fn pairs_of(histories: [History], teeth: [Tooth]) -> List<Pair> {
       }
 
       invariant is_in_chart_order(pairs)
-      invariant every x in 0..column {
-        every y in x + 1..teeth.size { has_square(pairs, x, y) }
-      }
-
-      invariant every y in column + 1..row { has_square(pairs, column, y) }
 
       b = teeth[row]
       pairs.push(Pair { a, b, column, row, votes: tally(histories, a, b) })

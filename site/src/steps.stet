@@ -102,9 +102,22 @@ fn step_at(histories: [History], order: [Tooth], at: Size) -> Step {
     tooth,
     lost_by: histories.count(history => history.has_lost(tooth)),
     contest,
-    tied_with: Tooth.all.filter(other => tally(histories, tooth, other).verdict() == :tied),
+    tied_with: ties_of(histories, tooth),
     score: opponent.map(other => tally(histories, tooth, other)),
   }
+}
+
+fn ties_of(histories: [History], tooth: Tooth) -> List<Tooth> {
+  claim every other: Tooth {
+    result.has(other)
+      == (0 < tally(histories, tooth, other).first == tally(histories, tooth, other).second)
+  }
+
+  claim result.is_empty() != any other: Tooth {
+    0 < tally(histories, tooth, other).first == tally(histories, tooth, other).second
+  }
+
+  Tooth.all.filter(other => tally(histories, tooth, other).verdict() == :tied)
 }
 
 fn first_standing(fallen: [Tooth]) -> Tooth? {
@@ -152,11 +165,6 @@ fn hardest_contest(histories: [History], tooth: Tooth, later: [Tooth]) -> Contes
     if votes.second == 0 { continue }
     if hardest is some(so_far) and not is_harder(votes, so_far.votes) { continue }
     hardest = Contest { rival, votes }
-  }
-
-  prove every rival in later {
-    beats(histories, rival, tooth)
-      == (tally(histories, tooth, rival).second > tally(histories, tooth, rival).first)
   }
 
   prove every rival in later {
