@@ -43,19 +43,15 @@ pub fn free_to_fall(histories: [History], waiting: [Tooth]) -> List<Tooth> {
     if not waiting.is_empty() { some_tooth_is_free(histories, waiting, waiting[0]) }
   }
 
-  var free = List<Tooth>()
-  for at, tooth in waiting {
-    invariant every other: Tooth {
-      free.has(other) == (waiting[..at].has(other) and is_free(histories, waiting, other))
-    }
+  waiting.filter(tooth => may_fall(histories, waiting, tooth))
+}
 
-    reached = reached_from(histories, waiting, tooth)
-    if waiting.all(rival => reached.has(rival) or not beats(histories, rival, tooth)) {
-      free.push(tooth)
-    }
-  }
+pub fn may_fall(histories: [History], waiting: [Tooth], tooth: Tooth) -> Bool {
+  require waiting.has(tooth)
+  claim result == is_free(histories, waiting, tooth)
 
-  free
+  reached = reached_from(histories, waiting, tooth)
+  waiting.all(rival => reached.has(rival) or not beats(histories, rival, tooth))
 }
 
 fn reached_from(histories: [History], waiting: [Tooth], start: Tooth) -> List<Tooth> {

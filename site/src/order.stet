@@ -1,5 +1,5 @@
 // Combines the children's incomplete lists into one likely order.
-import ./circles { free_among, free_to_fall, is_free, leads_back, leads_to }
+import ./circles { free_among, free_to_fall, is_free, leads_back, leads_to, may_fall }
 import ./history { History }
 import ./teeth { Tooth }
 import ./votes { beats, remembers_before, tally }
@@ -92,12 +92,13 @@ fn next_to_fall(histories: [History], waiting: [Tooth]) -> Tooth {
 
   claim every other in waiting { not is_unanimous(histories, other, result) }
 
-  // An unbeaten tooth is free and has the fewest defeats, so then there's no need to find circles.
-  unbeaten = waiting.filter(tooth => defeats(histories, tooth, waiting) == 0)
-  candidates = if unbeaten.is_empty() { free_to_fall(histories, waiting) } else { unbeaten }
-  next = candidates.min_by(tooth => {
-    (defeats(histories, tooth, waiting), -lead(histories, tooth, waiting))
-  }) else panic("some tooth is always free to fall")
+  // The favorite is nearly always free, and it's slow to look for circles through every tooth.
+  favorite = strongest(histories, waiting, waiting)
+  next = if may_fall(histories, waiting, favorite) {
+    favorite
+  } else {
+    strongest(histories, waiting, free_to_fall(histories, waiting))
+  }
 
   prove every other in waiting {
     if is_free(histories, waiting, other) {
@@ -110,6 +111,18 @@ fn next_to_fall(histories: [History], waiting: [Tooth]) -> Tooth {
   }
 
   next
+}
+
+fn strongest(histories: [History], waiting: [Tooth], candidates: [Tooth]) -> Tooth {
+  require not candidates.is_empty(), waiting.size <= 20
+  claim candidates.has(result)
+  claim every other in candidates {
+    defeats(histories, result, waiting) <= defeats(histories, other, waiting)
+  }
+
+  candidates.min_by(tooth => {
+    (defeats(histories, tooth, waiting), -lead(histories, tooth, waiting))
+  }) else panic("there's a candidate")
 }
 
 fn defeats(histories: [History], tooth: Tooth, waiting: [Tooth]) -> Int {

@@ -37,10 +37,16 @@ pub fn tally(histories: [History], first: Tooth, second: Tooth) -> Tally {
   claim result.second == histories.count(history => remembers_before(history, second, first))
   claim result.first + result.second <= histories.size
 
-  Tally {
-    first: histories.count(history => vote(history, first, second) == :first),
-    second: histories.count(history => vote(history, first, second) == :second),
+  var counted = Tally { first: 0, second: 0 }
+  for history in histories {
+    match vote(history, first, second) {
+      :first => counted.first += 1
+      :second => counted.second += 1
+      :no_vote => {}
+    }
   }
+
+  counted
 }
 
 // Whatever a child remembers, they add at most one vote to a pair and take none away. They add
