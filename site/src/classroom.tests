@@ -22,3 +22,11 @@ test "a saved class that lists a child twice isn't loaded" {
   expect json.try_decode<Classroom>("[{ada},{bo}]") is not none
   expect json.try_decode<Classroom>("[{ada},{ada}]") is none
 }
+
+test "a saved class with one name under two ids isn't loaded" {
+  for look_alike in ["MARY ANN", "Mary  Ann", "Mary A\u{200B}nn"] {
+    again = json.encode(child(2, "Bo")).replace("Bo", look_alike)
+    expect json.try_decode<Classroom>("[{again}]") is not none
+    expect json.try_decode<Classroom>("[{json.encode(child(1, "Mary Ann"))},{again}]") is none
+  }
+}

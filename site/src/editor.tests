@@ -30,7 +30,10 @@ test "a name that's refused is explained, and the teeth are kept" {
   add_child(tab, "Ada", [])
   fill_in(tab, "", [low_left])
   for (name, advice) in [
-    (" ", "Type a name"), ("ADA", "Someone has that"), ("late Bo", "just right"),
+    (" ", "Type a name"),
+    ("ADA", "Someone has that"),
+    ("W".repeat(21), "too long"),
+    ("late Bo", "just right"),
   ] {
     tab.type("First name or nickname", name)
     tab.click("Save smile")

@@ -99,3 +99,36 @@ test "every square of the chart shows the votes on the two teeth that label it" 
     tab.close()
   }
 }
+
+test "choosing tooth A as tooth B swaps the two" {
+  tab = open_small_class()
+  tab.type("Tooth B", "Bottom right front tooth")
+  expect tab.value("Tooth A") == "top_left_front" and ballot(tab)[0] == "B first"
+}
+
+test "the table's pages have each pair once, with its own votes and result" {
+  set_time_limit(120s)
+  histories = muddled_class(3)
+  tab = open_class(List.filled_by(histories.size, at => ("Child {at}", histories[at].lost)))
+  tab.click("Table")
+  var cells = tab.texts(css("tbody td, tbody th"))
+  for _ in 1..19 {
+    tab.click("Next page")
+    cells.extend(tab.texts(css("tbody td, tbody th")))
+  }
+
+  var listed = Set<(Int, Int)>(), results = Set<Text>()
+  for row in cells.chunks(5) {
+    a = Tooth.all.first_where(tooth => tooth.title() == row[0]) else panic("A is a tooth")
+    b = Tooth.all.first_where(tooth => tooth.title() == row[1]) else panic("B is a tooth")
+    (for_a, for_b) = (votes_for(histories, a, b), votes_for(histories, b, a))
+    expect a != b and row[2] == "{for_a}" and row[3] == "{for_b}"
+    expect (row[4] == "A first") == (for_a > for_b) and (row[4] == "B first") == (for_b > for_a)
+    expect (row[4] == "Uncertain: a tie") == (for_a == for_b and for_a > 0)
+    expect (row[4] == "Uncertain: no evidence") == (for_a + for_b == 0)
+    listed.add((min(Int(a), Int(b)), max(Int(a), Int(b))))
+    results.add(row[4])
+  }
+
+  expect cells.size == 5 * 190 and listed.size == 190 and results.size == 4
+}
