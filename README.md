@@ -18,24 +18,52 @@ It's written in Stet, whose pages are experimental. It has only been tried in Ch
 
 Mouths are drawn as they look in a mirror. A gap is any baby tooth that's been lost, even if a new one has grown there.
 
+A name's extra spaces and invisible characters are dropped, apart from the joiners that some scripts and emoji need. Two names count as the same if they differ only in those, in capitals, or in wide or fancy forms of a letter. If the first version of this page saved a name that's now refused, the smile is kept under a numbered name, such as "Mary Ann 2" or "Smile 2". A teacher should remove one of them if both are the same child. That version can't read a class that this one has saved.
+
 ## How the order is found
 
 For each pair of teeth, a child votes for the one that they lost first, and a lost tooth comes before one that's still in place. Of the teeth that are left, the one that loses the fewest pairs falls next, though a tooth always waits for one that beats it unless the two are on a circle of votes. If several are level, it's the one with the largest lead in votes, and then the first in reading order. Teeth that nobody has lost never fall.
 
+The tray scores each tooth by its closest vote against one that's still in the grin. A twentieth tooth has no such vote, and is called the "last one".
+
 ## The rules, and how they're kept
 
-These are proved, for every class:
+### Proved, for every class
 
-- **One vote each.** A child adds at most one vote to any pair, for the tooth that they remember losing first. A class never holds two smiles with the same name. (That it ignores capitals in comparing them is only tested.) Nothing can stop a child from entering under two names.
+- **One vote each.** A child adds at most one vote to any pair, for the tooth that they remember losing first. A class never holds two smiles whose names count as the same. Which names those are is only tested, and nothing can stop a child from entering under two names.
 - **Two teeth still in place give no evidence.**
-- **A pair counts as uncertain** just when its votes are tied or there are none. A tooth that's in a tie has its step of the show marked uncertain, however far apart the two fall.
-- **The order follows the votes.** It has each tooth that anyone has lost, once, and no others. A tooth only falls ahead of one that beats it when a circle of votes runs through them both, and no tooth that's left is unbeaten. Even then, it never goes against a pair on which all the voters agree.
-- **A step counts as disputed** just when some child lost one of the later teeth first.
-- **Regrouping** puts each child in exactly one group, and a smile counts as symmetric just when every gap's twin is a gap too.
+- **A pair counts as uncertain** just when its votes are tied or there are none, and just then its result begins with "Uncertain".
+- **The list behind the chart and the table** has each pair of teeth once, with that pair's own votes, in the square that those two teeth label.
+- **The order follows the votes.** It has each tooth that anyone has lost, once, and no others. A tooth only falls ahead of one that beats it when no waiting tooth is unbeaten, and a circle of votes among the waiting teeth runs through them both. Even then, it never goes against a pair on which all the voters agree. Finding the order always ends, and never panics.
+- **A step counts as disputed** just when some child lost one of the later teeth first. Its rival is a later tooth with the largest share of the votes against it.
+- **A step is marked uncertain** just when its tooth ties with another, however far apart they fall, or breaks a circle by going ahead of one that beats it. A circle is blamed only in that second case.
+- **Each gap in the grin** has its tooth's place in the order, and that step's mark.
+- **Each score in the tray** is the vote between that tooth and one that's still in the grin, which is its rival if it has one. An uncertain step says so instead. Any other step lacks a score only if no tooth is left.
+- **Regrouping** puts each child in exactly one group, and no group is empty. A group's kind is true of everyone in it: the number of gaps, the side with more, the teeth that they share, or that nobody shares them. A smile counts as symmetric just when every gap's twin is a gap too.
+- **Clearing the class** happens only after a yes in a dialog. This proof relies on Stet's experimental model of a page.
 
-**No smile is labeled late or abnormal.** This is mostly kept by design, and tested. The page never asks for an age, or scores a smile against the shared order. Its labels come from one short list, in groups.stet. A name is checked whenever it's typed or loaded, and refused if it has a word such as "late" or "abnormal". That check knows only six English words.
+Apart from the last, these proofs are about the values that the views are given, and say nothing of a call that panics. Passing the class to those functions, and drawing their answers, are only tested.
 
-These are only tested: which tooth wins among equals, which rival wobbles, how long the grin hesitates, the other groups' labels, saving, and all that the page draws and says, including its marks for uncertain pairs. The order is compared with a plain model, and page tests read the figures back from a class that was worked by hand. The animations were only looked at.
+### Checked by the compiler
+
+**The smiles are sent nowhere.** package.stet lets no code make a request, load an address or link to one. That doesn't cover the style sheets.
+
+### Checked at run time
+
+**A name is checked whenever it's typed or loaded.** It's refused if it looks blank, is too long, or reads as having a word such as "late" or "abnormal". It's proved that no name gets around the check, and what the check catches is only tested. It knows six English words. It doesn't see through digits, accents, spaced-out letters, or look-alike letters from another alphabet, so those can also make one name into two.
+
+### Only tested
+
+**No smile is labeled late or abnormal.** The page never asks for an age, or scores a smile against the shared order, and its labels come from one short list in groups.stet. site/wording.tests looks for fifteen unkind words in the code and styles, in the captions of a hundred classes, and on the screen for the invented class, a circle of votes and every kind of group. It can't notice a judgment that's made in other words.
+
+These are only tested too:
+
+- Which tooth falls next when the rules above allow several. The order is compared with a plain model, including in classes that are full of circles.
+- Which rival wobbles among equals, and how long the grin hesitates.
+- Saving, and the upgrade of a class that the first version saved.
+- The wording of captions and groups' labels, and all that the page draws. Page tests read the figures back from classes that were worked by hand, and compare every square of the chart and every row of the table with a count of their own.
+
+The animations were only looked at.
 
 ## The code
 
@@ -44,7 +72,8 @@ It's in site/src, where a view's styles are in the .css file of the same name.
 | | |
 |-|-|
 | The rules | teeth, history, names, classroom, votes, circles, order, steps, pairs, groups, show |
-| Other plain functions | captions, shapes, invented |
+| Their longer proofs | circle_proofs, order_proofs |
+| Other plain functions | captions, shapes, invented, old_saves |
 | The state | lesson, player |
 | The views | app, masthead, stage, grin, tug, tray, gallery, glide, mouth, editor, picker, evidence, chart, pair_table, ballot |
 
