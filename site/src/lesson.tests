@@ -1,5 +1,7 @@
-import test_tabs { css, open_tab, wait }
-import ./helpers { add_child, heading, high_left, low_left, names_shown, open_small_class }
+import test_tabs { BrowserTab, css, open_tab, role, wait }
+import ./helpers {
+  add_child, heading, high_left, low_left, names_shown, open_class, open_small_class,
+}
 
 with test_tabs
 
@@ -85,4 +87,64 @@ test "a class that the first version saved keeps its smiles, under names that ca
   tab.reload()
   expect names_shown(tab) == ["Ada", "Mary Ann", "Mary Ann 2", "Smile 2", "Smile 3"]
   expect (tab.stored(:local, "whole-class-smiles") else "").starts_with(`{"stet_version":2,`)
+}
+
+// Two tabs show a class in which Ada has one gap.
+fn open_twice() -> (BrowserTab, BrowserTab) { (open_class([("Ada", [low_left])]), open_tab("/")) }
+
+fn give_ada_another_gap(tab: BrowserTab) {
+  tab.click("Ada's smile")
+  tab.click("Top left front tooth")
+  tab.click("Save smile")
+}
+
+fn gaps_shown(tab: BrowserTab) -> Int {
+  20 * names_shown(tab).size - tab.count(css(".portrait .crown"))
+}
+
+test "a form that was left open doesn't save over another tab's change" {
+  (tab, other) = open_twice()
+  tab.click("Ada's smile")
+  give_ada_another_gap(other)
+  tab.type("First name or nickname", "Ada B")
+  tab.click("Save smile")
+  expect names_shown(other) == ["Ada"] and gaps_shown(other) == 2
+  expect tab.has_text(role(:alert), "changed in another tab")
+
+  tab.click("Cancel")
+  tab.click("Leave")
+  tab.click("Ada's smile")
+  tab.type("First name or nickname", "Ada B")
+  tab.click("Save smile")
+  expect names_shown(other) == ["Ada B"] and gaps_shown(other) == 2
+}
+
+test "a form that was left open doesn't remove another tab's change, which Undo couldn't restore" {
+  (tab, other) = open_twice()
+  tab.click("Ada's smile")
+  give_ada_another_gap(other)
+  tab.click("Remove")
+  expect gaps_shown(other) == 2
+  expect tab.has_text(role(:alert), "changed in another tab") and not tab.is_visible("Undo")
+}
+
+test "Undo doesn't replace a smile that another tab has saved since" {
+  (tab, other) = open_twice()
+  other.click("Ada's smile")
+  tab.click("Ada's smile")
+  tab.click("Remove")
+  other.click("Top left front tooth")
+  other.click("Save smile")
+  tab.click("Undo")
+  expect gaps_shown(other) == 2
+  expect tab.is_visible("Ada's smile is already back, from another tab.")
+}
+
+test "clearing the class erases just the smiles that its question counted" {
+  (tab, other) = open_twice()
+  tab.click("Clear class")
+  add_child(other, "Bo", [low_left])
+  expect tab.is_visible("This erases 1 smile, and can't be undone.")
+  tab.click("Erase")
+  expect names_shown(other) == ["Bo"]
 }
