@@ -9,7 +9,10 @@ import ./stage { Stage }
 import ./tray { Tray }
 
 // Clearing the class can't be undone.
-claim before lesson.clear() { dialog.confirm returned true }
+claim before lesson.clear(_) { dialog.confirm returned true }
+
+// Any other way of saving could get around that question, or around the claims on a Classroom.
+claim never uses Storage.set except [lesson.save, lesson.remove, lesson.clear]
 
 view Page() {
   <main>

@@ -14,8 +14,16 @@ pub type Classroom { pub readonly children: List<Child> }
 
 pub fn Classroom.new() -> Classroom { Classroom { children: [] } }
 
-// Adds a child, or replaces the one who has the same id.
-pub fn Classroom.put(edit self, child: Child) {
+// Another tab may change the class at any time. So each change says which smiles the person was
+// looking at, and any other smile, or any newer version of those, has to outlast it.
+spec fn loses_only(seen: [Child], before: [Child], after: [Child]) -> Bool {
+  every child in before { seen.has(child) or after.has(child) }
+}
+
+// Adds a child, or replaces the smile that they were `seen` to have.
+pub fn Classroom.put(edit self, child: Child, seen: Child? = none) {
+  claim loses_only(if seen is some(smile) { [smile] } else { [] }, old @children, @children)
+
   spec is_taken = any other in old @children {
     other.id != child.id and other.name.key() == child.name.key()
   }
@@ -31,14 +39,22 @@ pub fn Classroom.put(edit self, child: Child) {
     fail NameProblem.taken
   }
 
-  @remove(child.id)
+  @children.retain(other => other.id != child.id)
   @children.push(child)
 }
 
-pub fn Classroom.remove(edit self, id: u32) {
-  claim @children == (old @children).filter(child => child.id != id)
+pub fn Classroom.remove(edit self, seen: Child) {
+  claim loses_only([seen], old @children, @children)
+  claim @children == (old @children).filter(child => child.id != seen.id)
 
-  @children.retain(child => child.id != id)
+  @children.retain(child => child.id != seen.id)
+}
+
+pub fn Classroom.clear(edit self, seen: [Child]) {
+  claim loses_only(seen, old @children, @children)
+  claim every child in @children { (old @children).has(child) and not seen.has(child) }
+
+  @children.clear()
 }
 
 // The alphabet says nothing about anyone's teeth, so it's the order that smiles are shown in.

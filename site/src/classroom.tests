@@ -4,7 +4,7 @@ test "saving a child again replaces their smile" {
   var class = Classroom()
   class.put(child(1, "Zed"))
   class.put(child(2, "ada"))
-  class.put(Child { ..child(1, "Zed"), history: History([:top_left_front]) })
+  class.put(Child { ..child(1, "Zed"), history: History([:top_left_front]) }, seen: child(1, "Zed"))
   expect class.by_name().map(it => (it.id, it.history.lost.size)) == [(2, 0), (1, 1)]
 }
 
@@ -12,7 +12,7 @@ test "a name can only be used once" {
   var class = Classroom()
   class.put(child(1, "Ada"))
   expect class.put(child(2, " ADA")) fails NameProblem.taken
-  class.remove(1)
+  class.remove(child(1, "Ada"))
   class.put(child(2, "ADA"))
   expect class.children == [child(2, "ADA")]
 }

@@ -32,9 +32,9 @@ action remove_smile(child: Child) {
   overlap if running
 
   @visit = none
-  lesson.remove(child.id)
+  lesson.remove(child)
   if await toasts.show_with_button("Removed {child.name.text}'s smile.", "Undo") {
-    lesson.save(:ours, child) catch _ {
+    lesson.save(:ours, child, none) catch _ {
       toasts.show("There's another {child.name.text} in the class now.", kind: :error)
     }
   }
@@ -61,11 +61,11 @@ view SmileForm(visit: Visit, on.close) {
     @name != (visit.before?.name.text else "") or @history != (visit.before?.history else History())
 
   fn save() {
-    lesson.save(visit.source, Child {
-      id: visit.id,
-      name: Name(@name),
-      history: @history,
-    }) catch found {
+    lesson.save(
+      visit.source,
+      Child { id: visit.id, name: Name(@name), history: @history },
+      visit.before,
+    ) catch found {
       @problem = found
       Window.focus("name")
       return

@@ -45,21 +45,21 @@ pub fn choose(source: Source) { @chosen = source }
 pub fn invent_another() { @invented_class = invent_class(Random.below(1_000_000_000)) }
 
 // Shows the class that the child was saved in. It fails if another child there has their name.
-pub fn save(source: Source, child: Child) {
+pub fn save(source: Source, child: Child, seen: Child?) {
   match source {
-    :invented => @invented_class.put(child)
-    :ours => @store.change(saved => saved.class.put(child))
+    :invented => @invented_class.put(child, seen: seen)
+    :ours => @store.change(saved => saved.class.put(child, seen: seen))
   }
 
   @chosen = source
 }
 
-pub fn remove(id: u32) {
-  @store.change(saved => saved.class.remove(id))
+pub fn remove(seen: Child) {
+  @store.change(saved => saved.class.remove(seen))
   @chosen = :ours
 }
 
-pub fn clear() {
-  @store.set(Saved { class: Classroom() })
+pub fn clear(seen: [Child]) {
+  @store.change(saved => saved.class.clear(seen))
   @chosen = :ours
 }

@@ -7,14 +7,15 @@ import ./lesson { Source }
 action clear_class() {
   skip if running
 
+  seen = copy lesson.children
   is_sure = await dialog.confirm(
     "Clear the whole class?",
-    detail: "This erases {lesson.children.size.with_noun("smile", "smiles")}, and can't be undone.",
+    detail: "This erases {seen.size.with_noun("smile", "smiles")}, and can't be undone.",
     accept: "Erase",
     is_destructive: true,
   )
 
-  if is_sure { lesson.clear() }
+  if is_sure { lesson.clear(seen) }
 }
 
 pub view Masthead() {
