@@ -20,20 +20,25 @@ spec fn loses_only(seen: [Child], before: [Child], after: [Child]) -> Bool {
   every child in before { seen.has(child) or after.has(child) }
 }
 
+// The class has a different version of this child's smile from the one that was seen.
+pub data ChangedElsewhere {}
+
 // Adds a child, or replaces the smile that they were `seen` to have.
 pub fn Classroom.put(edit self, child: Child, seen: Child? = none) {
   claim loses_only(if seen is some(smile) { [smile] } else { [] }, old @children, @children)
 
+  spec is_changed = any other in old @children { other.id == child.id and seen != other }
   spec is_taken = any other in old @children {
     other.id != child.id and other.name.key() == child.name.key()
   }
 
-  claim fails == is_taken
+  claim fails == (is_changed or is_taken)
   claim if fails { identical(self, old self) }
   claim if succeeds {
     @children == (old @children).filter(other => other.id != child.id) + [child]
   }
 
+  if @children.any(other => other.id == child.id and seen != other) { fail ChangedElsewhere {} }
   key = child.name.key()
   if @children.any(other => other.id != child.id and other.name.key() == key) {
     fail NameProblem.taken
@@ -45,8 +50,13 @@ pub fn Classroom.put(edit self, child: Child, seen: Child? = none) {
 
 pub fn Classroom.remove(edit self, seen: Child) {
   claim loses_only([seen], old @children, @children)
-  claim @children == (old @children).filter(child => child.id != seen.id)
+  claim fails == any child in old @children { child.id == seen.id and child != seen }
+  claim if fails { identical(self, old self) }
+  claim if succeeds {
+    @children == (old @children).filter(child => child.id != seen.id)
+  }
 
+  if @children.any(child => child.id == seen.id and child != seen) { fail ChangedElsewhere {} }
   @children.retain(child => child.id != seen.id)
 }
 
@@ -54,7 +64,7 @@ pub fn Classroom.clear(edit self, seen: [Child]) {
   claim loses_only(seen, old @children, @children)
   claim every child in @children { (old @children).has(child) and not seen.has(child) }
 
-  @children.clear()
+  @children.retain(child => not seen.has(child))
 }
 
 // The alphabet says nothing about anyone's teeth, so it's the order that smiles are shown in.
@@ -74,6 +84,6 @@ pub Classroom is StandIn {
       class.put(child) catch _ { return none }
     }
 
-    if class.children.size == children.size { class } else { none }
+    class
   }
 }

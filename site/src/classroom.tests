@@ -30,3 +30,20 @@ test "a saved class with one name under two ids isn't loaded" {
     expect json.try_decode<Classroom>("[{json.encode(child(1, "Mary Ann"))},{again}]") is none
   }
 }
+
+test "a smile that has changed since it was seen isn't replaced, removed or cleared" {
+  (seen, newer) =
+    (child(1, "Ada"), Child { ..child(1, "Ada"), history: History([:top_left_front]) })
+  var class = Classroom()
+  class.put(newer)
+  class.put(child(2, "Bo"))
+  expect class.put(child(1, "Ada B"), seen: seen) fails ChangedElsewhere {}
+  expect class.put(seen) fails ChangedElsewhere {}
+  expect class.remove(seen) fails ChangedElsewhere {}
+  class.clear([seen, child(2, "Bo")])
+  expect class.children == [newer]
+}
+
+test "a saved class with two names under one id isn't loaded" {
+  expect json.try_decode<Classroom>(json.encode([child(1, "Ada"), child(1, "Bo")])) is none
+}

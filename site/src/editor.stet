@@ -1,7 +1,7 @@
 // The dialog in which a child adds their smile, or changes it.
 import widgets/dialog
 import widgets/toasts
-import ./classroom { Child }
+import ./classroom { ChangedElsewhere, Child }
 import ./history { History }
 import ./lesson { Source }
 import ./names { Name, NameProblem, max_letters }
@@ -28,14 +28,16 @@ fn open(take new_visit: Visit) {
   @visit = new_visit
 }
 
-action remove_smile(child: Child) {
+action offer_undo(removed: Child) {
   overlap if running
 
-  @visit = none
-  lesson.remove(child)
-  if await toasts.show_with_button("Removed {child.name.text}'s smile.", "Undo") {
-    lesson.save(:ours, child, none) catch _ {
-      toasts.show("There's another {child.name.text} in the class now.", kind: :error)
+  name = removed.name.text
+  if await toasts.show_with_button("Removed {name}'s smile.", "Undo") {
+    lesson.save(:ours, removed, none) catch problem {
+      match problem {
+        NameProblem(_) => toasts.show("There's another {name} in the class now.", kind: :error)
+        ChangedElsewhere(_) => toasts.show("{name}'s smile is already back, from another tab.")
+      }
     }
   }
 }
@@ -49,7 +51,7 @@ pub view Editor() {
 view SmileForm(visit: Visit, on.close) {
   var name: Text = visit.before?.name.text else ""
   var history = visit.before?.history else History()
-  var problem: NameProblem? = none
+  var problem: Problem? = none
 
   live title = if visit.before is some(child) {
     "{child.name.text}'s smile"
@@ -60,17 +62,29 @@ view SmileForm(visit: Visit, on.close) {
   live has_changed =
     @name != (visit.before?.name.text else "") or @history != (visit.before?.history else History())
 
+  fn refuse(found: Problem) {
+    @problem = found
+    Window.focus("name")
+  }
+
   fn save() {
-    lesson.save(
-      visit.source,
-      Child { id: visit.id, name: Name(@name), history: @history },
-      visit.before,
-    ) catch found {
-      @problem = found
-      Window.focus("name")
+    checked = Name(@name) catch found { return refuse(:name(found)) }
+    child = Child { id: visit.id, name: checked, history: @history }
+    lesson.save(visit.source, child, visit.before) catch failure {
+      match failure {
+        NameProblem(found) => refuse(:name(found))
+        ChangedElsewhere(_) => refuse(:changed_elsewhere)
+      }
+
       return
     }
 
+    on.close()
+  }
+
+  fn remove(child: Child) {
+    lesson.remove(child) catch _ { return refuse(:changed_elsewhere) }
+    offer_undo(child)
     on.close()
   }
 
@@ -95,7 +109,7 @@ view SmileForm(visit: Visit, on.close) {
           <input
             id="name"
             autocomplete="off"
-            aria-invalid={@problem is not none}
+            aria-invalid={@problem is some(:name(_))}
             aria-describedby="name-problem"
             value={edit @name}
             on.input={@problem = none}
@@ -115,7 +129,7 @@ view SmileForm(visit: Visit, on.close) {
         if visit.source == :invented {
           <p class="aside muted">"This child is invented, so changes are gone after a reload."</p>
         } else if visit.before is some(child) {
-          <button type="button" class="aside ghost danger" on.click={remove_smile(child)}>
+          <button type="button" class="aside ghost danger" on.click={remove(child)}>
             "Remove"
           </button>
         }
@@ -126,12 +140,15 @@ view SmileForm(visit: Visit, on.close) {
   </dialog.AlertDialog>
 }
 
-fn explain(problem: NameProblem) -> Text {
+type Problem = name(NameProblem) | changed_elsewhere
+
+fn explain(problem: Problem) -> Text {
   match problem {
-    :blank => "Type a name, so that you can find your smile again."
-    :too_long => "That's too long to fit. Try {max_letters} letters or fewer."
-    :judging => "Every smile is just right. Try a first name or a friendly nickname."
-    :taken =>
+    :name(:blank) => "Type a name, so that you can find your smile again."
+    :name(:too_long) => "That's too long to fit. Try {max_letters} letters or fewer."
+    :name(:judging) => "Every smile is just right. Try a first name or a friendly nickname."
+    :name(:taken) =>
       "Someone has that name. If it's you, cancel and click your smile. If not, add an initial."
+    :changed_elsewhere => "This smile has been changed in another tab. Cancel, and open it again."
   }
 }
