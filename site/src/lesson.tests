@@ -1,4 +1,4 @@
-import test_tabs { BrowserTab, css, open_tab, role, wait }
+import test_tabs { BrowserTab, TabStorageArea, css, open_tab, role, wait }
 import ./helpers {
   add_child, heading, high_left, low_left, names_shown, open_class, open_small_class,
 }
@@ -147,4 +147,20 @@ test "clearing the class erases just the smiles that its question counted" {
   expect tab.is_visible("This erases 1 smile, and can't be undone.")
   tab.click("Erase")
   expect names_shown(other) == ["Bo"]
+}
+
+fn is_kept_anywhere(tab: BrowserTab, name: Str) -> Bool {
+  [TabStorageArea.local, :session, :device, :tab, :unsent].any(area => {
+    tab.stored_keys(area).any(key => (tab.stored(area, key) else "").contains(name))
+  })
+}
+
+test "clearing a class whose names were tidied as it loaded leaves no copy in the browser" {
+  tab = open_tab("/")
+  mary = `{"id":1,"name":{"text":"Mary  Ann"},"history":{"lost":["top_left_front"]}}`
+  tab.store(:local, "whole-class-smiles", "\{\"class\":[{mary}]}")
+  expect is_kept_anywhere(tab, "Mary")
+  tab.click("Clear class")
+  tab.click("Erase")
+  expect not is_kept_anywhere(tab, "Mary")
 }
