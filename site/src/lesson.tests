@@ -164,3 +164,39 @@ test "clearing a class whose names were tidied as it loaded leaves no copy in th
   tab.click("Erase")
   expect not is_kept_anywhere(tab, "Mary")
 }
+
+// The ways that the browser can come to hold Mary Ann's smile.
+type Origin = this_version | first_version | untidy_name | later_version | unreadable
+
+fn open_with_mary(origin: Origin) -> BrowserTab {
+  mary = `"id":1,"name":{"text":"Mary Ann"},"history":{"lost":["top_left_front"]}`
+  tab = open_tab("/")
+  tab.store(:local, "whole-class-smiles", match origin {
+    :this_version => "\{\"stet_version\":2,\"class\":[\{{mary}}]}"
+    :first_version => "\{\"class\":[\{{mary}}]}"
+    :untidy_name => "\{\"class\":[\{{mary.replace("Mary Ann", "Mary  Ann")}}]}"
+    :later_version => "\{\"stet_version\":2,\"class\":[\{{mary},\"hat\":true}]}"
+    :unreadable => "\{\"stet_version\":2,\"class\":[\{{mary}},\{}]}"
+  })
+
+  tab
+}
+
+test "no name is left in the browser after clearing, however it was saved" {
+  tab = open_with_mary(each(Origin.all))
+  add_child(tab, "Ada", [low_left])
+  expect is_kept_anywhere(tab, "Mary") and is_kept_anywhere(tab, "Ada")
+  tab.click("Clear class")
+  tab.click("Erase")
+  expect not is_kept_anywhere(tab, "Mary") and not is_kept_anywhere(tab, "Ada")
+}
+
+test "no copy of a removed smile is left in the browser, however it was saved" {
+  // An unreadable class shows no smile to remove.
+  tab = open_with_mary(each(Origin.all.filter(origin => origin != :unreadable)))
+  tab.click("Mary Ann's smile")
+  tab.click("Remove")
+  expect not is_kept_anywhere(tab, "Mary")
+  tab.click("Undo")
+  expect is_kept_anywhere(tab, "Mary")
+}
