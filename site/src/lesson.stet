@@ -20,7 +20,15 @@ Saved is Json {
   fn upgrade(take old: SavedV1) -> Saved { Saved { class: old.upgraded() } }
 }
 
-live store = storage.slot("whole-class-smiles", Saved { class: Classroom() })
+const store_key = "whole-class-smiles"
+
+live store = storage.slot(store_key, Saved { class: Classroom() })
+
+// When a slot saves over a text that it read only in part, or couldn't read at all, it keeps a
+// spare copy of that text. Those have children's names in them too.
+type SpareCopy = replaced | unread
+
+fn erase(spare: SpareCopy) { _ = Storage.set(:local, "{store_key}.{spare.name}", none) }
 
 // This seed's class has a split vote, a tie and some agreement, so the first show has them all.
 var invented_class = invent_class(12)
@@ -57,10 +65,12 @@ pub fn save(source: Source, child: Child, seen: Child?) {
 
 pub fn remove(seen: Child) {
   @store.change(saved => saved.class.remove(seen))
+  erase(:replaced)
   @chosen = :ours
 }
 
 pub fn clear(seen: [Child]) {
   @store.change(saved => saved.class.clear(seen))
+  for spare in SpareCopy.all { erase(spare) }
   @chosen = :ours
 }
