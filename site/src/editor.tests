@@ -143,3 +143,10 @@ test "the show waits while a smile is open" {
   tab.click("Cancel")
   expect tab.count(css(".gone")) == 0 and tab.is_visible("Play")
 }
+
+test "the browser asks before a reload throws away a half-filled form" {
+  tab = open_tab("/")
+  fill_in(tab, "Ada", [low_left, high_left])
+  tab.reload()
+  expect tab.browser_messages() == ["Leave site?"]
+}
