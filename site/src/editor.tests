@@ -1,5 +1,5 @@
-import test_tabs { css, open_tab, wait }
-import ./helpers { add_child, fill_in, high_left, low_left, low_right, names_shown }
+import test_tabs { BrowserTab, css, open_tab, wait }
+import ./helpers { add_child, fill_in, high_left, low_left, low_right, names_shown, open_class }
 
 with test_tabs
 
@@ -149,4 +149,27 @@ test "the browser asks before a reload throws away a half-filled form" {
   fill_in(tab, "Ada", [low_left, high_left])
   tab.reload()
   expect tab.browser_messages() == ["Leave site?"]
+}
+
+// The names and the number of teeth in place, from the form if that's open.
+fn work_shown(tab: BrowserTab) -> (List<Text>, Int) {
+  if tab.count(css(".editor")) == 0 {
+    return (names_shown(tab), tab.count(css(".portrait .crown")))
+  }
+
+  ([tab.value("First name or nickname")], 20 - tab.count(css(".entry")))
+}
+
+test "the browser asks before a reload just when that would lose something" {
+  tab = open_class([("Ada", [low_left])])
+  tab.set_storage_full(each(false, true))
+  tab.click("Ada's smile")
+  tab.type("First name or nickname", each("Ada", "Ada B"))
+  if each(false, true) { tab.click("Top left front tooth") }
+  if each(false, true) { tab.click(each("Save smile", "Remove")) }
+
+  before = work_shown(tab)
+  tab.reload()
+  tab.click("Our class")
+  expect (tab.browser_messages() == ["Leave site?"]) == (work_shown(tab) != before)
 }
