@@ -1,4 +1,5 @@
 // The dialog in which a child adds their smile, or changes it.
+import router
 import widgets/dialog
 import widgets/toasts
 import ./classroom { ChangedElsewhere, Child }
@@ -61,6 +62,12 @@ view SmileForm(visit: Visit, on.close) {
 
   live has_changed =
     @name != (visit.before?.name.text else "") or @history != (visit.before?.history else History())
+
+  task ask_before_leaving {
+    run while @has_changed
+
+    await router.ask_before_leaving("Leave without saving?")
+  }
 
   fn refuse(found: Problem) {
     @problem = found

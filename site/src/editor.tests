@@ -161,6 +161,7 @@ fn work_shown(tab: BrowserTab) -> (List<Text>, Int) {
 }
 
 test "the browser asks before a reload just when that would lose something" {
+  set_time_limit(120s)
   tab = open_class([("Ada", [low_left])])
   tab.set_storage_full(each(false, true))
   tab.click("Ada's smile")

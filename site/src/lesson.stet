@@ -1,6 +1,7 @@
 // The class that's on the screen, and what follows from it. The real class is saved in this
 // browser, and the invented one lasts until the page is reloaded.
 import json { Json }
+import router
 import storage
 import ./classroom { Child, Classroom }
 import ./invented { invent_class }
@@ -47,6 +48,13 @@ pub live children = if @source == :ours {
 pub live is_unreadable = @store.is_unreadable
 pub live histories = @children.map(child => child.history)
 pub live steps = steps_of(@histories)
+
+// If the device wouldn't take a change, it's only on the screen.
+task ask_before_leaving {
+  run while @store.has_failed
+
+  await router.ask_before_leaving("Leave, and lose the changes that couldn't be saved?")
+}
 
 pub fn choose(source: Source) { @chosen = source }
 
