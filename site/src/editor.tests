@@ -1,4 +1,4 @@
-import test_tabs { BrowserTab, css, open_tab, wait }
+import test_tabs { BrowserTab, css, open_blank_tab, open_tab, wait }
 import ./helpers { add_child, fill_in, high_left, low_left, low_right, names_shown, open_class }
 
 with test_tabs
@@ -173,4 +173,15 @@ test "the browser asks before a reload just when that would lose something" {
   tab.reload()
   tab.click("Our class")
   expect (tab.browser_messages() == ["Leave site?"]) == (work_shown(tab) != before)
+}
+
+test "a double tap on a tooth counts once" {
+  set_time_limit(120s)
+  tab = open_blank_tab()
+  tab.add_touch_screen()
+  tab.visit("/")
+  fill_in(tab, "Ada", [])
+  tab.tap("Top left front tooth")
+  tab.tap("Top left front tooth")
+  expect tab.texts(css(".entry")) == ["1st top left front tooth"]
 }
