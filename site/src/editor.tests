@@ -1,5 +1,6 @@
 import test_tabs { BrowserTab, css, open_blank_tab, open_tab, wait }
 import ./helpers { add_child, fill_in, high_left, low_left, low_right, names_shown, open_class }
+import ./teeth { Tooth }
 
 with test_tabs
 
@@ -184,4 +185,57 @@ test "a double tap on a tooth counts once" {
   tab.tap("Top left front tooth")
   tab.tap("Top left front tooth")
   expect tab.texts(css(".entry")) == ["1st top left front tooth"]
+}
+
+type Press = click | double_click | tap | double_tap | enter | space | held_enter | held_space
+
+fn press_tooth(tab: BrowserTab, tooth: Tooth, press: Press) {
+  match press {
+    :click => tab.click(tooth.title())
+    :double_click => tab.double_click(tooth.title())
+    :tap => tab.tap(tooth.title())
+    :double_tap => {
+      tab.tap(tooth.title())
+      wait(150ms)
+      tab.tap(tooth.title())
+    }
+    :enter | :space => tab.press_in(tooth.title(), press.name)
+    :held_enter => hold_key(tab, tooth, "enter")
+    :held_space => hold_key(tab, tooth, "space")
+  }
+}
+
+fn hold_key(tab: BrowserTab, tooth: Tooth, key: Str) {
+  tab.focus(tooth.title())
+  tab.key_down(key)
+  wait(1s)
+  tab.key_repeat(key)
+  tab.key_up(key)
+}
+
+test "however a tooth is pressed, it's pulled once, and a later press puts it back" {
+  set_time_limit(120s)
+  tab = open_blank_tab()
+  tab.add_touch_screen()
+  tab.visit("/")
+  fill_in(tab, "Ada", [])
+  (left, right) = ("bottom left front tooth", "bottom right front tooth")
+  var miscounted = List<Press>()
+  for press in Press.all {
+    // These are neighbors, and the second is pressed with no pause.
+    for tooth in [low_left, low_right] { press_tooth(tab, tooth, press) }
+    pulled = tab.texts(css(".entry"))
+    for tooth in [low_right, low_left] {
+      wait(1s)
+      press_tooth(tab, tooth, press)
+    }
+
+    if pulled != ["1st {left}", "2nd {right}"] or tab.count(css(".entry")) > 0 {
+      miscounted.push(press)
+    }
+
+    wait(1s)
+  }
+
+  expect miscounted == []
 }
