@@ -29,7 +29,24 @@ pub view Picker(edit history: History) {
   <LostList history={edit @history}/>
 }
 
+const double_tap_ms = 500.0
+
+// Young children often press twice, or hold a key down. That mustn't put the tooth back.
 view ToothButton(tooth: Tooth, position: Size?, on.toggle) {
+  var clicked_at: F64? = none
+
+  // The browser's count won't do for a finger, since two quick taps may well be on different teeth.
+  fn click(event: PointerEvent) {
+    is_repeat = if event.touch {
+      @clicked_at is some(before) and event.time_stamp - before < double_tap_ms
+    } else {
+      event.click_count > 1
+    }
+
+    @clicked_at = event.time_stamp
+    if not is_repeat { on.toggle() }
+  }
+
   <g
     class="tooth"
     role="button"
@@ -37,18 +54,14 @@ view ToothButton(tooth: Tooth, position: Size?, on.toggle) {
     aria-label={tooth.title()}
     aria-pressed={position is not none}
     transform={shapes.position(tooth)}
-    on.click={if not is_second_click(event) { on.toggle() }}
-    on.keydown.enter.prevent={on.toggle()}
-    on.keydown.space.prevent={on.toggle()}
+    on.click={click(event)}
+    on.keydown.enter.prevent={if not event.repeat { on.toggle() }}
+    on.keydown.space.prevent={if not event.repeat { on.toggle() }}
   >
     <Crown tooth={tooth}/>
     if position is some(at) { <Marker text="{at + 1}"/> }
   </g>
 }
-
-// Young children often double-click. The second click mustn't put the tooth back, or pull one if
-// the first click opened the dialog. Two quick taps of a finger may well be on different teeth.
-fn is_second_click(event: PointerEvent) -> Bool { event.click_count > 1 and not event.touch }
 
 view LostList(edit history: History) {
   fn reorder(move: sortable.Move<Tooth>) {
