@@ -47,3 +47,16 @@ test "a smile that has changed since it was seen isn't replaced, removed or clea
 test "a saved class with two names under one id isn't loaded" {
   expect json.try_decode<Classroom>(json.encode([child(1, "Ada"), child(1, "Bo")])) is none
 }
+
+test "smiles run from A to Z, whatever accents or numbers their names have" {
+  names: List<Text> = [
+    "ada", "Álvaro", "Bo", "Émile", "Eve", "Łucja", "Maya", "Øystein", "Özge", "Sam 2", "Sam 10",
+    "Zoe", "Zoë",
+  ]
+
+  for added in [names, names.reversed()] {
+    var class = Classroom()
+    for id, name in added { class.put(child(u32(id), name)) }
+    expect class.by_name().map(it => it.name.text) == names
+  }
+}
