@@ -1,5 +1,6 @@
 // The children of one class.
 import json { Json }
+import extra/text_order
 import ./history { History }
 import ./names { Name, NameProblem }
 
@@ -71,7 +72,7 @@ pub fn Classroom.clear(edit self, seen: [Child]) {
 pub fn Classroom.by_name(self) -> List<Child> {
   claim is_permutation(result, @children)
 
-  @children.sorted_by(child => child.name.key())
+  @children.sorted_by(child => (text_order.sort_key(child.name.key()), child.name.key()))
 }
 
 // A class is saved as its list of children, and a list that has someone twice isn't loaded.
