@@ -65,3 +65,10 @@ test "the twentieth tooth is still uncertain if it tied" {
   expect steps_of(histories).map(summary)[17..] == ["2 to 0", "uncertain", "uncertain"]
   expect said(histories, 40).ends_with("since it tied with the bottom right first molar.")
 }
+
+test "a vote isn't called a tooth's closest when it tied with an earlier tooth" {
+  // Here b ties with a, 2 to 2, and then beats c by 3 to 1.
+  histories = [History([a, b]), History([a, b]), History([b, a]), History([c, b, a])]
+  expect said(histories, 4)
+    .contains("/ Against the teeth that are left, its closest vote is 3 to 1.")
+}
