@@ -1,3 +1,4 @@
+import ./helpers { muddled_class }
 import ./history { History }
 import ./show { scene_at }
 import ./steps { steps_of }
@@ -71,4 +72,48 @@ test "a vote isn't called a tooth's closest when it tied with an earlier tooth" 
   histories = [History([a, b]), History([a, b]), History([b, a]), History([c, b, a])]
   expect said(histories, 4)
     .contains("/ Against the teeth that are left, its closest vote is 3 to 1.")
+}
+
+// One tooth's votes against another, counted without the page's own code.
+data Result { rival: Tooth, won: Int, lost: Int }
+
+fn results_of(histories: [History], tooth: Tooth) -> List<Result> {
+  Tooth.all.filter(other => other != tooth).map(rival => {
+    firsts = histories.map(history => history.lost.first_where(it => it == tooth or it == rival))
+    Result { rival, won: firsts.count(it => it == tooth), lost: firsts.count(it => it == rival) }
+  })
+}
+
+fn Result.gap(self) -> F64 { F64((@won - @lost).abs()) / F64(@won + @lost) }
+
+test "what a caption says of a fallen tooth's votes is true of the chart" {
+  set_time_limit(120s)
+  for seed in 0..100 {
+    histories = muddled_class(seed)
+    order = steps_of(histories).map(step => step.tooth)
+    for at, tooth in order {
+      words = said(histories, 2 * at + 2)
+      results = results_of(histories, tooth)
+      left = results.filter(it => not order[..at].has(it.rival))
+      if words.contains("closest vote") {
+        meant = if words.contains("teeth that are left") { copy left } else { copy results }
+        closest = meant.filter(it => meant.all(other => it.gap() <= other.gap()))
+        expect closest.any(it => words.contains(" {it.won} to {it.lost}."))
+      } else if words.contains("it ties") {
+        expect results.any(
+          it => words.contains("ties {it.won} to {it.lost} with the {it.rival.label()}")
+        )
+      } else if words.contains("beats it") {
+        expect left.any(
+          it => words.contains("the {it.rival.label()} beats it {it.lost} to {it.won},")
+        )
+      } else {
+        losses = histories.count(history => history.lost.has(tooth))
+        expect words.contains(
+          "/ {losses} of {histories.size} lost this one, and nobody lost a later"
+        )
+        expect left.all(it => it.lost == 0)
+      }
+    }
+  }
 }
