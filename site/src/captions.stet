@@ -62,7 +62,7 @@ fn reason(step: Step, class_size: Size) -> Text {
   (rival, votes) = (contest.rival.label(), contest.votes)
   match step.agreement() {
     :agreed | :split =>
-      "It wins its closest vote, {votes.first} to {votes.second}." + earlier_ties(step)
+      "It wins its closest remaining vote, {votes.first} to {votes.second}." + earlier_ties(step)
     :tied =>
       "Uncertain: it ties {votes.first} to {votes.second} with the {rival}. Either could go first."
     :circle => "Uncertain: the {rival} beats it {votes.second} to {votes.first}, but the votes go "

@@ -20,7 +20,8 @@ test "a class with nothing to compare is told so" {
 
 test "a split vote and an agreed one give their counts" {
   histories = [History([a, b]), History([a]), History([b]), History()]
-  expect said(histories, 2) == "1st: bottom left front tooth / It wins its closest vote, 2 to 1."
+  expect said(histories, 2)
+    == "1st: bottom left front tooth / It wins its closest remaining vote, 2 to 1."
   expect said(histories, 4)
     .ends_with("/ 2 of 4 lost this one, and nobody lost a later tooth before it.")
 }
@@ -70,8 +71,7 @@ test "the twentieth tooth is still uncertain if it tied" {
 test "a vote isn't called a tooth's closest when it tied with an earlier tooth" {
   // Here b ties with a, 2 to 2, and then beats c by 3 to 1.
   histories = [History([a, b]), History([a, b]), History([b, a]), History([c, b, a])]
-  expect said(histories, 4)
-    .contains("/ Against the teeth that are left, its closest vote is 3 to 1.")
+  expect said(histories, 4).contains("/ It wins its closest remaining vote, 3 to 1.")
 }
 
 // One tooth's votes against another, counted without the page's own code.
@@ -95,8 +95,8 @@ test "what a caption says of a fallen tooth's votes is true of the chart" {
       words = said(histories, 2 * at + 2)
       results = results_of(histories, tooth)
       left = results.filter(it => not order[..at].has(it.rival))
-      if words.contains("closest vote") {
-        meant = if words.contains("teeth that are left") { copy left } else { copy results }
+      if words.contains("closest") {
+        meant = if words.contains("remaining") { copy left } else { copy results }
         closest = meant.filter(it => meant.all(other => it.gap() <= other.gap()))
         expect closest.any(it => words.contains(" {it.won} to {it.lost}."))
       } else if words.contains("it ties") {
