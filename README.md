@@ -9,14 +9,24 @@ It's written in Stet, whose pages are experimental. It has only been tried in Ch
     stet prove          # proves the claims
     stet release        # writes the site to site/dist
 
+## Questions for the owner
+
+1. **Is a list of six words enough to keep "late" off a smile?** Anyone at the screen can rename any smile. "Late Sam" is refused, but "SamIsLate", "l a t e", "l4te", "láte", "weirdo" and "not normal" are accepted. A stricter list would refuse real names, such as Laté, and still miss some. The sure way is to let only a teacher type names.
+2. **Should only a teacher be able to change or remove a smile?** Now any child can. A removal can be undone for ten seconds, and a change can't be undone.
+3. **Should a teacher be able to download the class?** Its only copy is in this browser, which can lose its last minute of saves if it's killed. If a save can't be read, as after going back to the page's first version, the page says so and the next smile starts a new class. The old text is kept under `whole-class-smiles.unread` until the class is cleared, but only a programmer can get it back.
+4. **Should every tooth on a circle of votes be marked uncertain?** Now only the tooth that breaks the circle is. If three teeth each beat the next by 2 to 1, the grin shows "1?", "2" and "3", though any of them could have gone first.
+
 ## Using it
 
 - **Play** the invented class, or step through it and let the children guess. At a hesitation, two teeth are lettered A and B, and each small smile shows its vote.
-- **Add my smile** puts a child in *Our class*, which is saved in this browser and sent nowhere. Click a small smile to change or remove it. Invented smiles can be changed too, until the page is reloaded.
+- **Add my smile** puts a child in *Our class*, which is saved in this browser and sent nowhere. Click a small smile to change or remove it. Invented smiles can be changed too, until the page is reloaded or another class is invented.
 - **Group by** regroups the small smiles by their gaps, their symmetry or their history.
 - **How does the grin know?** has the votes on all 190 pairs of teeth, and shows who cast them.
+- **Clear class** erases the smiles that its question counted, and any spare copy of an earlier save that the browser has kept.
 
-Mouths are drawn as they look in a mirror. A gap is any baby tooth that's been lost, even if a new one has grown there.
+The page can be open in several tabs. If one of them changes a smile, a form that was already open in another can't save over it or remove it, and says why. The browser asks before leaving a form that has changes, or a class that the device couldn't save.
+
+Mouths are drawn as they look in a mirror. A gap is any baby tooth that's been lost, even if a new one has grown there. A double click, a double tap or a held key counts as one press on a tooth.
 
 A name's extra spaces and invisible characters are dropped, apart from the joiners that some scripts and emoji need. Two names count as the same if they differ only in those, in capitals, or in wide or fancy forms of a letter. If the first version of this page saved a name that's now refused, the smile is kept under a numbered name, such as "Mary Ann 2" or "Smile 2". A teacher should remove one of them if both are the same child. That version can't read a class that this one has saved.
 
@@ -40,7 +50,8 @@ The tray scores each tooth by its closest vote against one that's still in the g
 - **Each gap in the grin** has its tooth's place in the order, and that step's mark.
 - **Each score in the tray** is the vote between that tooth and one that's still in the grin, which is its rival if it has one. An uncertain step says so instead. Any other step lacks a score only if no tooth is left.
 - **Regrouping** puts each child in exactly one group, and no group is empty. A group's kind is true of everyone in it: the number of gaps, the side with more, the teeth that they share, or that nobody shares them. A smile counts as symmetric just when every gap's twin is a gap too.
-- **Clearing the class** happens only after a yes in a dialog. This proof relies on Stet's experimental model of a page.
+- **Nobody replaces or erases a smile that they haven't seen.** Saving, removing and clearing are each told which smiles were on the screen. They keep all the others, and any newer version of those. That they're told rightly is only tested, and a browser can still lose one of two saves that tabs make within a few milliseconds.
+- **Clear class** erases only after a yes in a dialog, and nothing writes to storage except that, saving a smile and removing one. These rely on Stet's experimental model of a page.
 
 Apart from the last, these proofs are about the values that the views are given, and say nothing of a call that panics. Passing the class to those functions, and drawing their answers, are only tested.
 
@@ -50,7 +61,7 @@ Apart from the last, these proofs are about the values that the views are given,
 
 ### Checked at run time
 
-**A name is checked whenever it's typed or loaded.** It's refused if it looks blank, is too long, or reads as having a word such as "late" or "abnormal". It's proved that no name gets around the check, and what the check catches is only tested. It knows six English words. It doesn't see through digits, accents, spaced-out letters, or look-alike letters from another alphabet, so those can also make one name into two.
+**A name is checked whenever it's typed or loaded.** It's refused if it looks blank, is too long, or reads as having a word such as "late" or "abnormal". It's proved that no name gets around the check, and what the check catches is only tested. It knows six English words. It doesn't see through digits, accents, spaced-out letters, or look-alike letters from another alphabet, so those can also make one name into two. So can a different apostrophe or hyphen, or the capital of a Turkish i.
 
 ### Only tested
 
@@ -61,6 +72,8 @@ These are only tested too:
 - Which tooth falls next when the rules above allow several. The order is compared with a plain model, including in classes that are full of circles.
 - Which rival wobbles among equals, and how long the grin hesitates.
 - Saving, and the upgrade of a class that the first version saved.
+- That an erased smile leaves no copy in the browser, and that the browser asks before unsaved work is left.
+- That the smiles run from A to Z, with accented letters beside plain ones.
 - The wording of captions and groups' labels, and all that the page draws. Page tests read the figures back from classes that were worked by hand, and compare every square of the chart and every row of the table with a count of their own.
 
 The animations were only looked at.
