@@ -9,13 +9,6 @@ It's written in Stet, whose pages are experimental. It has only been tried in Ch
     stet prove          # proves the claims
     stet release        # writes the site to site/dist
 
-## Questions for the owner
-
-1. **Is a list of six words enough to keep "late" off a smile?** Anyone at the screen can rename any smile. "Late Sam" is refused, but "SamIsLate", "l a t e", "l4te", "láte", "weirdo" and "not normal" are accepted. A stricter list would refuse real names, such as Laté, and still miss some. The sure way is to let only a teacher type names.
-2. **Should only a teacher be able to change or remove a smile?** Now any child can. A removal can be undone for ten seconds, and a change can't be undone.
-3. **Should a teacher be able to download the class?** Its only copy is in this browser, which can lose its last minute of saves if it's killed. If a save can't be read, as after going back to the page's first version, the page says so and the next smile starts a new class. The old text is kept under `whole-class-smiles.unread` until the class is cleared, but only a programmer can get it back.
-4. **Should every tooth on a circle of votes be marked uncertain?** Now only the tooth that breaks the circle is. If three teeth each beat the next by 2 to 1, the grin shows "1?", "2" and "3", though any of them could have gone first.
-
 ## Using it
 
 - **Play** the invented class, or step through it and let the children guess. At a hesitation, two teeth are lettered A and B, and each small smile shows its vote.
@@ -28,13 +21,23 @@ The page can be open in several tabs. If one of them changes a smile, a form tha
 
 Mouths are drawn as they look in a mirror. A gap is any baby tooth that's been lost, even if a new one has grown there. A double click, a double tap or a held key counts as one press on a tooth.
 
-A name's extra spaces and invisible characters are dropped, apart from the joiners that some scripts and emoji need. Two names count as the same if they differ only in those, in capitals, or in wide or fancy forms of a letter. If the first version of this page saved a name that's now refused, the smile is kept under a numbered name, such as "Mary Ann 2" or "Smile 2". A teacher should remove one of them if both are the same child. That version can't read a class that this one has saved.
+A name's extra spaces and invisible characters are dropped, apart from the joiners that some scripts and emoji need. Two names count as the same if they differ only in those, in capitals, or in wide or fancy forms of a letter. If the first version of this page saved a name that's now refused, the smile is kept under a numbered name, such as "Mary Ann 2" or "Smile 2". A teacher should remove one of them if both are the same child.
+
+## Limits
+
+- **A teacher should be in the room.** Any child can type a name, and change or remove any smile. A removal can be undone for ten seconds, and a change can't be undone.
+- **The name check knows six words.** "Late Sam" is refused, but "SamIsLate", "l4te" and "not normal" are accepted. Two kinds of apostrophe make two names.
+- **There's no download.** The class's only copy is in this browser, which can lose its last minute of saves if it's killed.
+- **The page's first version can't read a newer save.** If a save can't be read, the page says so and the next smile starts a new class. The old text stays under `whole-class-smiles.unread` until the class is cleared, where only a programmer can get it.
+- **A child who can't remember their order** gives their best guess.
 
 ## How the order is found
 
 For each pair of teeth, a child votes for the one that they lost first, and a lost tooth comes before one that's still in place. Of the teeth that are left, the one that loses the fewest pairs falls next, though a tooth always waits for one that beats it unless the two are on a circle of votes. If several are level, it's the one with the largest lead in votes, and then the first in reading order. Teeth that nobody has lost never fall.
 
-The tray scores each tooth by its closest vote against one that's still in the grin. A twentieth tooth has no such vote, and is called the "last one".
+A tooth's place is marked uncertain, in its gap and in the tray, just when it ties with another tooth or is on a circle of votes. It's on a circle when it beats a tooth that beats another, and so on back to itself, whichever of them have already fallen. A tie isn't a link. The caption gives the reason, and stays up longer. If a tooth has both reasons, its caption gives the circle when a later tooth beats it, and otherwise the tie.
+
+The tray scores each other tooth by its closest vote against one that's still in the grin. A twentieth tooth has no such vote, and is called the "last one".
 
 ## The rules, and how they're kept
 
