@@ -49,7 +49,7 @@ The tray scores each other tooth by its closest vote against one that's still in
 - **The list behind the chart and the table** has each pair of teeth once, with that pair's own votes, in the square that those two teeth label.
 - **The order follows the votes.** It has each tooth that anyone has lost, once, and no others. A tooth only falls ahead of one that beats it when no waiting tooth is unbeaten, and a circle of votes among the waiting teeth runs through them both. Even then, it never goes against a pair on which all the voters agree. Finding the order always ends, and never panics.
 - **A step counts as disputed** just when some child lost one of the later teeth first. Its rival is a later tooth with the largest share of the votes against it.
-- **A step is marked uncertain** just when its tooth ties with another, however far apart they fall, or breaks a circle by going ahead of one that beats it. A circle is blamed only in that second case.
+- **A step is marked uncertain** just when its tooth ties with another, however far apart they fall, or is on a circle of votes. So wherever the order goes against a vote, both teeth are marked. A step counts as breaking a circle just when a later tooth beats it. Which reason its caption gives is only tested.
 - **Each gap in the grin** has its tooth's place in the order, and that step's mark.
 - **Each score in the tray** is the vote between that tooth and one that's still in the grin, which is its rival if it has one. An uncertain step says so instead. Any other step lacks a score only if no tooth is left.
 - **Regrouping** puts each child in exactly one group, and no group is empty. A group's kind is true of everyone in it: the number of gaps, the side with more, the teeth that they share, or that nobody shares them. A smile counts as symmetric just when every gap's twin is a gap too.

@@ -73,15 +73,90 @@ test "the grin and the tray show the order that was worked by hand" {
   expect tab.count(css(".gone")) == 3 and tab.count(css(".unknown")) == 17
 }
 
-test "the grin and the tray mark the step that breaks a circle, and no other" {
+test "the grin and the tray mark every tooth on a circle" {
   tab = open_circle_class()
   tab.click("Show all")
   expect marker_in(tab, "top_left_front") == ["1?"]
-  expect marker_in(tab, "bottom_left_front") == ["2"]
-  expect marker_in(tab, "bottom_right_front") == ["3"]
-  expect tab.texts(css(".marker.uncertain")) == ["1?"]
-  expect tab.texts(css(".slot.uncertain"))
-    == ["1st top left front uncertain", "17 more no evidence uncertain"]
+  expect marker_in(tab, "bottom_left_front") == ["2?"]
+  expect marker_in(tab, "bottom_right_front") == ["3?"]
+  expect tab.texts(css(".marker.uncertain")) == ["1?", "2?", "3?"]
+  expect tab.texts(css(".slot.uncertain")) == [
+    "1st top left front uncertain",
+    "2nd bottom left front uncertain",
+    "3rd bottom right front uncertain",
+    "17 more no evidence uncertain",
+  ]
+}
+
+// These are the teeth A to E.
+const lettered: List<Tooth> = [
+  :top_left_front, :top_right_front, :bottom_left_front, :bottom_right_front, :bottom_left_side,
+]
+
+// Opens a class in which "ABC" is a child who lost A, then B, then C, and shows the whole order.
+fn show_all(class: Str) -> BrowserTab {
+  lists = class.split(' ').list().map(child => child.bytes.map(it => lettered[Int(it - 'A')]))
+  tab = open_class(List.filled_by(lists.size, at => ("Child {at + 1}", lists[at])))
+  tab.click("Show all")
+  tab
+}
+
+// Each fallen tooth's letter, the number in its gap, and its score in the tray.
+fn order_shown(tab: BrowserTab) -> List<Text> {
+  (teeth, scores) = (tab.texts(css(".slot:not(.last) .which")), tab.texts(css(".slot .summary")))
+  List.filled_by(teeth.size, at => {
+    found = lettered.find_where(it => it.short_label() == teeth[at]) else panic("it has a letter")
+    "{"ABCDE"[found..found + 1]} {marker_in(tab, lettered[found].name).join("")} {scores[at]}"
+  })
+}
+
+fn captions_shown(tab: BrowserTab) -> List<Text> {
+  tab.texts(css(".slot:not(.last)")).map(slot => {
+    tab.click(css(".slot .place", text: slot[..3]))
+    tab.texts(css(".caption p")).join("")
+  })
+}
+
+test "each tooth on a circle gives that as its reason, and the chart is as sure as ever" {
+  tab = show_all("ABC BCA CAB")
+  expect order_shown(tab) == ["A 1? uncertain", "B 2? uncertain", "C 3? uncertain"]
+  expect tab.is_visible("190 pairs of teeth, 136 uncertain")
+  reason = "Its place is uncertain, since it's on a circle of votes."
+  expect captions_shown(tab) == [
+    "Uncertain: the bottom left front tooth beats it 2 to 1, but the votes go round in a circle, "
+      + "and one tooth has to go.",
+    "It wins its closest remaining vote, 2 to 1. {reason}",
+    "3 of 3 lost this one, and nobody lost a later tooth before it. {reason}",
+  ]
+}
+
+test "the teeth are sure again once a changed smile undoes their circle" {
+  tab = show_all("ABC BCA CAB")
+  tab.click("Child 3's smile")
+  for _ in 0..2 {
+    tab.click("Bottom left front tooth")
+    wait(1s)
+  }
+
+  tab.click("Save smile")
+  tab.click("Show all")
+  expect order_shown(tab) == ["A 1 2 to 1", "B 2 3 to 0", "C 3 3 to 0"]
+}
+
+test "the teeth that fall before and after a circle stay sure" {
+  expect order_shown(show_all("DABCE DBCAE DCABE"))
+    == ["D 1 3 to 0", "A 2? uncertain", "B 3? uncertain", "C 4? uncertain", "E 5 3 to 0"]
+}
+
+test "a tie isn't a link in a circle" {
+  tab = show_all("ABC ABC BCA CAB")
+  expect order_shown(tab) == ["A 1? uncertain", "B 2 3 to 1", "C 3? uncertain"]
+  expect captions_shown(tab).map(words => words.contains("circle")) == [false, false, false]
+}
+
+test "a circle of uneven votes is uncertain all the way round" {
+  expect order_shown(show_all("ABC ABC BCA BCA BCA CAB CAB"))
+    == ["B 1? uncertain", "C 2? uncertain", "A 3? uncertain"]
 }
 
 test "when all twenty teeth fall, the tray gives the last of them no score" {

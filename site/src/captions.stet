@@ -53,16 +53,16 @@ fn opening(class_size: Size, step_count: Size) -> Caption {
 fn reason(step: Step, class_size: Size) -> Text {
   losses = "{step.lost_by} of {class_size} lost this one"
   if step.score is none {
-    return "{losses}, and it's the only tooth left." + earlier_ties(step)
+    return "{losses}, and it's the only tooth left." + earlier_doubts(step)
   }
 
   contest = step.contest
-    else return "{losses}, and nobody lost a later tooth before it." + earlier_ties(step)
+    else return "{losses}, and nobody lost a later tooth before it." + earlier_doubts(step)
 
   (rival, votes) = (contest.rival.label(), contest.votes)
   match step.agreement() {
     :agreed | :split =>
-      "It wins its closest remaining vote, {votes.first} to {votes.second}." + earlier_ties(step)
+      "It wins its closest remaining vote, {votes.first} to {votes.second}." + earlier_doubts(step)
     :tied =>
       "Uncertain: it ties {votes.first} to {votes.second} with the {rival}. Either could go first."
     :circle => "Uncertain: the {rival} beats it {votes.second} to {votes.first}, but the votes go "
@@ -70,9 +70,10 @@ fn reason(step: Step, class_size: Size) -> Text {
   }
 }
 
-// This is for a tooth that beats all the later ones, so any tie that it has is with an earlier one.
-fn earlier_ties(step: Step) -> Text {
+// This is for a tooth that beats all the later ones, so any tie or defeat is with an earlier one.
+fn earlier_doubts(step: Step) -> Text {
   match step.tied_with {
+    [] if step.is_on_circle => " Its place is uncertain, since it's on a circle of votes."
     [] => ""
     [other] => " Its place is uncertain, since it tied with the {other.label()}."
     else => " Its place is uncertain, since it tied with {step.tied_with.size} earlier teeth."

@@ -38,6 +38,35 @@ test "a circle is owned up to" {
   expect said(histories, 2).contains("Uncertain: the bottom right front tooth beats it 2 to 1")
 }
 
+test "the twentieth tooth is still uncertain if it's on a circle" {
+  (start, last) = (Tooth.all[..17], Tooth.all[17..])
+  histories = List.filled_by(3, turn => History(start + last[turn..] + last[..turn]))
+  expect steps_of(histories).map(summary)[16..] == ["3 to 0", "uncertain", "uncertain", "uncertain"]
+  expect said(histories, 40)
+    .ends_with("the only tooth left. Its place is uncertain, since it's on a circle of votes.")
+}
+
+test "a caption gives one true reason just when its tooth is uncertain" {
+  set_time_limit(120s)
+  for seed in 0..100 {
+    histories = muddled_class(seed)
+    steps = steps_of(histories)
+    for at, step in steps {
+      words = said(histories, 2 * at + 2).lower_ascii()
+      results = results_of(histories, step.tooth)
+      ties = results.any(it => 0 < it.won == it.lost)
+      is_beaten_later = results.any(it => {
+        it.lost > it.won and steps[at + 1..].any(later => later.tooth == it.rival)
+      })
+
+      expect words.contains("uncertain") == step.is_uncertain()
+      expect words.contains("beats it") == is_beaten_later
+      expect words.contains(" tie") == (ties and not is_beaten_later)
+      expect words.contains("circle") == (step.is_uncertain() and not words.contains(" tie"))
+    }
+  }
+}
+
 test "the ending counts the teeth that nobody has lost" {
   expect said([History([a, b])], 5).contains("the other 18 teeth")
   expect said([History(Tooth.all[1..])], 39).ends_with("the last tooth, so it stays.")

@@ -55,6 +55,23 @@ pub proof fn free_among(histories: [History], waiting: [Tooth], same: [Tooth], t
   }
 }
 
+// If the end of a chain beats its start, then both of them are on a circle.
+pub proof fn closes_circle(histories: [History], waiting: [Tooth], start: Tooth, end: Tooth) {
+  require leads_to(histories, waiting, start, end), beats(histories, end, start)
+  claim has_circle(histories, start) and has_circle(histories, end)
+
+  prove every chain: Chain {
+    if is_chain(histories, waiting, chain.teeth)
+        and chain.teeth[0] == start
+        and chain.teeth[chain.teeth.size - 1] == end {
+      has_circle(histories, start) and has_circle(histories, end)
+    }
+  } by {
+    chain_leads(histories, Tooth.all, chain)
+    chain_leads(histories, Tooth.all, Chain { teeth: [end] + chain.teeth[..chain.teeth.size - 1] })
+  }
+}
+
 spec fn beats_nothing_outside(histories: [History], waiting: [Tooth], inside: [Tooth]) -> Bool {
   every winner in inside {
     every loser in waiting {

@@ -1,5 +1,6 @@
 // Votes can go round in a circle, in which one tooth beats a second, that beats a third, and the
-// third beats the first. No order can follow them all, so this finds the ones that may be broken.
+// third beats the first. No order can follow them all, so this finds the teeth that are on a
+// circle, and the votes that may be broken.
 import ./history { History }
 import ./teeth { Tooth }
 import ./votes { beats }
@@ -31,6 +32,19 @@ pub spec fn is_free(histories: [History], waiting: [Tooth], tooth: Tooth) -> Boo
   every rival in waiting {
     if beats(histories, rival, tooth) { leads_to(histories, waiting, tooth, rival) }
   }
+}
+
+// The tooth beats one that beats another, and so on back to itself, through any teeth at all.
+pub spec fn has_circle(histories: [History], tooth: Tooth) -> Bool {
+  any last: Tooth {
+    leads_to(histories, Tooth.all, tooth, last) and beats(histories, last, tooth)
+  }
+}
+
+pub fn is_on_circle(histories: [History], tooth: Tooth) -> Bool {
+  claim result == has_circle(histories, tooth)
+
+  reached_from(histories, Tooth.all, tooth).any(last => beats(histories, last, tooth))
 }
 
 // The teeth that can fall next without going against any vote that isn't part of a circle.
@@ -79,7 +93,7 @@ fn reached_from(histories: [History], waiting: [Tooth], start: Tooth) -> List<To
       leads_on(histories, waiting, start, winner, tooth)
     }
 
-    rest.retain(tooth => not beats(histories, winner, tooth))
+    rest.retain(tooth => not beaten.has(tooth))
     reached.extend(beaten)
     done += 1
   }

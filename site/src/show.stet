@@ -114,5 +114,5 @@ pub proof fn gaps_show_the_order(histories: [History], at: Size, beat: Size) {
   require at < order.size, 2 * (at + 1) <= beat
 
   claim pose_at(steps_of(histories), beat, order[at])
-    == :gone(at + 1, is_in_doubt(histories, order, at))
+    == :gone(at + 1, is_in_doubt(histories, order[at]))
 }

@@ -1,4 +1,5 @@
 // The shared order a tooth at a time, with how sure the class is of each step.
+import ./circles { closes_circle, has_circle, is_on_circle }
 import ./history { History }
 import ./order { shared_order }
 import ./teeth { Tooth }
@@ -17,17 +18,17 @@ pub data Step {
   contest: Contest?,
   // Every tooth that this one is tied with, whether that falls before it or after.
   tied_with: List<Tooth>,
+  // Whether a circle of votes runs through this tooth, even if the rest of it has already fallen.
+  is_on_circle: Bool,
   // This tooth's closest vote against one that's still in the grin. The twentieth has no such vote.
   score: Tally?,
 }
 
-// The tooth at this place in the order ties with another, or goes ahead of one that beats it.
-pub spec fn is_in_doubt(histories: [History], order: [Tooth], at: Int) -> Bool {
-  require 0 <= at < order.size
-
+// The tooth ties with another, or is on a circle of votes.
+pub spec fn is_in_doubt(histories: [History], tooth: Tooth) -> Bool {
   (any other: Tooth {
-    0 < tally(histories, order[at], other).first == tally(histories, order[at], other).second
-  }) or any rival in order[at + 1..] { beats(histories, rival, order[at]) }
+    0 < tally(histories, tooth, other).first == tally(histories, tooth, other).second
+  }) or has_circle(histories, tooth)
 }
 
 pub fn steps_of(histories: [History]) -> List<Step> {
@@ -47,10 +48,20 @@ pub fn steps_of(histories: [History]) -> List<Step> {
     }
   }
 
-  // So is a step that breaks a circle, and no other step is.
-  claim every at, step in result { step.is_uncertain() == is_in_doubt(histories, teeth, at) }
+  // So is every tooth on a circle, and no other tooth is.
+  claim every step in result { step.is_uncertain() == is_in_doubt(histories, step.tooth) }
+  claim every step in result { step.is_on_circle == has_circle(histories, step.tooth) }
 
-  // A circle is blamed just when a later tooth beats this one.
+  // Where the order goes against a vote in the chart, neither of the two teeth is shown as sure.
+  claim every later in 0..result.size {
+    every earlier in 0..later {
+      if beats(histories, teeth[later], teeth[earlier]) {
+        result[earlier].is_uncertain() and result[later].is_uncertain()
+      }
+    }
+  }
+
+  // A step is said to break a circle just when a later tooth beats this one.
   claim every at, step in result {
     (step.agreement() == :circle)
       == any rival in teeth[at + 1..] { beats(histories, rival, step.tooth) }
@@ -72,6 +83,16 @@ pub fn steps_of(histories: [History]) -> List<Step> {
   }
 
   order = shared_order(histories)
+  prove every later in 0..order.size {
+    every earlier in 0..later {
+      if beats(histories, order[later], order[earlier]) {
+        has_circle(histories, order[earlier]) and has_circle(histories, order[later])
+      }
+    }
+  } by {
+    closes_circle(histories, order[earlier..], order[earlier], order[later])
+  }
+
   List.filled_by(order.size, at => step_at(histories, order, at))
 }
 
@@ -84,7 +105,8 @@ fn step_at(histories: [History], order: [Tooth], at: Size) -> Step {
   claim result.lost_by == histories.count(history => history.has_lost(order[at]))
   claim is_fair_score(histories, order, at, result.score)
   claim if result.contest is some(contest) { result.score == contest.votes }
-  claim result.is_uncertain() == is_in_doubt(histories, order, at)
+  claim result.is_uncertain() == is_in_doubt(histories, order[at])
+  claim result.is_on_circle == has_circle(histories, order[at])
   claim (result.agreement() == :circle)
     == any rival in order[at + 1..] { beats(histories, rival, order[at]) }
 
@@ -103,6 +125,7 @@ fn step_at(histories: [History], order: [Tooth], at: Size) -> Step {
     lost_by: histories.count(history => history.has_lost(tooth)),
     contest,
     tied_with: ties_of(histories, tooth),
+    is_on_circle: is_on_circle(histories, tooth),
     score: opponent.map(other => tally(histories, tooth, other)),
   }
 }
@@ -198,7 +221,7 @@ pub fn Step.agreement(self) -> Agreement {
   }
 }
 
-pub fn Step.is_uncertain(self) -> Bool { not @tied_with.is_empty() or @agreement() == :circle }
+pub fn Step.is_uncertain(self) -> Bool { not @tied_with.is_empty() or @is_on_circle }
 
 // This runs from 0, when nobody disagrees, to 1, when at least half of the voters do.
 pub fn Step.doubt(self) -> F64 {

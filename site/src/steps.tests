@@ -1,3 +1,5 @@
+import ./helpers { muddled_class }
+
 const a = Tooth.bottom_left_front
 const b = Tooth.bottom_right_front
 const c = Tooth.top_left_front
@@ -36,7 +38,56 @@ test "a tooth that falls ahead of one that beats it is uncertain" {
 
 test "a tooth that only waits for a circle to be broken isn't uncertain" {
   steps = steps_of([History([a, b, c, d]), History([b, c, a, d]), History([c, a, b, d])])
-  expect steps.map(step => step.is_uncertain()) == [true, false, false, false]
+  expect steps.map(step => step.is_uncertain()) == [true, true, true, false]
+}
+
+// Three children who each lose these three teeth in a different turn.
+fn circle_of(teeth: [Tooth]) -> List<List<Tooth>> {
+  List.filled_by(3, turn => teeth[turn..] + teeth[..turn])
+}
+
+test "a tooth that falls between two circles is on neither" {
+  (first, second) = (circle_of([a, b, c]), circle_of(Tooth.all[..3]))
+  steps = steps_of(List.filled_by(3, child => History(first[child] + [d] + second[child])))
+  expect steps[3].tooth == d
+  expect steps.map(step => step.is_uncertain()) == [true, true, true, false, true, true, true]
+}
+
+// A slow model that shares no code with the real one. It tells whether the tooth ties, and whether
+// following wins from it comes back to it.
+fn doubts_by_model(histories: [History], tooth: Tooth) -> (Bool, Bool) {
+  var wins = List.filled(20, List.filled(20, 0))
+  for history in histories {
+    for at, winner in history.lost {
+      for loser in Tooth.all {
+        if not history.lost[..at + 1].has(loser) { wins[Int(winner)][Int(loser)] += 1 }
+      }
+    }
+  }
+
+  (start, places) = (Int(tooth), Tooth.all.map(it => Int(it)))
+  var ends: List<Int> = [start], comes_back = false
+  for _ in 0..20 {
+    ends = places.filter(y => ends.any(x => wins[x][y] > wins[y][x]))
+    if ends.has(start) { comes_back = true }
+  }
+
+  (places.any(y => 0 < wins[start][y] == wins[y][start]), comes_back)
+}
+
+test "the uncertain teeth match a plain model, in classes that are full of ties and circles" {
+  set_time_limit(120s)
+  var kinds_seen = Set<(Bool, Bool)>()
+  for seed in 0..200 {
+    histories = muddled_class(seed)
+    for step in steps_of(histories) {
+      (ties, comes_back) = doubts_by_model(histories, step.tooth)
+      expect step.is_uncertain() == (ties or comes_back) and step.is_on_circle == comes_back
+      _ = kinds_seen.add((ties, comes_back))
+    }
+  }
+
+  expect kinds_seen.size == 4
 }
 
 test "a tooth that's both tied and beaten blames the circle" {
