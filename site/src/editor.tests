@@ -16,6 +16,17 @@ test "a new smile joins the real class, shows its gaps and outlasts a reload" {
   expect names_shown(tab).size == 24
 }
 
+test "names with a hyphen or an apostrophe are accepted, and are shown as typed after a reload" {
+  tab = open_tab("/")
+  for name in ["Mary-Jo", "D'Arcy", "O’Neil"] {
+    add_child(tab, name, [low_left])
+    expect names_shown(tab).has(name)
+  }
+
+  tab.reload()
+  expect names_shown(tab) == ["D'Arcy", "Mary-Jo", "O’Neil"]
+}
+
 test "clicks are numbered in order, and a second click puts a tooth back" {
   tab = open_tab("/")
   fill_in(tab, "Ada", [low_right, high_left, low_left, high_left])
