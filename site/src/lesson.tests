@@ -41,6 +41,17 @@ test "clearing the class asks first" {
   expect names_shown(tab) == []
 }
 
+test "Clear class asks whether to clear, and declining keeps every smile" {
+  tab = open_class([("Ada", [low_left]), ("Bo", [])])
+  tab.click("Clear class")
+  expect tab.texts(css("dialog :is(h2, p, button)"))
+    == ["Clear the whole class?", "This erases 2 smiles, and can't be undone.", "Cancel", "Erase"]
+  tab.click("Cancel")
+  expect tab.count(css("dialog")) == 0 and names_shown(tab) == ["Ada", "Bo"]
+  tab.reload()
+  expect names_shown(tab) == ["Ada", "Bo"]
+}
+
 test "a saved class that can't be read is owned up to" {
   tab = open_tab("/")
   expect tab.count(css(".alert")) == 0
