@@ -39,6 +39,8 @@ function connect(browser) {
 }
 
 function tabOf(send, address) {
+  let visits = 0;
+
   // Calls a function in the page, where it can't see this script's variables.
   async function run(code, ...values) {
     const expression = `(${code})(...${JSON.stringify(values)})`;
@@ -59,7 +61,8 @@ function tabOf(send, address) {
     async open(width, height) {
       await send("Emulation.setDeviceMetricsOverride", { width, height, deviceScaleFactor: 1, mobile: false });
       await send("Emulation.setEmulatedMedia", { features: [{ name: "prefers-reduced-motion", value: "reduce" }] });
-      await send("Page.navigate", { url: address });
+      // At an address that it has seen, the page would scroll back to where it was, a moment later.
+      await send("Page.navigate", { url: `${address}?visit=${++visits}` });
       await waitFor("main");
     },
     async hover(selector) {
@@ -76,6 +79,9 @@ export async function withTab(steps) {
   const server = await serveSite();
   const profile = await mkdtemp(join(tmpdir(), "smiles-"));
   const flags = ["--headless", "--remote-debugging-pipe", `--user-data-dir=${profile}`];
+
+  // Where only part of a tile is drawn again, a curve can come out a shade different.
+  flags.push("--disable-partial-raster");
   if (process.env.STET_NO_BROWSER_SANDBOX) flags.push("--no-sandbox");
   const browser = spawn(process.env.CHROME ?? process.env.CHROME_PATH ?? "chromium", flags, {
     stdio: ["ignore", "ignore", "ignore", "pipe", "pipe"],

@@ -33,7 +33,7 @@ async function changedPixels(...pictures) {
     return pen.getImageData(0, 0, innerWidth, innerHeight).data;
   }));
 
-  // A curve that's drawn again can come out a shade different.
+  // The faintest edge of a letter doesn't count.
   const changed = [];
   for (let at = 0; at < a.length; at += 4) {
     if (Math.abs(a[at + 1] - b[at + 1]) > 32) changed.push([at / 4 % innerWidth, Math.floor(at / 4 / innerWidth)]);
@@ -57,9 +57,12 @@ function trespasses(pixels) {
     const isThing = element.matches("svg, button, input") && !element.contains(name);
     const boxes = isThing ? [element.getBoundingClientRect()] : [];
     for (const text of [...element.childNodes].filter((node) => node instanceof Text)) {
-      const range = new Range();
-      range.selectNode(text);
-      boxes.push(...range.getClientRects());
+      for (const word of text.data.matchAll(/\S+/g)) {
+        const range = new Range();
+        range.setStart(text, word.index);
+        range.setEnd(text, word.index + word[0].length);
+        boxes.push(...range.getClientRects());
+      }
     }
 
     if (boxes.some((box) => pixels.some(isIn(box, -1)))) {
