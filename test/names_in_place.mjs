@@ -21,6 +21,17 @@ function click(tab, label) {
   }, label);
 }
 
+// A field cuts its text off at the edges of its one line. This runs in the page.
+function fitsItsField() {
+  const field = document.getElementById("name"), style = getComputedStyle(field);
+  const pen = new OffscreenCanvas(1, 1).getContext("2d");
+  pen.font = `${style.fontSize} ${style.fontFamily}`;
+  const text = pen.measureText(field.value);
+  const spare = (parseFloat(style.lineHeight) - text.fontBoundingBoxAscent - text.fontBoundingBoxDescent) / 2;
+  return text.actualBoundingBoxAscent <= text.fontBoundingBoxAscent + spare
+    && text.actualBoundingBoxDescent <= text.fontBoundingBoxDescent + spare;
+}
+
 // Opens a class of these names, and follows one of them round the page.
 async function follow(tab, size, names, { title, name, isReal }) {
   function report(place, fault) {
@@ -44,6 +55,7 @@ async function follow(tab, size, names, { title, name, isReal }) {
   await look("the voters", ".voters li");
   await click(tab, `${name}'s smile`);
   await look("its form", ".editor");
+  if (isReal && !await tab.run(fitsItsField)) report("its field", "isn't whole");
   await click(tab, "Remove");
   await look("the message that it's removed", ".toast");
 
