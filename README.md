@@ -6,6 +6,7 @@ It's written in Stet, whose pages are experimental. It has only been tried in Ch
 
     stet run --watch    # serves it at http://127.0.0.1:8080, and needs Node 22.15 or later
     stet test           # runs the tests, some of them in Chromium
+    stet test --scripts # also checks the pixels that names draw
     stet prove          # proves the claims
     stet release        # writes the site to site/dist
 
@@ -22,6 +23,8 @@ The page can be open in several tabs. If one of them changes a smile, a form tha
 Mouths are drawn as they look in a mirror. A gap is any baby tooth that's been lost, even if a new one has grown there. A double click, a double tap or a held key counts as one press on a tooth.
 
 A name's extra spaces and invisible characters are dropped, apart from the joiners that some scripts and emoji need. Two names count as the same if they differ only in those, in capitals, or in wide or fancy forms of a letter. If the first version of this page saved a name that's now refused, the smile is kept under a numbered name, such as "Mary Ann 2" or "Smile 2". A teacher should remove one of them if both are the same child.
+
+A name draws only in its own place, and what spills is cut off. In the form's title and in messages, a letter shows at most five marks, so that they can't cross the sentence's other lines. The name is still saved with them all.
 
 ## Limits
 
@@ -70,12 +73,15 @@ Apart from the last, these proofs are about the values that the views are given,
 
 **No smile is labeled late or abnormal.** The page never asks for an age, or scores a smile against the shared order, and its labels come from one short list in groups.stet. site/wording.tests looks for fifteen unkind words in the code and styles, in the captions of a hundred classes, and on the screen for the invented class, a circle of votes and every kind of group. It can't notice a judgment that's made in other words.
 
+**No name draws over another child's smile, or over the page's words and buttons.** test/names_in_place.mjs reads the pixels of glitchy names and of real ones with stacked marks, among the small smiles, among the voters, in the form and in the messages. A real name has to show whole. It only tries the fonts that are installed, and a new place that shows a name has to be added to it.
+
 These are only tested too:
 
 - Which tooth falls next when the rules above allow several. The order is compared with a plain model, including in classes that are full of circles.
 - Which rival wobbles among equals, and how long the grin hesitates.
 - Saving, and the upgrade of a class that the first version saved.
 - That an erased smile leaves no copy in the browser, and that the browser asks before unsaved work is left.
+- That names with a hyphen or an apostrophe are accepted, and the words of Clear class's question.
 - That the smiles run from A to Z, with accented letters beside plain ones.
 - The wording of captions and groups' labels, and all that the page draws. Page tests read the figures back from classes that were worked by hand, and compare every square of the chart and every row of the table with a count of their own.
 

@@ -48,6 +48,21 @@ h1, h2, h3 { font-weight: 800; }
   .gallery { contain: size; }
 }
 
+/* A letter can have any number of marks and be any width, so whatever shows a name cuts it off. */
+.name, .with-name, .toast > span {
+  min-width: 0;
+  margin-inline: -0.1em;
+  padding-inline: 0.1em;
+  overflow: clip;
+  overflow-wrap: anywhere;
+}
+
+/* This leaves room for a real name's stacked marks. A normal line grows to suit a tall script. */
+.name { display: block; padding-block: 0.35em 0.15em; line-height: normal; }
+
+/* These lines are far enough apart for the marks that Name.in_sentence keeps. */
+.with-name, .toast > span { margin-block: -0.3em; padding-block: 0.3em; line-height: 1.9; }
+
 /* Whatever stands for tooth A or tooth B has its color, anywhere on the page. */
 [data-letter="a"] { --enamel: var(--color-a); --on-enamel: var(--ink); }
 [data-letter="b"] { --enamel: var(--color-b); --on-enamel: var(--ink); }

@@ -9,4 +9,4 @@ select { font-weight: 400; }
 .voters[data-side="second"] { background: color-mix(in srgb, var(--color-b) 30%, transparent); }
 h3 { margin: 0; font-size: 0.9rem; }
 ul { display: grid; grid-template-columns: repeat(auto-fill, minmax(2.9rem, 1fr)); gap: 0.2rem; margin: 0; padding: 0; list-style: none; }
-li { margin: 0; font-size: 0.7rem; line-height: 1.15; text-align: center; overflow-wrap: anywhere; }
+li { margin: 0; font-size: 0.7rem; text-align: center; }

@@ -34,7 +34,9 @@ pub view Ballot(a: Tooth, b: Tooth, on.pick: (Tooth, Tooth)) {
       <div class="voters" data-side={side.name}>
         <h3>"{side_title(side)}: {voters.size}"</h3>
         <ul>
-          for child in voters { <li><Smile child={child}/>{child.name.text}</li> }
+          for child in voters {
+            <li><Smile child={child}/><span class="name">{child.name.text}</span></li>
+          }
         </ul>
       </div>
     }

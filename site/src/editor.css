@@ -10,11 +10,11 @@
 
 form { display: flex; flex-direction: column; gap: 0.6rem; max-width: none; }
 header { display: flex; flex-wrap: wrap; gap: 0.5rem 1rem; align-items: center; }
-h2 { flex: 1 1 12rem; margin: 0; font-size: 1.5rem; overflow-wrap: anywhere; }
+h2 { flex: 1 1 12rem; font-size: 1.5rem; }
 label { flex: 1 1 12rem; font-size: 0.85rem; }
 p { margin: 0; font-size: 0.95rem; }
 p:empty { margin-top: -0.6rem; }
-input { font-size: 1rem; }
+input { font-size: 1rem; line-height: 1.85; }
 
 footer {
   position: sticky;

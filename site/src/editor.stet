@@ -32,7 +32,7 @@ fn open(take new_visit: Visit) {
 action offer_undo(removed: Child) {
   overlap if running
 
-  name = removed.name.text
+  name = removed.name.in_sentence()
   if await toasts.show_with_button("Removed {name}'s smile.", "Undo") {
     lesson.save(:ours, removed, none) catch problem {
       match problem {
@@ -55,7 +55,7 @@ view SmileForm(visit: Visit, on.close) {
   var problem: Problem? = none
 
   live title = if visit.before is some(child) {
-    "{child.name.text}'s smile"
+    "{child.name.in_sentence()}'s smile"
   } else {
     "Add your smile"
   }
@@ -110,7 +110,7 @@ view SmileForm(visit: Visit, on.close) {
   <dialog.AlertDialog class="editor" aria-labelledby="editor-title" on.close={cancel()}>
     <form on.submit={save()}>
       <header>
-        <h2 id="editor-title">{@title}</h2>
+        <h2 id="editor-title" class="with-name">{@title}</h2>
         <label>
           "First name or nickname"
           <input

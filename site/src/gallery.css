@@ -33,7 +33,7 @@
 }
 
 .group:only-child { display: flex; flex-direction: column; min-height: 100%; }
-.group:only-child ul { flex: 1; align-content: start; row-gap: 0.9rem; padding-top: 0.5rem; }
+.group:only-child ul { flex: 1; align-content: start; row-gap: 0.4rem; padding-top: 0.5rem; }
 header { display: flex; gap: 0.5rem; align-items: baseline; margin: 0 0.25rem 0.1rem; }
 h3 { margin: 0; font-size: 0.85rem; line-height: 1.2; }
 .size { margin-inline-start: auto; color: var(--muted-foreground); font-size: 0.8rem; white-space: nowrap; }
@@ -56,7 +56,7 @@ ul { display: flex; flex-wrap: wrap; gap: 3px; margin: 0; padding: 0; list-style
 .portrait button { display: block; width: 100%; padding: 0; border-radius: inherit; text-align: center; }
 .portrait button:hover :global(svg) { rotate: -6deg; scale: 1.08; }
 .portrait :global(svg) { width: 100%; height: auto; transition: rotate 150ms, scale 150ms; }
-.name { display: block; font-size: 0.78rem; line-height: 1.15; overflow-wrap: anywhere; }
+.name { font-size: 0.78rem; }
 .portrait .letter { position: absolute; top: -1px; right: -2px; scale: 0.85; pointer-events: none; }
 
 .nobody { gap: 0.75rem; align-items: center; justify-content: center; padding: 2rem; text-align: center; }

@@ -80,6 +80,26 @@ pub fn Name.new(typed: Str) -> Name {
 // Names that read the same, apart from their capitals, have the same key.
 pub fn Name.key(self) -> Str { @folded }
 
+// Burmese can put this many marks on a letter.
+const max_marks_in_sentence = 5
+
+// The text to show among the page's own words. A style can only cut off what leaves the whole
+// sentence, so this cuts short any pile of marks that would reach its other lines.
+pub fn Name.in_sentence(self) -> Text {
+  var shown = "", marks = 0
+  for character in @text.chars {
+    if unicode.category(character) is :nonspacing_mark | :enclosing_mark {
+      marks += 1
+    } else if not is_invisible(character) {
+      marks = 0
+    }
+
+    if marks <= max_marks_in_sentence { shown.push_char(character) }
+  }
+
+  shown
+}
+
 pub data SavedName { text: Text }
 pub SavedName is Json
 

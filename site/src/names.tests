@@ -86,3 +86,25 @@ test "each of the six judging words is refused" {
     expect Name("{word} Bo") fails NameProblem.judging
   }
 }
+
+test "a real name is whole in a sentence, however its marks are stacked" {
+  for typed in [
+    "Nguye\u{302}\u{303}n",
+    "Ångström",
+    "น้ำผึ้ง",
+    "བསྒྲུབས",
+    "လွှို့",
+    "שִּׁ֖ירָה",
+    "ශ්\u{200D}රී",
+    "Bo 👩\u{200D}❤\u{FE0F}\u{200D}👩",
+  ] {
+    expect Name(typed).in_sentence() == typed
+  }
+}
+
+test "a pile of marks is accepted and kept, and is only cut short in a sentence" {
+  typed = "Z" + "\u{301}".repeat(5000) + "oe\u{308}"
+  expect Name(typed).text == typed
+    and json.try_decode<Name>(json.encode(Name(typed))) == Name(typed)
+  expect Name(typed).in_sentence() == "Z" + "\u{301}".repeat(5) + "oe\u{308}"
+}
