@@ -67,6 +67,8 @@ pub proof fn closes_circle(histories: [History], waiting: [Tooth], start: Tooth,
       has_circle(histories, start) and has_circle(histories, end)
     }
   } by {
+    // The chain itself goes round from `start`. With its end moved to the front, it does from
+    // `end`.
     chain_leads(histories, Tooth.all, chain)
     chain_leads(histories, Tooth.all, Chain { teeth: [end] + chain.teeth[..chain.teeth.size - 1] })
   }
