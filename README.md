@@ -14,7 +14,8 @@ It's written in Stet, whose pages are experimental. It has only been tried in Ch
 
 - **Play** the invented class, or step through it and let the children guess. At a hesitation, two teeth are lettered A and B, and each small smile shows its vote.
 - **Add my smile** puts a child in *Our class*, which is saved in this browser and sent nowhere. Click a small smile to change or remove it. Invented smiles can be changed too, until the page is reloaded or another class is invented.
-- **Group by** regroups the small smiles by their gaps, their symmetry or their history.
+- **Not sure when** makes a lost tooth a *mystery tooth*, whose gap shows "?" and which has no number. If it's numbered again, it goes last. A child with both kinds can tick "These came out after my numbered teeth", which is cleared and hidden whenever either kind runs out. Both choices are saved, and count as changes to the smile.
+- **Group by** regroups the small smiles by their gaps, their symmetry or their history. A mystery tooth is a gap like any other, but History only matches a smile if that child's own votes settle the teeth being matched, in order. The rest go in a last group, "A bit of a mystery".
 - **How does the grin know?** has the votes on all 190 pairs of teeth, and shows who cast them.
 - **Clear class** erases the smiles that its question counted, and any spare copy of an earlier save that the browser has kept.
 
@@ -32,15 +33,16 @@ A name draws only in its own place, and what spills is cut off. In the form's ti
 - **The name check knows six words.** "Late Sam" is refused, but "SamIsLate", "l4te" and "not normal" are accepted. Two kinds of apostrophe make two names.
 - **There's no download.** The class's only copy is in this browser, which can lose its last minute of saves if it's killed.
 - **The page's first version can't read a newer save.** If a save can't be read, the page says so and the next smile starts a new class. The old text stays under `whole-class-smiles.unread` until the class is cleared, where only a programmer can get it.
-- **A child who can't remember their order** gives their best guess.
 
 ## How the order is found
 
-For each pair of teeth, a child votes for the one that they lost first, and a lost tooth comes before one that's still in place. Of the teeth that are left, the one that loses the fewest pairs falls next, though a tooth always waits for one that beats it unless the two are on a circle of votes. If several are level, it's the one with the largest lead in votes, and then the first in reading order. Teeth that nobody has lost never fall.
+For each pair of teeth, a child votes for the one that they lost first, and a lost tooth comes before one that's still in place. Two mystery teeth give no vote. Neither do a numbered tooth and a mystery one, unless the box is ticked, when the numbered one comes first.
 
-A tooth's place is marked uncertain, in its gap and in the tray, just when it ties with another tooth or is on a circle of votes. It's on a circle when it beats a tooth that beats another, and so on back to itself, whichever of them have already fallen. A tie isn't a link. The caption gives the reason, and stays up longer. If a tooth has both reasons, its caption gives the circle when a later tooth beats it, and otherwise the tie.
+Of the teeth that are left, the one that loses the fewest pairs falls next, though a tooth always waits for one that beats it unless the two are on a circle of votes. A win is *unopposed* when the other tooth has no votes, and a tooth waits for such a winner unless a circle made only of unopposed wins among the waiting teeth runs through them both. If several are level, it's the one with the largest lead in votes, and then the first in reading order. Teeth that nobody has lost never fall.
 
-The tray scores each other tooth by its closest vote against one that's still in the grin. A twentieth tooth has no such vote, and is called the "last one".
+A tooth's place is marked uncertain, in its gap and in the tray, just when it ties with another tooth, is on a circle of votes, or has no votes either way with another tooth that falls. It's on a circle when it beats a tooth that beats another, and so on back to itself, whichever of them have already fallen. A tie isn't a link. The caption gives the reason, and stays up longer. If a tooth both ties and is on a circle, its caption gives the circle when a later tooth beats it, and otherwise the tie. If it does neither, the caption says that nobody remembers which went first. Missing votes bring no "A or B?", and no caption says that nobody lost a tooth first when someone may have, and forgotten.
+
+The tray scores each other tooth by its closest vote against one that's still in the grin. If those are all unopposed, that's the one with the fewest votes. A twentieth tooth has no such vote, and is called the "last one".
 
 ## The rules, and how they're kept
 
