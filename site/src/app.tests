@@ -1,5 +1,7 @@
 import test_tabs { BrowserTab, css, open_tab, wait }
-import ./helpers { heading, open_circle_class, open_class, open_small_class }
+import ./helpers {
+  class_of, heading, lettered, open_circle_class, open_class, open_histories, open_small_class,
+}
 import ./names { is_judging }
 import ./teeth { Tooth }
 
@@ -88,15 +90,9 @@ test "the grin and the tray mark every tooth on a circle" {
   ]
 }
 
-// These are the teeth A to E.
-const lettered: List<Tooth> = [
-  :top_left_front, :top_right_front, :bottom_left_front, :bottom_right_front, :bottom_left_side,
-]
-
 // Opens a class in which "ABC" is a child who lost A, then B, then C, and shows the whole order.
 fn show_all(class: Str) -> BrowserTab {
-  lists = class.split(' ').list().map(child => child.bytes.map(it => lettered[Int(it - 'A')]))
-  tab = open_class(List.filled_by(lists.size, at => ("Child {at + 1}", lists[at])))
+  tab = open_histories(class_of(class))
   tab.click("Show all")
   tab
 }
@@ -132,7 +128,7 @@ test "each tooth on a circle gives that as its reason, and the chart is as sure 
 
 test "the teeth are sure again once a changed smile undoes their circle" {
   tab = show_all("ABC BCA CAB")
-  tab.click("Child 3's smile")
+  tab.click("Cy's smile")
   for _ in 0..2 {
     tab.click("Bottom left front tooth")
     wait(1s)

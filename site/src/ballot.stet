@@ -7,9 +7,10 @@ import ./tug { Tug }
 import ./votes { Vote, tally, vote }
 
 table side_title(side: Vote) -> Str {
-  :first   => "Lost A first"
-  :second  => "Lost B first"
-  :no_vote => "Both in place, so no vote"
+  :first         => "Lost A first"
+  :second        => "Lost B first"
+  :order_unknown => "Lost both, order unknown, so no vote"
+  :both_in_place => "Both in place, so no vote"
 }
 
 pub view Ballot(a: Tooth, b: Tooth, on.pick: (Tooth, Tooth)) {

@@ -108,7 +108,8 @@ data Result { rival: Tooth, won: Int, lost: Int }
 
 fn results_of(histories: [History], tooth: Tooth) -> List<Result> {
   Tooth.all.filter(other => other != tooth).map(rival => {
-    firsts = histories.map(history => history.lost.first_where(it => it == tooth or it == rival))
+    firsts =
+      histories.map(history => history.numbered.first_where(it => it == tooth or it == rival))
     Result { rival, won: firsts.count(it => it == tooth), lost: firsts.count(it => it == rival) }
   })
 }
@@ -137,7 +138,7 @@ test "what a caption says of a fallen tooth's votes is true of the chart" {
           it => words.contains("the {it.rival.label()} beats it {it.lost} to {it.won},")
         )
       } else {
-        losses = histories.count(history => history.lost.has(tooth))
+        losses = histories.count(history => history.numbered.has(tooth))
         expect words.contains(
           "/ {losses} of {histories.size} lost this one, and nobody lost a later"
         )

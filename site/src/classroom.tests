@@ -5,7 +5,7 @@ test "saving a child again replaces their smile" {
   class.put(child(1, "Zed"))
   class.put(child(2, "ada"))
   class.put(Child { ..child(1, "Zed"), history: History([:top_left_front]) }, seen: child(1, "Zed"))
-  expect class.by_name().map(it => (it.id, it.history.lost.size)) == [(2, 0), (1, 1)]
+  expect class.by_name().map(it => (it.id, it.history.numbered.size)) == [(2, 0), (1, 1)]
 }
 
 test "a name can only be used once" {

@@ -1,5 +1,7 @@
 import test_tabs { BrowserTab, css, wait }
-import ./helpers { muddled_class, open_circle_class, open_class, open_small_class }
+import ./helpers {
+  class_of, muddled_class, open_circle_class, open_class, open_histories, open_small_class,
+}
 import ./history { History }
 import ./teeth { Tooth }
 
@@ -27,9 +29,18 @@ test "picking a square shows where each child stands" {
   tab = open_small_class()
   tab.click(css(".cell[data-pair='bottom_right_front bottom_left_front']"))
   expect ballot(tab).join(", ")
-    == "A first, Lost A first: 3, Ada, Bo, Cy, Lost B first: 1, Di, Both in place, so no vote: 1, Eve"
+    == "A first, Lost A first: 3, Ada, Bo, Cy, Lost B first: 1, Di, "
+      + "Lost both, order unknown, so no vote: 0, Both in place, so no vote: 1, Eve"
   tab.click(css(".cell[data-verdict=tied]"))
   expect ballot(tab)[0] == "Uncertain: a tie"
+}
+
+test "children who lost both teeth in an unknown order stand apart from those who have both" {
+  tab = open_histories(class_of("AB (AB) (AB) -"))
+  tab.click(css(".cell[data-pair='top_left_front top_right_front']"))
+  expect ballot(tab).join(", ")
+    == "A first, Lost A first: 1, Ada, Lost B first: 0, "
+      + "Lost both, order unknown, so no vote: 2, Bo, Cy, Both in place, so no vote: 1, Di"
 }
 
 test "any two teeth can be compared, but not a tooth with itself" {
@@ -39,10 +50,11 @@ test "any two teeth can be compared, but not a tooth with itself" {
   expect ballot(tab)[..3] == ["B first", "Lost A first: 1", "Di"]
   tab.type("Tooth A", "Top left back molar")
   tab.type("Tooth B", "Top right back molar")
-  expect ballot(tab)[..4] == [
+  expect ballot(tab)[..5] == [
     "Uncertain: no evidence",
     "Lost A first: 0",
     "Lost B first: 0",
+    "Lost both, order unknown, so no vote: 0",
     "Both in place, so no vote: 5",
   ]
 }
@@ -72,14 +84,14 @@ test "the table has the same votes, and can be searched for ties" {
 
 // This counts the children who lost `a` while `b` was in place, without the page's own code.
 fn votes_for(histories: [History], a: Tooth, b: Tooth) -> Int {
-  histories.count(history => history.lost.first_where(tooth => tooth == a or tooth == b) == a)
+  histories.count(history => history.numbered.first_where(tooth => tooth == a or tooth == b) == a)
 }
 
 test "every square of the chart shows the votes on the two teeth that label it" {
   set_time_limit(120s)
   for seed in 0..5 {
     histories = muddled_class(seed)
-    tab = open_class(List.filled_by(histories.size, at => ("Child {at}", histories[at].lost)))
+    tab = open_class(List.filled_by(histories.size, at => ("Child {at}", histories[at].numbered)))
     labeled = tab.texts(css(".scroller .tooth"))
       .filter_map(label => Tooth.all.first_where(tooth => tooth.short_label() == label))
     expect labeled.sorted_by(tooth => Int(tooth)) == Tooth.all and tab.count(css(".cell")) == 190
@@ -109,7 +121,7 @@ test "choosing tooth A as tooth B swaps the two" {
 test "the table's pages have each pair once, with its own votes and result" {
   set_time_limit(120s)
   histories = muddled_class(3)
-  tab = open_class(List.filled_by(histories.size, at => ("Child {at}", histories[at].lost)))
+  tab = open_class(List.filled_by(histories.size, at => ("Child {at}", histories[at].numbered)))
   tab.click("Table")
   var cells = tab.texts(css("tbody td, tbody th"))
   for _ in 1..19 {

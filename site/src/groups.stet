@@ -33,11 +33,12 @@ pub fn Label.text(self) -> Text {
 }
 
 fn symmetry_of(history: History) -> Label {
-  claim (result == :mirror) == every tooth in history.lost { history.has_lost(tooth.twin()) }
+  claim (result == :mirror) == every tooth in history.gaps() { history.has_lost(tooth.twin()) }
 
-  if history.lost.all(tooth => history.has_lost(tooth.twin())) { return :mirror }
-  left = history.lost.count(tooth => tooth.side == :left)
-  right = history.lost.size - left
+  gaps = history.gaps()
+  if gaps.all(tooth => history.has_lost(tooth.twin())) { return :mirror }
+  left = gaps.count(tooth => tooth.side == :left)
+  right = gaps.size - left
   if left == right {
     :criss_cross
   } else {
@@ -46,12 +47,13 @@ fn symmetry_of(history: History) -> Label {
 }
 
 fn story_of(history: History, depth: Size) -> List<Tooth> {
-  history.lost[..min(depth, history.lost.size)]
+  gaps = history.gaps()
+  gaps[..min(depth, gaps.size)]
 }
 
 // What a label means. Only the matching of histories looks at any other child.
 pub spec fn describes(label: Label, child: Child, class: [Child], grouping: Grouping) -> Bool {
-  lost = child.history.lost
+  lost = child.history.gaps()
   is_mirrored = every tooth in lost { lost.has(tooth.twin()) }
   left = lost.count(tooth => tooth.side == :left)
   right = lost.count(tooth => tooth.side == :right)
@@ -72,7 +74,7 @@ pub spec fn describes(label: Label, child: Child, class: [Child], grouping: Grou
 
 // Whether these are the child's first `depth` teeth, or all their teeth if they've lost fewer.
 spec fn begins(child: Child, depth: Size, teeth: [Tooth]) -> Bool {
-  teeth == child.history.lost[..min(depth, child.history.lost.size)]
+  teeth == child.history.gaps()[..min(depth, child.history.gaps().size)]
 }
 
 fn label_of(child: Child, class: [Child], grouping: Grouping) -> Label {
@@ -80,7 +82,7 @@ fn label_of(child: Child, class: [Child], grouping: Grouping) -> Label {
 
   match grouping {
     :everyone => :everyone
-    :gaps => :gaps(child.history.lost.size)
+    :gaps => :gaps(child.history.gaps().size)
     :symmetry => symmetry_of(child.history)
     :history(depth) => {
       story = story_of(child.history, depth)

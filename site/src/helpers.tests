@@ -42,10 +42,37 @@ pub fn open_circle_class() -> BrowserTab {
   ])
 }
 
-// Opens the page on a class that's already saved.
+// These are the teeth A to E.
+pub const lettered: List<Tooth> = [
+  :top_left_front, :top_right_front, :bottom_left_front, :bottom_right_front, :bottom_left_side,
+]
+
+fn teeth_of(letters: Str) -> List<Tooth> {
+  letters.bytes.filter(it => it is 'A'..='E').map(it => lettered[Int(it - 'A')])
+}
+
+// "AB(CD)" is a child who numbered A and then B, and has C and D as mystery teeth. "AB+(CD)" has
+// ticked the box too, and "-" has no gaps.
+pub fn class_of(children: Str) -> List<History> {
+  children.split(' ').list().map(child => {
+    (numbered, mysteries) = child.cut('(')
+    History(teeth_of(numbered), teeth_of(mysteries else ""), child.has('+'))
+  })
+}
+
+// Opens the page on a class that's already saved, in which every lost tooth is numbered.
 pub fn open_class(lists: List<(Text, List<Tooth>)>) -> BrowserTab {
-  children = List.filled_by(lists.size, at => {
-    Child { id: u32(at), name: Name(lists[at].0), history: History(lists[at].1) }
+  open_smiles(lists.map(list => list.0), lists.map(list => History(list.1)))
+}
+
+// The children are Ada, Bo, Cy and so on.
+pub fn open_histories(histories: [History]) -> BrowserTab {
+  open_smiles(["Ada", "Bo", "Cy", "Di", "Eve", "Flo", "Gus"], histories)
+}
+
+fn open_smiles(names: [Text], histories: [History]) -> BrowserTab {
+  children = List.filled_by(histories.size, at => {
+    Child { id: u32(at), name: Name(names[at]), history: histories[at] }
   })
 
   tab = open_tab("/")
@@ -66,4 +93,41 @@ pub fn muddled_class(seed: Int) -> List<History> {
   }
 
   histories
+}
+
+// The same class, with some of its teeth made mysteries and some of its boxes ticked.
+pub fn mystery_class(seed: Int) -> List<History> {
+  var rng = random.new(-seed), histories = List<History>()
+  for history in muddled_class(seed) {
+    teeth = history.numbered
+    histories.push(History(teeth[..rng.below(teeth.size + 1)], teeth, rng.below(3) == 0))
+  }
+
+  histories
+}
+
+// Even seeds have no mystery teeth, and odd ones do.
+pub fn any_class(seed: Int) -> List<History> {
+  if seed % 2 == 0 { muddled_class(seed / 2) } else { mystery_class(seed / 2) }
+}
+
+// A slow model of the votes, which shares no code with the real one. `[x][y]` is how many children
+// put tooth x before tooth y.
+pub fn votes_by_model(histories: [History]) -> List<List<Int>> {
+  var votes = List.filled(20, List.filled(20, 0))
+  for history in histories {
+    in_place =
+      Tooth.all.filter(it => not history.numbered.has(it) and not history.mysteries.has(it))
+    for at, winner in history.numbered {
+      var losers = history.numbered[at + 1..] + in_place
+      if history.are_mysteries_last { losers.extend(history.mysteries) }
+      for loser in losers { votes[Int(winner)][Int(loser)] += 1 }
+    }
+
+    for winner in history.mysteries {
+      for loser in in_place { votes[Int(winner)][Int(loser)] += 1 }
+    }
+  }
+
+  votes
 }

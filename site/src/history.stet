@@ -1,58 +1,106 @@
-// One child's lost teeth, in the order that they remember.
+// One child's lost teeth, with as much of their order as they remember.
 import json { Json }
 import ./teeth { Tooth }
 
-pub type History { pub readonly lost: List<Tooth> }
+pub type History {
+  pub readonly numbered: List<Tooth>,
+  // The teeth that the child has lost, but doesn't remember when.
+  pub readonly mysteries: List<Tooth> = [],
+  // The child says that the mystery teeth came out after the numbered ones.
+  pub readonly are_mysteries_last: Bool = false,
+}
   // No tooth is lost twice.
   // allow(slow-guard): A list of over twenty teeth has a repeat among its first twenty-one.
-  claim every later in 0..@lost.size {
-    every earlier in 0..later { @lost[earlier] != @lost[later] }
+  claim every later in 0..@numbered.size {
+    every earlier in 0..later { @numbered[earlier] != @numbered[later] }
   }
+  // allow(slow-guard): By now, at most twenty teeth are numbered.
+  claim every tooth in @mysteries { not @numbered.has(tooth) }
+  // Mystery teeth are kept in reading order, so nothing can depend on which was clicked first.
+  claim @mysteries == Tooth.all.filter(tooth => @mysteries.has(tooth))
+  claim if @are_mysteries_last { not @numbered.is_empty() and not @mysteries.is_empty() }
 
-pub History is Json
+// Before there were mystery teeth, every lost tooth was numbered.
+pub History is Json { numbered as "lost" }
 
 // If a tooth is listed twice, only the first time counts.
-pub fn History.new(teeth: [Tooth] = []) -> History {
-  claim every tooth: Tooth { result.has_lost(tooth) == teeth.has(tooth) }
-
-  // Dragging a tooth rebuilds the history from a list, whose order has to be kept.
-  claim if teeth.all_distinct(tooth => tooth) { result.lost == teeth }
-
-  var history = History { lost: [] }
-  for tooth in teeth {
-    if not history.has_lost(tooth) { history.lost.push(tooth) }
+pub fn History.new(
+  teeth: [Tooth] = [],
+  mysteries: [Tooth] = [],
+  are_mysteries_last: Bool = false,
+) -> History {
+  claim every tooth: Tooth { result.numbered.has(tooth) == teeth.has(tooth) }
+  claim every tooth: Tooth {
+    result.mysteries.has(tooth) == (mysteries.has(tooth) and not teeth.has(tooth))
   }
 
-  history
+  claim result.are_mysteries_last == (are_mysteries_last and result.has_both_kinds())
+
+  // Each change rebuilds the history from a list, whose order has to be kept.
+  claim if teeth.all_distinct(tooth => tooth) { result.numbered == teeth }
+
+  var numbered = List<Tooth>()
+  for tooth in teeth {
+    if not numbered.has(tooth) { numbered.push(tooth) }
+  }
+
+  unnumbered = Tooth.all.filter(tooth => mysteries.has(tooth) and not numbered.has(tooth))
+  is_last = are_mysteries_last and not numbered.is_empty() and not unnumbered.is_empty()
+  History { numbered, mysteries: unnumbered, are_mysteries_last: is_last }
 }
 
 pub fn History.has_lost(self, tooth: Tooth) -> Bool {
-  claim result == any gap in @lost { gap == tooth }
+  claim result == any gap in @gaps() { gap == tooth }
 
-  @lost.has(tooth)
+  @numbered.has(tooth) or @mysteries.has(tooth)
 }
 
-// Makes a tooth the latest to be lost, or puts it back if it was lost already.
+// Every lost tooth, of either kind.
+pub fn History.gaps(self) -> List<Tooth> { @numbered + @mysteries }
+
+pub fn History.has_both_kinds(self) -> Bool {
+  not @numbered.is_empty() and not @mysteries.is_empty()
+}
+
+// Gives a tooth the next number, or puts it back if it was lost already.
 pub fn History.toggle(edit self, tooth: Tooth) {
-  claim @lost
-    == if (old @lost).has(tooth) {
-      (old @lost).filter(other => other != tooth)
+  claim @numbered
+    == if (old self).has_lost(tooth) {
+      (old @numbered).filter(other => other != tooth)
     } else {
-      old @lost + [tooth]
+      old @numbered + [tooth]
     }
 
-  if @has_lost(tooth) { @lost.retain(other => other != tooth) } else { @lost.push(tooth) }
+  claim every other: Tooth {
+    @mysteries.has(other) == ((old @mysteries).has(other) and other != tooth)
+  }
+
+  claim @are_mysteries_last == (old @are_mysteries_last and @has_both_kinds())
+
+  numbered = if @has_lost(tooth) { without(@numbered, tooth) } else { @numbered + [tooth] }
+  self = History(numbered, without(@mysteries, tooth), @are_mysteries_last)
 }
+
+fn without(teeth: [Tooth], tooth: Tooth) -> List<Tooth> { teeth.filter(other => other != tooth) }
 
 test "a second click puts a tooth back, and the others keep their order" {
   var history = History([:bottom_left_front, :top_left_front, :bottom_right_front])
   history.toggle(:top_left_front)
-  expect history.lost == [:bottom_left_front, :bottom_right_front]
+  expect history.numbered == [:bottom_left_front, :bottom_right_front]
   history.toggle(:top_left_front)
-  expect history.lost == [:bottom_left_front, :bottom_right_front, :top_left_front]
+  expect history.numbered == [:bottom_left_front, :bottom_right_front, :top_left_front]
 }
 
 test "a saved history that loses a tooth twice isn't loaded" {
   expect json.try_decode<History>(`{"lost":["top_left_side"]}`) == History([:top_left_side])
   expect json.try_decode<History>(`{"lost":["top_left_side","top_left_side"]}`) is none
+  expect json.try_decode<History>(`{"lost":["top_left_side"],"mysteries":["top_left_side"]}`)
+    is none
+  expect json.try_decode<History>(`{"lost":[],"mysteries":["top_left_side","top_left_side"]}`)
+    is none
+}
+
+test "a history is saved whole" (numbered: List<Tooth>, mysteries: List<Tooth>, is_ticked: Bool) {
+  history = History(numbered, mysteries: mysteries, are_mysteries_last: is_ticked)
+  expect json.try_decode<History>(json.encode(history)) == history
 }

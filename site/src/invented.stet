@@ -53,7 +53,7 @@ fn invent_history(edit rng: Rng) -> History {
 test "every invented class is full, and has something to compare" (seed: Int) {
   children = invent_class(seed).children
   expect children.size == 24
-  expect children.any(child => child.history.lost.size >= 2)
+  expect children.any(child => child.history.numbered.size >= 2)
 }
 
 expect invent_class(1) == invent_class(1) and invent_class(1) != invent_class(2)

@@ -100,6 +100,35 @@ test "a class that the first version saved keeps its smiles, under names that ca
   expect (tab.stored(:local, "whole-class-smiles") else "").starts_with(`{"stet_version":2,`)
 }
 
+// The page saved this class of ABC, ABC and BCA before it had mystery teeth.
+fn open_earlier_save() -> BrowserTab {
+  (a, b, c) = (`"top_left_front"`, `"top_right_front"`, `"bottom_left_front"`)
+  saved_children = [
+    (3330359800, "Ada", "{a},{b},{c}"),
+    (2788639468, "Bo", "{a},{b},{c}"),
+    (4196761589, "Cy", "{b},{c},{a}"),
+  ].map(((id, name, lost)) => {
+    "\{\"id\":{id},\"name\":\{\"text\":\"{name}\"},\"history\":\{\"lost\":[{lost}]}}"
+  })
+
+  tab = open_tab("/")
+  tab.store(
+    :local,
+    "whole-class-smiles",
+    "\{\"stet_version\":2,\"class\":[{saved_children.join(",")}]}",
+  )
+  tab.reload()
+  tab
+}
+
+test "a class that was saved before mystery teeth opens with every tooth numbered" {
+  tab = open_earlier_save()
+  tab.click("Show all")
+  expect tab.texts(css(".slot:not(.last) .summary")) == ["2 to 1", "3 to 0", "3 to 0"]
+  tab.click("Cy's smile")
+  expect tab.texts(css("dialog .marker")) == ["3", "1", "2"]
+}
+
 // Two tabs show a class in which Ada has one gap.
 fn open_twice() -> (BrowserTab, BrowserTab) { (open_class([("Ada", [low_left])]), open_tab("/")) }
 

@@ -69,7 +69,7 @@ pub fn shared_order(histories: [History]) -> List<Tooth> {
 }
 
 pub fn is_lost_by_anyone(histories: [History], tooth: Tooth) -> Bool {
-  claim result == any history in histories { history.lost.has(tooth) }
+  claim result == any history in histories { history.gaps().has(tooth) }
 
   histories.any(history => history.has_lost(tooth))
 }

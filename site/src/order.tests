@@ -13,7 +13,7 @@ expect shared_order([History(), History()]) == []
 
 test "one child's order is the class's order" (teeth: List<Tooth>) {
   history = History(teeth)
-  expect shared_order([history]) == history.lost
+  expect shared_order([history]) == history.numbered
 }
 
 test "short lists and long lists combine" {
@@ -121,7 +121,7 @@ fn order_by_model(lists: [List<Tooth>]) -> List<Tooth> {
 
 test "the order matches a plain model" (lists: List<List<Tooth>>) {
   histories = lists.map(teeth => History(teeth))
-  expect shared_order(histories) == order_by_model(histories.map(history => history.lost))
+  expect shared_order(histories) == order_by_model(histories.map(history => history.numbered))
 }
 
 // Generated lists seldom make a circle, so these classes are shuffled from a few teeth.
@@ -129,7 +129,7 @@ test "the order matches the model in classes that are full of circles" {
   set_time_limit(120s)
   for seed in 0..400 {
     histories = muddled_class(seed)
-    expect shared_order(histories) == order_by_model(histories.map(history => history.lost))
+    expect shared_order(histories) == order_by_model(histories.map(history => history.numbered))
   }
 }
 
@@ -140,6 +140,6 @@ test "the order matches the model when more children join a class that holds a t
   for _ in 0..400 {
     extra = List.filled_by(2, _ => History(rng.sample([a, b, c, d, side], rng.below(6))))
     histories = class_with_a_tooth_off_the_circle() + extra
-    expect shared_order(histories) == order_by_model(histories.map(history => history.lost))
+    expect shared_order(histories) == order_by_model(histories.map(history => history.numbered))
   }
 }

@@ -113,7 +113,7 @@ claim every verdict: Verdict {
 
 test "each of the 190 pairs is listed once" (lost: List<Tooth>) {
   history = History(lost)
-  pairs = pairs_of([history], all_teeth(history.lost))
+  pairs = pairs_of([history], all_teeth(history.numbered))
   expect pairs.size == 190 and pairs.all(pair => pair.a != pair.b)
   expect Set.of(pairs.map(pair => [Int(pair.a), Int(pair.b)].sorted())).size == 190
 }

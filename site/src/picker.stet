@@ -20,7 +20,7 @@ pub view Picker(edit history: History) {
       for tooth in Tooth.all {
         <ToothButton
           tooth={tooth}
-          position={@history.lost.find(tooth)}
+          position={@history.numbered.find(tooth)}
           on.toggle={@history.toggle(tooth)}
         />
       }
@@ -65,18 +65,18 @@ view ToothButton(tooth: Tooth, position: Size?, on.toggle) {
 
 view LostList(edit history: History) {
   fn reorder(move: sortable.Move<Tooth>) {
-    var teeth = copy @history.lost
+    var teeth = copy @history.numbered
     move.apply(edit teeth, tooth => tooth)
     @history = History(teeth)
   }
 
   <div class="lost">
-    if @history.lost.is_empty() {
+    if @history.numbered.is_empty() {
       <p class="muted">"Still have them all? That's a smile too, so go ahead and save it."</p>
     } else {
       <p class="muted">"Click a gap to put its tooth back, or drag these to change the order."</p>
       <Sortable
-        items={@history.lost}
+        items={@history.numbered}
         id={tooth => tooth}
         name={tooth => tooth.title()}
         label="Your lost teeth, in order"
@@ -84,7 +84,7 @@ view LostList(edit history: History) {
         on.move={reorder(value)}
       >
         view row(tooth) {
-          at = @history.lost.find(tooth) else return
+          at = @history.numbered.find(tooth) else return
           <span class="entry"><b>{ordinal(at + 1)}</b>" {tooth.label()}"</span>
         }
       </Sortable>

@@ -83,7 +83,7 @@ pub fn Spotlight.vote_of(self, history: History) -> Letter? {
   match vote(history, a, b) {
     :first => :a
     :second => :b
-    :no_vote => none
+    :order_unknown | :both_in_place => none
   }
 }
 

@@ -58,9 +58,9 @@ test "a tooth that falls between two circles is on neither" {
 fn doubts_by_model(histories: [History], tooth: Tooth) -> (Bool, Bool) {
   var wins = List.filled(20, List.filled(20, 0))
   for history in histories {
-    for at, winner in history.lost {
+    for at, winner in history.numbered {
       for loser in Tooth.all {
-        if not history.lost[..at + 1].has(loser) { wins[Int(winner)][Int(loser)] += 1 }
+        if not history.numbered[..at + 1].has(loser) { wins[Int(winner)][Int(loser)] += 1 }
       }
     }
   }
@@ -93,7 +93,7 @@ test "the uncertain teeth match a plain model, in classes that are full of ties 
 test "a tooth that's both tied and beaten blames the circle" {
   // Here c ties with d, 3 to 3, and loses to b by 2 to 4.
   circle = [History([a, b, c]), History([b, c, a]), History([c, a, b])]
-  histories = circle + circle.map(history => History([d] + history.lost))
+  histories = circle + circle.map(history => History([d] + history.numbered))
   step = step_at(histories, [c, d, a, b], 0)
   expect step.tied_with == [d] and step.agreement() == :circle
   expect step.contest == Contest { rival: b, votes: Tally { first: 2, second: 4 } }

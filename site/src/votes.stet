@@ -3,12 +3,15 @@ import ./history { History }
 import ./teeth { Tooth }
 
 // What one child says about a pair of teeth. It's one value, so nobody can vote twice.
-pub type Vote = first | second | no_vote
+pub type Vote = first | second | order_unknown | both_in_place
 
 // Whether this child remembers losing `a` while `b` was still in place. Only claims use this.
 pub spec fn remembers_before(history: History, a: Tooth, b: Tooth) -> Bool {
-  any at in 0..history.lost.size {
-    history.lost[at] == a and every earlier in 0..=at { history.lost[earlier] != b }
+  numbered = history.numbered
+  if history.mysteries.has(a) { return not history.has_lost(b) }
+  if history.mysteries.has(b) { return numbered.has(a) and history.are_mysteries_last }
+  any at in 0..numbered.size {
+    numbered[at] == a and every earlier in 0..=at { numbered[earlier] != b }
   }
 }
 
@@ -16,17 +19,33 @@ pub fn vote(history: History, first: Tooth, second: Tooth) -> Vote {
   claim (result == :first) == remembers_before(history, first, second)
   claim (result == :second) == remembers_before(history, second, first)
 
-  // Two teeth that are still in place give no evidence, and any other pair of teeth does.
-  spec are_in_place = not history.has_lost(first) and not history.has_lost(second)
-  claim (result == :no_vote) == (are_in_place or first == second)
+  // Two teeth that are still in place give no evidence.
+  claim (result == :both_in_place) == (not history.has_lost(first) and not history.has_lost(second))
 
-  (a, b) = (turn_of(history, first), turn_of(history, second))
-  if a < b { :first } else if b < a { :second } else { :no_vote }
+  // No child votes on an order that they didn't give, and any other pair of lost teeth gets a vote.
+  spec are_lost = history.has_lost(first) and history.has_lost(second)
+  spec are_both_mysteries = history.mysteries.has(first) and history.mysteries.has(second)
+  spec is_one_a_mystery = history.mysteries.has(first) != history.mysteries.has(second)
+  spec is_unknown = are_both_mysteries or (is_one_a_mystery and not history.are_mysteries_last)
+  claim (result == :order_unknown) == (are_lost and (is_unknown or first == second))
+
+  match (state_of(history, first), state_of(history, second)) {
+    (:in_place, :in_place) => :both_in_place
+    (_, :in_place) => :first
+    (:in_place, _) => :second
+    (:numbered(a), :numbered(b)) if a < b => :first
+    (:numbered(a), :numbered(b)) if b < a => :second
+    (:numbered(_), :mystery) if history.are_mysteries_last => :first
+    (:mystery, :numbered(_)) if history.are_mysteries_last => :second
+    else => :order_unknown
+  }
 }
 
-// The teeth that are still in place share one turn, after all the lost ones.
-fn turn_of(history: History, tooth: Tooth) -> Int {
-  history.lost.find(tooth) else history.lost.size
+type State = numbered(Size) | mystery | in_place
+
+fn state_of(history: History, tooth: Tooth) -> State {
+  if history.numbered.find(tooth) is some(at) { return :numbered(at) }
+  if history.mysteries.has(tooth) { :mystery } else { :in_place }
 }
 
 // How many children say that the first tooth of a pair went first, and how many say the second did.
@@ -42,7 +61,7 @@ pub fn tally(histories: [History], first: Tooth, second: Tooth) -> Tally {
     match vote(history, first, second) {
       :first => counted.first += 1
       :second => counted.second += 1
-      :no_vote => {}
+      :order_unknown | :both_in_place => {}
     }
   }
 

@@ -1,3 +1,5 @@
+import ./helpers { mystery_class, votes_by_model }
+
 const a = Tooth.bottom_left_front
 const b = Tooth.bottom_right_front
 const c = Tooth.top_left_front
@@ -11,7 +13,7 @@ test "a lost tooth went before one that's still in place" {
 }
 
 test "two teeth that are still in place give no evidence" {
-  expect vote(History([c]), a, b) == :no_vote
+  expect vote(History([c]), a, b) == :both_in_place
   expect tally([History(), History([c])], a, b).verdict() == :no_evidence
 }
 
@@ -25,4 +27,29 @@ test "the tooth with more votes leads" {
   histories = [History([a]), History([b, a]), History([b])]
   expect tally(histories, a, b).verdict() == :second_leads
   expect tally(histories, b, a).verdict() == :first_leads
+}
+
+test "a mystery tooth went before one that's still in place" {
+  history = History([c], [a], each(false, true))
+  expect vote(history, a, b) == :first and vote(history, b, a) == :second
+}
+
+test "two mystery teeth give no vote" {
+  expect vote(History([c], [a, b], each(false, true)), a, b) == :order_unknown
+}
+
+test "a numbered tooth only goes before a mystery one if the box is ticked" {
+  (unticked, ticked) = (History([a], [b]), History([a], [b], true))
+  expect vote(unticked, a, b) == :order_unknown and vote(unticked, b, a) == :order_unknown
+  expect vote(ticked, a, b) == :first and vote(ticked, b, a) == :second
+}
+
+test "the votes match a plain model" {
+  for seed in 0..30 {
+    histories = mystery_class(seed)
+    votes = votes_by_model(histories)
+    for one in Tooth.all {
+      expect Tooth.all.map(other => tally(histories, one, other).first) == votes[Int(one)]
+    }
+  }
 }
