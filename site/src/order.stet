@@ -1,5 +1,5 @@
 // Combines the children's incomplete lists into one likely order.
-import ./circles { free_among, free_to_fall, is_free, leads_back, leads_to, may_fall }
+import ./circles { Chain, free_among, free_to_fall, is_chain, is_free, leads_to, may_fall }
 import ./history { History }
 import ./teeth { Tooth }
 import ./votes { beats, remembers_before, tally }
@@ -21,14 +21,18 @@ pub fn shared_order(histories: [History]) -> List<Tooth> {
   claim every later in 0..result.size {
     every earlier in 0..later {
       if beats(histories, result[later], result[earlier]) {
-        leads_to(histories, result[earlier..], result[earlier], result[later])
+        leads_to(histories, :by_any_margin, result[earlier..], result[earlier], result[later])
       }
     }
   }
 
-  // Even in a circle, the order never goes against something that the whole class agrees on.
+  // It only goes against an unopposed win if a circle of such wins runs through both teeth.
   claim every later in 0..result.size {
-    every earlier in 0..later { not is_unanimous(histories, result[later], result[earlier]) }
+    every earlier in 0..later {
+      if is_unanimous(histories, result[later], result[earlier]) {
+        leads_to(histories, :unopposed, result[earlier..], result[earlier], result[later])
+      }
+    }
   }
 
   var waiting = Tooth.all.filter(tooth => is_lost_by_anyone(histories, tooth))
@@ -45,10 +49,6 @@ pub fn shared_order(histories: [History]) -> List<Tooth> {
       is_free(histories, still_waiting(histories, order[..at]), order[at])
     }
 
-    invariant every fallen in order {
-      every tooth in waiting { not is_unanimous(histories, tooth, fallen) }
-    }
-
     next = next_to_fall(histories, waiting)
     proof may_come_next(histories, order, waiting, next)
     waiting.retain(tooth => tooth != next)
@@ -56,16 +56,26 @@ pub fn shared_order(histories: [History]) -> List<Tooth> {
   }
 
   prove every at in 0..order.size {
-    every later in at + 1..order.size {
-      if beats(histories, order[later], order[at]) {
-        leads_to(histories, order[at..], order[at], order[later])
-      }
-    }
+    every later in at + 1..order.size { keeps_to_the_circles(histories, order, at, later) }
   } by {
     free_among_the_later(histories, order, at)
   }
 
   order
+}
+
+// Without mystery teeth, the order never goes against something that the whole class agrees on.
+pub proof fn follows_a_class_that_remembers(histories: [History], earlier: Size, later: Size) {
+  spec order = shared_order(histories)
+
+  require every history in histories { history.mysteries.is_empty() }
+  require earlier < later < order.size
+
+  claim not is_unanimous(histories, order[later], order[earlier])
+
+  if is_unanimous(histories, order[later], order[earlier]) {
+    nobody_turns_a_chain_round(histories, order[earlier..], order[earlier], order[later])
+  }
 }
 
 pub fn is_lost_by_anyone(histories: [History], tooth: Tooth) -> Bool {
@@ -90,8 +100,6 @@ fn next_to_fall(histories: [History], waiting: [Tooth]) -> Tooth {
       any other in waiting { beats(histories, other, tooth) }
     })
 
-  claim every other in waiting { not is_unanimous(histories, other, result) }
-
   // The favorite is nearly always free, and it's slow to look for circles through every tooth.
   favorite = strongest(histories, waiting, waiting)
   next = if may_fall(histories, waiting, favorite) {
@@ -104,10 +112,6 @@ fn next_to_fall(histories: [History], waiting: [Tooth]) -> Tooth {
     if is_free(histories, waiting, other) {
       defeats(histories, next, waiting) <= defeats(histories, other, waiting)
     }
-  }
-
-  prove every other in waiting { not is_unanimous(histories, other, next) } by {
-    if is_unanimous(histories, other, next) { goes_first(histories, other, next, waiting) }
   }
 
   next

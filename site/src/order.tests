@@ -1,5 +1,5 @@
 import random
-import ./helpers { muddled_class }
+import ./helpers { class_of, lettered, muddled_class, mystery_class, votes_by_model }
 import ./votes { Tally }
 
 const a = Tooth.bottom_left_front
@@ -76,35 +76,36 @@ test "a child with no gaps changes nothing" (lists: List<List<Tooth>>) {
   expect shared_order(histories + [History()]) == shared_order(histories)
 }
 
-// A slow model that shares no code with the real one. Each child's list is walked once, and each
-// lost tooth gets a vote over every tooth that hasn't come up yet.
-fn order_by_model(lists: [List<Tooth>]) -> List<Tooth> {
-  var wins = List.filled(20, List.filled(20, 0))
-  for list in lists {
-    for at, winner in list {
-      for loser in Tooth.all {
-        if not list[..at + 1].has(loser) { wins[Int(winner)][Int(loser)] += 1 }
+// This is Warshall's way to find every chain of links among these places.
+fn chains_by_model(places: [Int], is_link: fn(Int, Int) -> Bool) -> List<List<Bool>> {
+  var leads = List.filled_by(20, x => List.filled_by(20, y => is_link(x, y)))
+  for via in places {
+    for x in places {
+      for y in places {
+        if leads[x][via] and leads[via][y] { leads[x][y] = true }
       }
     }
   }
 
-  var left = Tooth.all.filter(tooth => lists.any(list => list.has(tooth)))
+  leads
+}
+
+// A slow model that shares no code with the real one. Without `heeds_unopposed`, it's the rule from
+// before there were mystery teeth.
+fn order_by_model(histories: [History], heeds_unopposed: Bool = true) -> List<Tooth> {
+  wins = votes_by_model(histories)
+  var left = Tooth.all.filter(tooth => histories.any(it => (it.numbered + it.mysteries).has(tooth)))
   var order = List<Tooth>()
   while left.size > 0 {
-    // This is Warshall's way to find every chain of wins.
-    var leads = List.filled_by(20, x => List.filled_by(20, y => wins[x][y] > wins[y][x]))
     places = left.map(tooth => Int(tooth))
-    for via in places {
-      for x in places {
-        for y in places {
-          if leads[x][via] and leads[via][y] { leads[x][y] = true }
-        }
-      }
-    }
-
+    leads = chains_by_model(places, (x, y) => wins[x][y] > wins[y][x])
+    leads_unopposed = chains_by_model(places, (x, y) => wins[x][y] > wins[y][x] == 0)
     free = left.filter(tooth => {
       x = Int(tooth)
-      places.all(y => wins[y][x] <= wins[x][y] or leads[x][y])
+      places.all(y => {
+        if heeds_unopposed and wins[y][x] > wins[x][y] == 0 { return leads_unopposed[x][y] }
+        wins[y][x] <= wins[x][y] or leads[x][y]
+      })
     })
 
     ranked = free.sorted_by(tooth => {
@@ -121,7 +122,7 @@ fn order_by_model(lists: [List<Tooth>]) -> List<Tooth> {
 
 test "the order matches a plain model" (lists: List<List<Tooth>>) {
   histories = lists.map(teeth => History(teeth))
-  expect shared_order(histories) == order_by_model(histories.map(history => history.numbered))
+  expect shared_order(histories) == order_by_model(histories, heeds_unopposed: false)
 }
 
 // Generated lists seldom make a circle, so these classes are shuffled from a few teeth.
@@ -129,7 +130,7 @@ test "the order matches the model in classes that are full of circles" {
   set_time_limit(120s)
   for seed in 0..400 {
     histories = muddled_class(seed)
-    expect shared_order(histories) == order_by_model(histories.map(history => history.numbered))
+    expect shared_order(histories) == order_by_model(histories, heeds_unopposed: false)
   }
 }
 
@@ -140,6 +141,41 @@ test "the order matches the model when more children join a class that holds a t
   for _ in 0..400 {
     extra = List.filled_by(2, _ => History(rng.sample([a, b, c, d, side], rng.below(6))))
     histories = class_with_a_tooth_off_the_circle() + extra
-    expect shared_order(histories) == order_by_model(histories.map(history => history.numbered))
+    expect shared_order(histories) == order_by_model(histories, heeds_unopposed: false)
   }
+}
+
+fn order_of(class: Str) -> Text {
+  shared_order(class_of(class))
+    .map(tooth => {
+      at = lettered.find(tooth) else panic("it has a letter")
+      "ABCDE"[at..at + 1]
+    })
+    .join("")
+}
+
+test "a circle of unopposed wins is broken like any other" {
+  expect order_of("AB(C) BC(A) CA(B)") == "ABC"
+  expect order_of("AB(C) BC(A) BC(A) CA(B)") == "BCA"
+}
+
+test "a circle is broken at a win that someone opposed, if it has one" {
+  expect order_of("CAB BC(A) BC(A)") == "CAB"
+
+  // B has the largest lead here, but A beats it unopposed.
+  expect order_of("CAB BC(A) BC(A) BC(A) BC(A)") == "CAB"
+}
+
+test "the order matches the model in classes with mystery teeth" {
+  set_time_limit(120s)
+  var held_back = 0
+  for seed in 0..400 {
+    histories = mystery_class(seed)
+    order = shared_order(histories)
+    expect order == order_by_model(histories)
+    if order != order_by_model(histories, heeds_unopposed: false) { held_back += 1 }
+  }
+
+  // Otherwise these classes wouldn't try the rule for unopposed wins.
+  expect held_back >= 5
 }

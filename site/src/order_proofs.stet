@@ -23,37 +23,49 @@ proof fn free_among_the_later(histories: [History], order: [Tooth], at: Int) {
   }
 
   require is_free(histories, still_waiting(histories, order[..at]), order[at])
-  claim every later in at + 1..order.size {
-    if beats(histories, order[later], order[at]) {
-      leads_to(histories, order[at..], order[at], order[later])
-    }
-  }
+  claim every later in at + 1..order.size { keeps_to_the_circles(histories, order, at, later) }
 
   free_among(histories, still_waiting(histories, order[..at]), order[at..], order[at])
 }
 
-// If the whole class puts `a` before `b`, then whatever beats `a` beats `b` too, and so does `a`.
-proof fn goes_first(histories: [History], a: Tooth, b: Tooth, waiting: [Tooth]) {
-  require is_unanimous(histories, a, b), waiting.has(a), is_free(histories, waiting, b)
-  claim defeats(histories, a, waiting) < defeats(histories, b, waiting)
-  claim is_free(histories, waiting, a)
+spec fn keeps_to_the_circles(histories: [History], order: [Tooth], at: Int, later: Int) -> Bool {
+  require 0 <= at < later < order.size
 
-  prove beats(histories, a, b) and not beats(histories, a, a)
-  prove every c in waiting {
-    if beats(histories, c, a) { beats(histories, c, b) }
-  } by {
-    does_no_worse(histories, a, b, c)
-  }
+  (if beats(histories, order[later], order[at]) {
+    leads_to(histories, :by_any_margin, order[at..], order[at], order[later])
+  })
+    and if is_unanimous(histories, order[later], order[at]) {
+      leads_to(histories, :unopposed, order[at..], order[at], order[later])
+    }
+}
 
-  prove every c in waiting {
-    if beats(histories, c, a) { leads_to(histories, waiting, a, c) }
+// A child who numbered every gap can't put the end of a chain before its start without opposing
+// one of its links.
+proof fn nobody_turns_a_chain_round(
+  histories: [History],
+  waiting: [Tooth],
+  start: Tooth,
+  end: Tooth,
+) {
+  require every history in histories { history.mysteries.is_empty() }
+  require leads_to(histories, :unopposed, waiting, start, end)
+  claim every history in histories { not remembers_before(history, end, start) }
+
+  prove every chain: Chain {
+    if is_chain(histories, :unopposed, waiting, chain.teeth)
+        and chain.teeth[0] == start
+        and chain.teeth[chain.teeth.size - 1] == end {
+      every history in histories { not remembers_before(history, end, start) }
+    }
   } by {
-    leads_back(histories, waiting, a, b, c)
+    stays_after_its_start(histories, waiting, chain.teeth, chain.teeth.size - 1)
   }
 }
 
-proof fn does_no_worse(histories: [History], a: Tooth, b: Tooth, c: Tooth) {
-  require every history in histories { not remembers_before(history, b, a) }
-  claim tally(histories, a, c).first >= tally(histories, b, c).first
-  claim tally(histories, a, c).second <= tally(histories, b, c).second
+proof fn stays_after_its_start(histories: [History], waiting: [Tooth], teeth: [Tooth], at: Int) {
+  require every history in histories { history.mysteries.is_empty() }
+  require is_chain(histories, :unopposed, waiting, teeth), 0 <= at < teeth.size
+  claim every history in histories { not remembers_before(history, teeth[at], teeth[0]) }
+
+  if at > 0 { stays_after_its_start(histories, waiting, teeth, at - 1) }
 }

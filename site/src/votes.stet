@@ -104,3 +104,14 @@ pub fn beats(histories: [History], a: Tooth, b: Tooth) -> Bool {
 
   tally(histories, a, b).verdict() == :first_leads
 }
+
+// A win is unopposed when the other tooth has no votes.
+pub type Win = by_any_margin | unopposed
+
+pub fn wins(histories: [History], win: Win, a: Tooth, b: Tooth) -> Bool {
+  claim result
+    == (beats(histories, a, b) and (win == :by_any_margin or tally(histories, a, b).second == 0))
+
+  counted = tally(histories, a, b)
+  counted.first > counted.second and (win == :by_any_margin or counted.second == 0)
+}
