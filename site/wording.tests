@@ -1,9 +1,7 @@
 // No child's smile is ever labeled late or abnormal. These tests read all that the page can say.
 import test_tabs { BrowserTab, open_tab }
 import ./src/captions { caption, summary }
-import ./src/helpers {
-  high_left, low_left, low_right, muddled_class, open_circle_class, open_class,
-}
+import ./src/helpers { any_class, high_left, low_left, low_right, open_circle_class, open_class }
 import ./src/history { History }
 import ./src/show { last_beat, scene_at }
 import ./src/steps { steps_of }
@@ -40,7 +38,7 @@ test "the code and the styles have no unkind word, outside their comments" {
 
 test "no caption or score is unkind, at any beat of a muddled show" {
   set_time_limit(120s)
-  classes = List.filled_by(100, muddled_class)
+  classes = List.filled_by(200, any_class)
     + [[], [History()], [History(Tooth.all)], [History(Tooth.all[1..])]]
   for histories in classes {
     steps = steps_of(histories)

@@ -155,6 +155,49 @@ test "a circle of uneven votes is uncertain all the way round" {
     == ["B 1? uncertain", "C 2? uncertain", "A 3? uncertain"]
 }
 
+test "teeth that have no votes between them are uncertain, and bring no A or B" {
+  tab = show_all("AB(CD)")
+  expect order_shown(tab)
+    == ["A 1? uncertain", "B 2? uncertain", "C 3? uncertain", "D 4? uncertain"]
+  expect tab.is_visible("190 pairs of teeth, 125 uncertain")
+  expect captions_shown(tab).all(words => words.contains("nobody remembers which went first"))
+
+  // These are the chart's squares for A with B, C and D, for B with C and D, and for C with D.
+  squares = tab.texts(css(".cell"))
+  expect squares[..3] + squares[19..21] + squares[37..38] == ["1–0", "?", "?", "?", "?", "?"]
+  while not tab.is_disabled("Step back") {
+    tab.click("Step back")
+    expect heading(tab) != "Hmm… A or B?" and tab.count(css(".loose")) <= 1
+  }
+}
+
+test "a tooth's score counts only the children who remember, and its caption allows for the rest" {
+  tab = show_all("AB (AB) (AB) -")
+  expect order_shown(tab) == ["A 1 1 to 0", "B 2 3 to 0"]
+  expect captions_shown(tab)
+    == ["3 of 4 lost this one.", "3 of 4 lost this one, and nobody lost a later tooth before it."]
+}
+
+test "a circle of unopposed wins is uncertain all the way round" {
+  tab = show_all("AB(C) BC(A) CA(B)")
+  expect order_shown(tab) == ["A 1? uncertain", "B 2? uncertain", "C 3? uncertain"]
+  expect captions_shown(tab).all(words => words.contains("circle"))
+  squares = tab.texts(css(".cell"))
+  expect squares[..2] + squares[19..20] == ["1–0", "0–1", "1–0"]
+}
+
+test "the grin follows two unopposed wins, and goes against the vote that was split" {
+  tab = show_all("CAB BC(A) BC(A)")
+  expect order_shown(tab) == ["C 1? uncertain", "A 2? uncertain", "B 3? uncertain"]
+  squares = tab.texts(css(".cell"))
+  expect squares[..2] + squares[19..20] == ["1–0", "1–2", "1–0"]
+}
+
+test "each unopposed tooth is scored by its pair with the fewest votes" {
+  expect order_shown(show_all("ABC AB+(C) AB+(CD) AB(C) (A)"))
+    == ["A 1 4 to 0", "B 2 3 to 0", "C 3 3 to 0", "D 4 1 to 0"]
+}
+
 test "when all twenty teeth fall, the tray gives the last of them no score" {
   tab = open_class([("Ada", Tooth.all), ("Bo", Tooth.all), ("Cy", Tooth.all[1..2])])
   tab.click("Show all")

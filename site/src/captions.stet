@@ -14,7 +14,16 @@ pub fn caption(scene: Scene, class_size: Size, step_count: Size) -> Caption {
     }
     :wobbling(_, step) if step.contest is none => Caption {
       heading: "Wobble, wobble…",
-      detail: "Of the teeth that are left, nobody lost another first.",
+      detail: if step.may_be_out_of_turn {
+        "Of the teeth that are left, nobody remembers losing another first."
+      } else {
+        "Of the teeth that are left, nobody lost another first."
+      },
+    }
+    // If only the rival has votes, then nobody remembers these two differently.
+    :wobbling(_, step) if step.contest?.votes.first == 0 => Caption {
+      heading: "Hmm… A or B?",
+      detail: "These two are on a circle of votes.",
     }
     :wobbling(_, _) => Caption {
       heading: "Hmm… A or B?",
@@ -53,16 +62,23 @@ fn opening(class_size: Size, step_count: Size) -> Caption {
 fn reason(step: Step, class_size: Size) -> Text {
   losses = "{step.lost_by} of {class_size} lost this one"
   if step.score is none {
-    return "{losses}, and it's the only tooth left." + earlier_doubts(step)
+    return "{losses}, and it's the only tooth left." + doubts(step)
   }
 
-  contest = step.contest
-    else return "{losses}, and nobody lost a later tooth before it." + earlier_doubts(step)
+  contest = step.contest else {
+    ending = if step.may_be_out_of_turn {
+      "."
+    } else {
+      ", and nobody lost a later tooth before it."
+    }
+
+    return losses + ending + doubts(step)
+  }
 
   (rival, votes) = (contest.rival.label(), contest.votes)
   match step.agreement() {
     :agreed | :split =>
-      "It wins its closest remaining vote, {votes.first} to {votes.second}." + earlier_doubts(step)
+      "It wins its closest remaining vote, {votes.first} to {votes.second}." + doubts(step)
     :tied =>
       "Uncertain: it ties {votes.first} to {votes.second} with the {rival}. Either could go first."
     :circle => "Uncertain: the {rival} beats it {votes.second} to {votes.first}, but the votes go "
@@ -70,13 +86,22 @@ fn reason(step: Step, class_size: Size) -> Text {
   }
 }
 
-// This is for a tooth that beats all the later ones, so any tie or defeat is with an earlier one.
-fn earlier_doubts(step: Step) -> Text {
+// This is for a tooth that no later one ties or beats, so any tie or defeat is with an earlier one.
+fn doubts(step: Step) -> Text {
   match step.tied_with {
     [] if step.is_on_circle => " Its place is uncertain, since it's on a circle of votes."
-    [] => ""
+    [] => missing_votes(step.unordered_with)
     [other] => " Its place is uncertain, since it tied with the {other.label()}."
     else => " Its place is uncertain, since it tied with {step.tied_with.size} earlier teeth."
+  }
+}
+
+fn missing_votes(others: [Tooth]) -> Text {
+  start = " Uncertain: nobody remembers which went first, it or"
+  match others {
+    [] => ""
+    [other] => "{start} the {other.label()}."
+    else => "{start} {others.size} other teeth."
   }
 }
 

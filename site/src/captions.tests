@@ -1,4 +1,4 @@
-import ./helpers { muddled_class }
+import ./helpers { any_class, class_of, votes_by_model }
 import ./history { History }
 import ./show { scene_at }
 import ./steps { steps_of }
@@ -48,8 +48,8 @@ test "the twentieth tooth is still uncertain if it's on a circle" {
 
 test "a caption gives one true reason just when its tooth is uncertain" {
   set_time_limit(120s)
-  for seed in 0..100 {
-    histories = muddled_class(seed)
+  for seed in 0..200 {
+    histories = any_class(seed)
     steps = steps_of(histories)
     for at, step in steps {
       words = said(histories, 2 * at + 2).lower_ascii()
@@ -62,9 +62,33 @@ test "a caption gives one true reason just when its tooth is uncertain" {
       expect words.contains("uncertain") == step.is_uncertain()
       expect words.contains("beats it") == is_beaten_later
       expect words.contains(" tie") == (ties and not is_beaten_later)
-      expect words.contains("circle") == (step.is_uncertain() and not words.contains(" tie"))
+      expect words.contains("circle") == (step.is_on_circle and not words.contains(" tie"))
+
+      lacks_votes =
+        results.any(it => it.won + it.lost == 0 and steps.any(other => other.tooth == it.rival))
+      expect words.contains("nobody remembers which went first")
+        == (lacks_votes and not ties and not step.is_on_circle)
     }
   }
+}
+
+test "teeth with no votes between them say that nobody remembers which went first" {
+  reason = "Uncertain: nobody remembers which went first, it or"
+  expect said(class_of("(AB)"), 1)
+    == "Wobble, wobble… / Of the teeth that are left, nobody remembers losing another first."
+  expect said(class_of("(AB)"), 2)
+    .ends_with("/ 1 of 1 lost this one. {reason} the top right front tooth.")
+  expect said(class_of("(AB)"), 4).ends_with("{reason} the top left front tooth.")
+  expect said(class_of("(ABC)"), 2).ends_with("{reason} 2 other teeth.")
+  expect said([History([], Tooth.all)], 40)
+    .ends_with("the only tooth left. {reason} 19 other teeth.")
+}
+
+test "the children aren't said to remember a pair differently when its voters all agree" {
+  expect said(class_of("AB(C) BC(A) CA(B)"), 1)
+    == "Hmm… A or B? / These two are on a circle of votes."
+  expect said(class_of("ABC BCA CAB"), 1)
+    .ends_with("/ The children remember these two differently.")
 }
 
 test "the ending counts the teeth that nobody has lost" {
@@ -107,10 +131,9 @@ test "a vote isn't called a tooth's closest when it tied with an earlier tooth" 
 data Result { rival: Tooth, won: Int, lost: Int }
 
 fn results_of(histories: [History], tooth: Tooth) -> List<Result> {
+  votes = votes_by_model(histories)
   Tooth.all.filter(other => other != tooth).map(rival => {
-    firsts =
-      histories.map(history => history.numbered.first_where(it => it == tooth or it == rival))
-    Result { rival, won: firsts.count(it => it == tooth), lost: firsts.count(it => it == rival) }
+    Result { rival, won: votes[Int(tooth)][Int(rival)], lost: votes[Int(rival)][Int(tooth)] }
   })
 }
 
@@ -118,12 +141,12 @@ fn Result.gap(self) -> F64 { F64((@won - @lost).abs()) / F64(@won + @lost) }
 
 test "what a caption says of a fallen tooth's votes is true of the chart" {
   set_time_limit(120s)
-  for seed in 0..100 {
-    histories = muddled_class(seed)
+  for seed in 0..200 {
+    histories = any_class(seed)
     order = steps_of(histories).map(step => step.tooth)
     for at, tooth in order {
       words = said(histories, 2 * at + 2)
-      results = results_of(histories, tooth)
+      results = results_of(histories, tooth).filter(it => it.won + it.lost > 0)
       left = results.filter(it => not order[..at].has(it.rival))
       if words.contains("closest") {
         meant = if words.contains("remaining") { copy left } else { copy results }
@@ -138,11 +161,18 @@ test "what a caption says of a fallen tooth's votes is true of the chart" {
           it => words.contains("the {it.rival.label()} beats it {it.lost} to {it.won},")
         )
       } else {
-        losses = histories.count(history => history.numbered.has(tooth))
-        expect words.contains(
-          "/ {losses} of {histories.size} lost this one, and nobody lost a later"
-        )
+        losses = histories.count(history => (history.numbered + history.mysteries).has(tooth))
+        expect words.contains("/ {losses} of {histories.size} lost this one")
         expect left.all(it => it.lost == 0)
+
+        // If everyone who lost either tooth voted for this one, then nobody can have forgotten.
+        is_known = order[at + 1..].all(rival => {
+          involved = histories.count(it => it.has_lost(tooth) or it.has_lost(rival))
+          left.any(it => it.rival == rival and it.won == involved)
+        })
+
+        expect words.contains("lost this one, and nobody lost a later") == is_known
+        expect said(histories, 2 * at + 1).contains("nobody lost another first") == is_known
       }
     }
   }

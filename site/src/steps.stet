@@ -1,9 +1,9 @@
 // The shared order a tooth at a time, with how sure the class is of each step.
 import ./circles { closes_circle, has_circle, is_on_circle }
 import ./history { History }
-import ./order { shared_order }
+import ./order { is_lost_by_anyone, shared_order }
 import ./teeth { Tooth }
-import ./votes { Tally, beats, tally }
+import ./votes { Tally, beats, remembers_before, tally, vote }
 
 // How a tooth fares against the teeth that fall after it, from most sure to least.
 pub type Agreement = agreed | split | tied | circle
@@ -20,15 +20,27 @@ pub data Step {
   tied_with: List<Tooth>,
   // Whether a circle of votes runs through this tooth, even if the rest of it has already fallen.
   is_on_circle: Bool,
+  // Every other tooth that falls, and has no votes either way with this one.
+  unordered_with: List<Tooth>,
+  // Some child lost this tooth and a later one, and doesn't know which went first.
+  may_be_out_of_turn: Bool,
   // This tooth's closest vote against one that's still in the grin. The twentieth has no such vote.
   score: Tally?,
 }
 
-// The tooth ties with another, or is on a circle of votes.
+// The tooth ties with another, is on a circle of votes, or has no votes with another that falls.
 pub spec fn is_in_doubt(histories: [History], tooth: Tooth) -> Bool {
   (any other: Tooth {
     0 < tally(histories, tooth, other).first == tally(histories, tooth, other).second
-  }) or has_circle(histories, tooth)
+  })
+    or has_circle(histories, tooth)
+    or any other: Tooth { is_unordered(histories, tooth, other) }
+}
+
+spec fn is_unordered(histories: [History], tooth: Tooth, other: Tooth) -> Bool {
+  other != tooth
+    and is_lost_by_anyone(histories, other)
+    and tally(histories, tooth, other).first == tally(histories, tooth, other).second == 0
 }
 
 pub fn steps_of(histories: [History]) -> List<Step> {
@@ -48,7 +60,7 @@ pub fn steps_of(histories: [History]) -> List<Step> {
     }
   }
 
-  // So is every tooth on a circle, and no other tooth is.
+  // So is every tooth on a circle, and both teeth of a pair with no votes. No other tooth is.
   claim every step in result { step.is_uncertain() == is_in_doubt(histories, step.tooth) }
   claim every step in result { step.is_on_circle == has_circle(histories, step.tooth) }
 
@@ -78,6 +90,23 @@ pub fn steps_of(histories: [History]) -> List<Step> {
   }
 
   claim every at, step in result { is_fair_score(histories, teeth, at, step.score) }
+
+  // Without a contest, it's the one with the fewest votes.
+  claim every at, step in result {
+    if step.contest is none { is_fewest(histories, teeth, at, step.score) }
+  }
+
+  // A step that's shown as sure has won the vote on every tooth that falls after it.
+  claim every at, step in result {
+    step.is_uncertain() or every rival in teeth[at + 1..] { beats(histories, step.tooth, rival) }
+  }
+
+  // Unless a step owns up to some doubt, every child who lost a later tooth lost this one first.
+  claim every at, step in result {
+    (step.contest is none and not step.may_be_out_of_turn)
+      == is_surely_first(histories, step.tooth, teeth[at + 1..])
+  }
+
   claim every step in result {
     step.lost_by == histories.count(history => history.has_lost(step.tooth))
   }
@@ -102,7 +131,12 @@ fn step_at(histories: [History], order: [Tooth], at: Size) -> Step {
     every earlier in 0..later { order[earlier] != order[later] }
   }
 
+  proved require every tooth: Tooth { order.has(tooth) == is_lost_by_anyone(histories, tooth) }
+
   claim result.lost_by == histories.count(history => history.has_lost(order[at]))
+  claim if result.contest is none { is_fewest(histories, order, at, result.score) }
+  claim (result.contest is none and not result.may_be_out_of_turn)
+    == is_surely_first(histories, order[at], order[at + 1..])
   claim is_fair_score(histories, order, at, result.score)
   claim if result.contest is some(contest) { result.score == contest.votes }
   claim result.is_uncertain() == is_in_doubt(histories, order[at])
@@ -113,11 +147,10 @@ fn step_at(histories: [History], order: [Tooth], at: Size) -> Step {
   tooth = order[at]
   contest = hardest_contest(histories, tooth, order[at + 1..])
 
-  // If nobody disagrees, the tooth wins each of its remaining pairs by the same score.
-  opponent = if contest is some(found) {
-    some(found.rival)
+  score = if contest is some(found) {
+    some(found.votes)
   } else {
-    first_standing(order[..at + 1])
+    fewest_votes(histories, tooth, order[..at + 1])
   }
 
   Step {
@@ -126,7 +159,13 @@ fn step_at(histories: [History], order: [Tooth], at: Size) -> Step {
     contest,
     tied_with: ties_of(histories, tooth),
     is_on_circle: is_on_circle(histories, tooth),
-    score: opponent.map(other => tally(histories, tooth, other)),
+    unordered_with: order.filter(other => {
+      other != tooth and tally(histories, tooth, other).verdict() == :no_evidence
+    }),
+    may_be_out_of_turn: order[at + 1..].any(rival => {
+      histories.any(history => vote(history, tooth, rival) == :order_unknown)
+    }),
+    score,
   }
 }
 
@@ -143,11 +182,11 @@ fn ties_of(histories: [History], tooth: Tooth) -> List<Tooth> {
   Tooth.all.filter(other => tally(histories, tooth, other).verdict() == :tied)
 }
 
-fn first_standing(fallen: [Tooth]) -> Tooth? {
-  claim (result is none) == every tooth: Tooth { fallen.has(tooth) }
-  claim if result is some(tooth) { not fallen.has(tooth) }
-
-  Tooth.all.first_where(tooth => not fallen.has(tooth))
+// If nobody disagrees, a tooth's closest vote is the one that the fewest children could cast.
+fn fewest_votes(histories: [History], tooth: Tooth, fallen: [Tooth]) -> Tally? {
+  standing = Tooth.all.filter(other => not fallen.has(other))
+  opponent = try standing.min_by(other => tally(histories, tooth, other).first)
+  tally(histories, tooth, opponent)
 }
 
 // A score is the vote between the tooth at this place and one that's still in the grin. There's
@@ -159,6 +198,23 @@ spec fn is_fair_score(histories: [History], order: [Tooth], at: Int, score: Tall
   votes = score else return every tooth: Tooth { fallen.has(tooth) }
   any other: Tooth {
     not fallen.has(other) and votes == tally(histories, order[at], other)
+  }
+}
+
+spec fn is_fewest(histories: [History], order: [Tooth], at: Int, score: Tally?) -> Bool {
+  require 0 <= at < order.size
+
+  votes = score else return true
+  every other: Tooth {
+    order[..at + 1].has(other) or votes.first <= tally(histories, order[at], other).first
+  }
+}
+
+spec fn is_surely_first(histories: [History], tooth: Tooth, later: [Tooth]) -> Bool {
+  every rival in later {
+    every history in histories {
+      if history.has_lost(rival) { remembers_before(history, tooth, rival) }
+    }
   }
 }
 
@@ -221,7 +277,9 @@ pub fn Step.agreement(self) -> Agreement {
   }
 }
 
-pub fn Step.is_uncertain(self) -> Bool { not @tied_with.is_empty() or @is_on_circle }
+pub fn Step.is_uncertain(self) -> Bool {
+  not @tied_with.is_empty() or @is_on_circle or not @unordered_with.is_empty()
+}
 
 // This runs from 0, when nobody disagrees, to 1, when at least half of the voters do.
 pub fn Step.doubt(self) -> F64 {

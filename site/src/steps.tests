@@ -1,4 +1,4 @@
-import ./helpers { muddled_class }
+import ./helpers { any_class, class_of, votes_by_model }
 
 const a = Tooth.bottom_left_front
 const b = Tooth.bottom_right_front
@@ -53,18 +53,10 @@ test "a tooth that falls between two circles is on neither" {
   expect steps.map(step => step.is_uncertain()) == [true, true, true, false, true, true, true]
 }
 
-// A slow model that shares no code with the real one. It tells whether the tooth ties, and whether
-// following wins from it comes back to it.
-fn doubts_by_model(histories: [History], tooth: Tooth) -> (Bool, Bool) {
-  var wins = List.filled(20, List.filled(20, 0))
-  for history in histories {
-    for at, winner in history.numbered {
-      for loser in Tooth.all {
-        if not history.numbered[..at + 1].has(loser) { wins[Int(winner)][Int(loser)] += 1 }
-      }
-    }
-  }
-
+// A slow model that shares no code with the real one. It tells whether the tooth ties, whether
+// following wins from it comes back to it, and whether it has no votes with another lost tooth.
+fn doubts_by_model(histories: [History], tooth: Tooth) -> (Bool, Bool, Bool) {
+  wins = votes_by_model(histories)
   (start, places) = (Int(tooth), Tooth.all.map(it => Int(it)))
   var ends: List<Int> = [start], comes_back = false
   for _ in 0..20 {
@@ -72,22 +64,54 @@ fn doubts_by_model(histories: [History], tooth: Tooth) -> (Bool, Bool) {
     if ends.has(start) { comes_back = true }
   }
 
-  (places.any(y => 0 < wins[start][y] == wins[y][start]), comes_back)
+  lost = histories.flat_map(history => history.numbered + history.mysteries).map(it => Int(it))
+  lacks_votes = lost.any(y => y != start and wins[start][y] + wins[y][start] == 0)
+  (places.any(y => 0 < wins[start][y] == wins[y][start]), comes_back, lacks_votes)
 }
 
 test "the uncertain teeth match a plain model, in classes that are full of ties and circles" {
   set_time_limit(120s)
-  var kinds_seen = Set<(Bool, Bool)>()
-  for seed in 0..200 {
-    histories = muddled_class(seed)
+  var kinds_seen = Set<(Bool, Bool, Bool)>()
+  for seed in 0..400 {
+    histories = any_class(seed)
     for step in steps_of(histories) {
-      (ties, comes_back) = doubts_by_model(histories, step.tooth)
-      expect step.is_uncertain() == (ties or comes_back) and step.is_on_circle == comes_back
-      _ = kinds_seen.add((ties, comes_back))
+      (ties, comes_back, lacks_votes) = doubts_by_model(histories, step.tooth)
+      expect step.is_uncertain() == (ties or comes_back or lacks_votes)
+      expect step.is_on_circle == comes_back
+      _ = kinds_seen.add((ties, comes_back, lacks_votes))
     }
   }
 
-  expect kinds_seen.size == 4
+  expect kinds_seen.size == 8
+}
+
+test "two teeth with no votes are both uncertain, but aren't a disagreement" {
+  steps = steps_of(class_of("A+(BC)"))
+  expect steps.map(step => step.is_uncertain()) == [false, true, true]
+  expect steps.all(step => step.contest is none and step.doubt() == 0.0)
+}
+
+test "a sure step's score is its closest vote, or else its unopposed one with the fewest votes" {
+  set_time_limit(120s)
+  for seed in 0..200 {
+    histories = any_class(seed)
+    (wins, steps) = (votes_by_model(histories), steps_of(histories))
+    for at, step in steps {
+      if step.is_uncertain() { continue }
+      standing = Tooth.all.filter(tooth => steps[..at + 1].all(it => it.tooth != tooth))
+      scores = standing.map(other => {
+        Tally {
+          first: wins[Int(step.tooth)][Int(other)],
+          second: wins[Int(other)][Int(step.tooth)],
+        }
+      })
+
+      score = step.score else panic("some teeth never fall")
+      expect scores.has(score) and score.first > score.second
+      expect scores.all(it => it.second * score.first <= score.second * it.first)
+      expect score.second > 0 or scores.all(it => it.first >= score.first)
+    }
+  }
 }
 
 test "a tooth that's both tied and beaten blames the circle" {
