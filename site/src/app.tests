@@ -266,6 +266,35 @@ test "histories that begin alike only match until they part" {
   expect groups_shown(tab) == ["Same 4 teeth, same order 2 Ada Cy", "One of a kind 1 Bo"]
 }
 
+test "a mystery tooth is a gap like any other, in the drawing and under Gaps and Symmetry" {
+  set_time_limit(120s)
+  tab = open_histories(class_of("ABC AB+(C) AB+(CD) AB(C) (A)"))
+  expect tab.count(css(".portrait .crown")) == 5 * 20 - 14
+  expect tab.count(css(".portrait [data-tooth=top_left_front]")) == 0
+  tab.click("Gaps")
+  expect groups_shown(tab) == ["1 gap 1 Eve", "3 gaps 3 Ada Bo Di", "4 gaps 1 Cy"]
+  tab.click("Symmetry")
+  expect groups_shown(tab) == ["Both sides match 1 Cy", "More gaps on the left 4 Ada Bo Di Eve"]
+}
+
+test "the smiles whose history can't be matched go last, even if there's only one" {
+  set_time_limit(120s)
+  tab = open_histories(class_of("ABC AB+(C) AB+(CD) AB(C) (A)"))
+  tab.click("History")
+  tab.type("Match on", "the first tooth")
+  expect groups_shown(tab) == ["Top left front tooth 4 Ada Bo Cy Eve", "A bit of a mystery 1 Di"]
+  tab.type("Match on", "the first two teeth")
+  expect groups_shown(tab) == [
+    "Top left front tooth, then top right front tooth 3 Ada Bo Cy",
+    "One of a kind 1 Eve",
+    "A bit of a mystery 1 Di",
+  ]
+
+  tab.type("Match on", "every tooth, in order")
+  expect groups_shown(tab)
+    == ["Same 3 teeth, same order 2 Ada Bo", "One of a kind 1 Eve", "A bit of a mystery 2 Cy Di"]
+}
+
 test "a child's left is on the left in every mouth" {
   set_time_limit(120s)
   tab = open_class([("Ada", [])])

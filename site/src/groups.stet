@@ -2,6 +2,7 @@
 import ./classroom { Child }
 import ./history { History }
 import ./teeth { Side, Tooth }
+import ./votes { remembers_before }
 
 // `history` compares the first `depth` teeth that each child lost.
 pub type Grouping = everyone | gaps | symmetry | history(depth: Size)
@@ -16,6 +17,7 @@ pub type Label =
   | criss_cross
   | story(List<Tooth>)
   | one_of_a_kind
+  | mystery
 
 pub fn Label.text(self) -> Text {
   match self {
@@ -29,6 +31,7 @@ pub fn Label.text(self) -> Text {
     :story([first, second]) => "{first.title()}, then {second.label()}"
     :story(teeth) => "Same {teeth.size} teeth, same order"
     :one_of_a_kind => "One of a kind"
+    :mystery => "A bit of a mystery"
   }
 }
 
@@ -46,9 +49,25 @@ fn symmetry_of(history: History) -> Label {
   }
 }
 
-fn story_of(history: History, depth: Size) -> List<Tooth> {
+// The first `depth` teeth that a child lost, unless their votes leave that open.
+fn story_of(history: History, depth: Size) -> List<Tooth>? {
+  claim if result is some(teeth) { begins(history, depth, teeth) }
+  claim every story: Story {
+    if begins(history, depth, story.teeth) { result == story.teeth }
+  }
+
+  // Without the tick, a mystery tooth may have come out before any of the numbered ones.
   gaps = history.gaps()
-  gaps[..min(depth, gaps.size)]
+  settled = if history.has_both_kinds() and not history.are_mysteries_last {
+    0
+  } else if history.mysteries.size > 1 {
+    history.numbered.size
+  } else {
+    gaps.size
+  }
+
+  size = min(depth, gaps.size)
+  if size <= settled { gaps[..size] } else { none }
 }
 
 // What a label means. Only the matching of histories looks at any other child.
@@ -65,16 +84,31 @@ pub spec fn describes(label: Label, child: Child, class: [Child], grouping: Grou
     (:symmetry, :more_on(:right)) => not is_mirrored and right > left
     (:symmetry, :criss_cross) => not is_mirrored and left == right
     (:history(depth), :story(teeth)) =>
-      begins(child, depth, teeth) and class.count(other => begins(other, depth, teeth)) > 1
-    (:history(depth), :one_of_a_kind) =>
-      class.count(other => begins(other, depth, lost[..min(depth, lost.size)])) <= 1
+      begins(child.history, depth, teeth) and sharing(class, depth, teeth) > 1
+    (:history(depth), :one_of_a_kind) => any story: Story {
+      begins(child.history, depth, story.teeth) and sharing(class, depth, story.teeth) <= 1
+    }
+    (:history(depth), :mystery) => every story: Story {
+      not begins(child.history, depth, story.teeth)
+    }
     else => false
   }
 }
 
-// Whether these are the child's first `depth` teeth, or all their teeth if they've lost fewer.
-spec fn begins(child: Child, depth: Size, teeth: [Tooth]) -> Bool {
-  teeth == child.history.gaps()[..min(depth, child.history.gaps().size)]
+spec data Story { teeth: List<Tooth> }
+
+// Whether the child's own votes make these their first `depth` teeth, or all their teeth if they've
+// lost fewer. They vote for each of them over every tooth that isn't listed before it.
+spec fn begins(history: History, depth: Size, teeth: [Tooth]) -> Bool {
+  teeth.size == min(depth, history.gaps().size) and every at, tooth in teeth {
+    history.has_lost(tooth) and not teeth[..at].has(tooth) and every other: Tooth {
+      teeth[..at + 1].has(other) or remembers_before(history, tooth, other)
+    }
+  }
+}
+
+spec fn sharing(class: [Child], depth: Size, teeth: [Tooth]) -> Int {
+  class.count(child => begins(child.history, depth, teeth))
 }
 
 fn label_of(child: Child, class: [Child], grouping: Grouping) -> Label {
@@ -85,7 +119,7 @@ fn label_of(child: Child, class: [Child], grouping: Grouping) -> Label {
     :gaps => :gaps(child.history.gaps().size)
     :symmetry => symmetry_of(child.history)
     :history(depth) => {
-      story = story_of(child.history, depth)
+      story = story_of(child.history, depth) else return :mystery
       alike = class.count(other => story_of(other.history, depth) == story)
       if alike > 1 { :story(story) } else { :one_of_a_kind }
     }
@@ -99,6 +133,7 @@ table rank(label: Label) -> Int {
   :more_on(side)       => 1 + Int(side)
   :criss_cross         => 3
   :one_of_a_kind       => 21
+  :mystery             => 22
 }
 
 pub data Group { key label: Label, members: List<Child> }

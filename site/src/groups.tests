@@ -1,3 +1,4 @@
+import ./helpers { mystery_class, votes_by_model }
 import ./names { Name, is_judging }
 
 const left = Tooth.bottom_left_front
@@ -43,6 +44,35 @@ test "histories match only if their order does" {
   expect listed(:history(2)) == ["{both}: Ada Bo Ed", "One of a kind: Cy Di Flo Gus"]
   expect listed(:history(1))
     == ["Bottom left front tooth: Ada Bo Ed Flo Gus", "One of a kind: Cy Di"]
+}
+
+test "a lone mystery tooth is a child's last if the box is ticked, or if it's their only gap" {
+  expect story_of(History([left], [top], true), 20) == [left, top]
+  expect story_of(History([], [top]), 20) == [top]
+  expect story_of(History([left], [top]), 1) is none
+  expect story_of(History([], [left, top]), 1) is none
+}
+
+// A slow model that reads only the child's votes. The next tooth has one over all that are left.
+fn story_by_model(history: History, depth: Size) -> List<Tooth>? {
+  votes = votes_by_model([history])
+  var story = List<Tooth>()
+  for _ in 0..min(depth, history.numbered.size + history.mysteries.size) {
+    rest = Tooth.all.filter(tooth => not story.has(tooth))
+    story.push(try rest.first_where(tooth => votes[Int(tooth)].sum() == rest.size - 1))
+  }
+
+  story
+}
+
+test "a history is matched on just the teeth that its own votes settle" {
+  for seed in 0..50 {
+    for history in mystery_class(seed) {
+      for depth in [1, 2, 4, 20] {
+        expect story_of(history, depth) == story_by_model(history, depth)
+      }
+    }
+  }
 }
 
 test "no label calls a smile late or abnormal" (label: Label) {
