@@ -129,7 +129,8 @@ view SmileForm(visit: Visit, on.close) {
       </p>
       <p>
         <b>"Click the baby teeth you've lost, in the order you remember."</b>
-        " Count one even if a new tooth has grown in its place."
+        " Count one even if a new tooth has grown in its place. Don't know when one came out? "
+        "Click it anyway, then press “Not sure when”."
       </p>
       <Picker history={edit @history}/>
       <footer>

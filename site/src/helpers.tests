@@ -21,6 +21,8 @@ pub fn add_child(tab: BrowserTab, name: Str, lost: [Tooth]) {
   tab.click("Save smile")
 }
 
+pub fn make_mystery(tab: BrowserTab, tooth: Tooth) { tab.click("Not sure when: {tooth.label()}") }
+
 // Worked by hand: low_right beats both of the others by 3 to 1, and they tie, 2 to 2. The tie goes
 // by reading order, so the order is low_right, high_left, low_left.
 pub fn open_small_class() -> BrowserTab {

@@ -81,6 +81,38 @@ pub fn History.toggle(edit self, tooth: Tooth) {
   self = History(numbered, without(@mysteries, tooth), @are_mysteries_last)
 }
 
+// Takes a lost tooth's number away, and the others close up.
+pub fn History.make_mystery(edit self, tooth: Tooth) {
+  claim @numbered == (old @numbered).filter(other => other != tooth)
+  claim every other: Tooth {
+    @has_lost(other) == ((old self).has_lost(other) or other == tooth)
+  }
+
+  claim @are_mysteries_last == (old @are_mysteries_last and @has_both_kinds())
+
+  self = History(without(@numbered, tooth), @mysteries + [tooth], @are_mysteries_last)
+}
+
+// Gives a mystery tooth the next number.
+pub fn History.number(edit self, tooth: Tooth) {
+  claim if (old @mysteries).has(tooth) { @numbered == old @numbered + [tooth] }
+  claim every other: Tooth {
+    @has_lost(other) == ((old self).has_lost(other) or other == tooth)
+  }
+
+  claim @are_mysteries_last == (old @are_mysteries_last and @has_both_kinds())
+
+  self = History(@numbered + [tooth], @mysteries, @are_mysteries_last)
+}
+
+// Two children who made the same choices have equal histories, whichever mystery tooth they clicked
+// first. So that can't change a vote, a step or a group.
+pub proof fn keeps_no_order_of_mysteries(a: History, b: History) {
+  require a.numbered == b.numbered and a.are_mysteries_last == b.are_mysteries_last
+  require every tooth: Tooth { a.has_lost(tooth) == b.has_lost(tooth) }
+  claim a == b
+}
+
 fn without(teeth: [Tooth], tooth: Tooth) -> List<Tooth> { teeth.filter(other => other != tooth) }
 
 test "a second click puts a tooth back, and the others keep their order" {
@@ -89,6 +121,19 @@ test "a second click puts a tooth back, and the others keep their order" {
   expect history.numbered == [:bottom_left_front, :bottom_right_front]
   history.toggle(:top_left_front)
   expect history.numbered == [:bottom_left_front, :bottom_right_front, :top_left_front]
+}
+
+test "the box is cleared whenever either kind of tooth runs out" {
+  (numbered, mystery) = (Tooth.top_left_front, Tooth.top_right_front)
+  var history = History([numbered], [mystery], true)
+  match each(0..4) {
+    0 => history.toggle(numbered)
+    1 => history.toggle(mystery)
+    2 => history.make_mystery(numbered)
+    else => history.number(mystery)
+  }
+
+  expect not history.are_mysteries_last
 }
 
 test "a saved history that loses a tooth twice isn't loaded" {

@@ -1,6 +1,7 @@
 import test_tabs { BrowserTab, TabStorageArea, css, open_tab, role, wait }
 import ./helpers {
-  add_child, heading, high_left, low_left, names_shown, open_class, open_small_class,
+  add_child, class_of, heading, high_left, low_left, make_mystery, names_shown, open_class,
+  open_histories, open_small_class,
 }
 
 with test_tabs
@@ -127,6 +128,40 @@ test "a class that was saved before mystery teeth opens with every tooth numbere
   expect tab.texts(css(".slot:not(.last) .summary")) == ["2 to 1", "3 to 0", "3 to 0"]
   tab.click("Cy's smile")
   expect tab.texts(css("dialog .marker")) == ["3", "1", "2"]
+}
+
+test "a mystery tooth is a change that another tab can't save over, and that Undo brings back" {
+  (tab, other) = (open_earlier_save(), open_tab("/"))
+  tab.click("Ada's smile")
+  other.click("Ada's smile")
+  make_mystery(other, low_left)
+  other.click("Save smile")
+  tab.click("Save smile")
+  expect tab.has_text(css("#name-problem"), "changed in another tab")
+
+  other.click("Ada's smile")
+  other.click("Remove")
+  other.click("Undo")
+  other.click("Ada's smile")
+  expect other.texts(css("dialog .marker")) == ["1", "2", "?"]
+  expect not other.is_checked("These came out after my numbered teeth")
+}
+
+test "a tick in the box is guarded and brought back in the same way" {
+  (tab, other) = (open_histories(class_of("AB(C)")), open_tab("/"))
+  box = "These came out after my numbered teeth"
+  tab.click("Ada's smile")
+  other.click("Ada's smile")
+  other.click(box)
+  other.click("Save smile")
+  tab.click(each("Save smile", "Remove"))
+  expect tab.has_text(css("#name-problem"), "changed in another tab")
+
+  other.click("Ada's smile")
+  other.click("Remove")
+  other.click("Undo")
+  other.click("Ada's smile")
+  expect other.is_checked(box)
 }
 
 // Two tabs show a class in which Ada has one gap.

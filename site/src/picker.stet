@@ -20,7 +20,7 @@ pub view Picker(edit history: History) {
       for tooth in Tooth.all {
         <ToothButton
           tooth={tooth}
-          position={@history.numbered.find(tooth)}
+          mark={mark_of(@history, tooth)}
           on.toggle={@history.toggle(tooth)}
         />
       }
@@ -29,37 +29,43 @@ pub view Picker(edit history: History) {
   <LostList history={edit @history}/>
 }
 
+// What a tooth's gap shows, if it has been lost.
+fn mark_of(history: History, tooth: Tooth) -> Text? {
+  if history.mysteries.has(tooth) { return "?" }
+  history.numbered.find(tooth).map(at => "{at + 1}")
+}
+
 const double_tap_ms = 500.0
 
+// The browser's count won't do for a finger, since two quick taps may well be on different teeth.
+fn is_repeat(event: PointerEvent, clicked_at: F64?) -> Bool {
+  if not event.touch { return event.click_count > 1 }
+  clicked_at is some(before) and event.time_stamp - before < double_tap_ms
+}
+
 // Young children often press twice, or hold a key down. That mustn't put the tooth back.
-view ToothButton(tooth: Tooth, position: Size?, on.toggle) {
+view ToothButton(tooth: Tooth, mark: Text?, on.toggle) {
   var clicked_at: F64? = none
 
-  // The browser's count won't do for a finger, since two quick taps may well be on different teeth.
   fn click(event: PointerEvent) {
-    is_repeat = if event.touch {
-      @clicked_at is some(before) and event.time_stamp - before < double_tap_ms
-    } else {
-      event.click_count > 1
-    }
-
+    if not is_repeat(event, @clicked_at) { on.toggle() }
     @clicked_at = event.time_stamp
-    if not is_repeat { on.toggle() }
   }
 
   <g
     class="tooth"
+    class.unnumbered={mark == "?"}
     role="button"
     tabindex="0"
     aria-label={tooth.title()}
-    aria-pressed={position is not none}
+    aria-pressed={mark is not none}
     transform={shapes.position(tooth)}
     on.click={click(event)}
     on.keydown.enter.prevent={if not event.repeat { on.toggle() }}
     on.keydown.space.prevent={if not event.repeat { on.toggle() }}
   >
     <Crown tooth={tooth}/>
-    if position is some(at) { <Marker text="{at + 1}"/> }
+    if mark is some(text) { <Marker text={text}/> }
   </g>
 }
 
@@ -67,12 +73,21 @@ view LostList(edit history: History) {
   fn reorder(move: sortable.Move<Tooth>) {
     var teeth = copy @history.numbered
     move.apply(edit teeth, tooth => tooth)
-    @history = History(teeth)
+    @history = History(teeth, @history.mysteries, @history.are_mysteries_last)
   }
 
-  <div class="lost">
-    if @history.numbered.is_empty() {
+  fn make_mystery(tooth: Tooth) {
+    @history.make_mystery(tooth)
+
+    // On a small screen, the child wouldn't otherwise see where the tooth went, or the box.
+    if @history.mysteries.size == 1 { Window.scroll_into_view("mysteries") }
+  }
+
+  <div class="lost" tabindex="-1">
+    if @history.gaps().is_empty() {
       <p class="muted">"Still have them all? That's a smile too, so go ahead and save it."</p>
+    } else if @history.numbered.is_empty() {
+      <p class="muted">"Click a gap to put its tooth back."</p>
     } else {
       <p class="muted">"Click a gap to put its tooth back, or drag these to change the order."</p>
       <Sortable
@@ -85,9 +100,70 @@ view LostList(edit history: History) {
       >
         view row(tooth) {
           at = @history.numbered.find(tooth) else return
-          <span class="entry"><b>{ordinal(at + 1)}</b>" {tooth.label()}"</span>
+          <div class="tile">
+            <span class="entry"><b>{ordinal(at + 1)}</b>" {tooth.label()}"</span>
+            <SwitchButton tooth={tooth} words="Not sure when" on.press={make_mystery(tooth)}/>
+          </div>
         }
       </Sortable>
     }
+    if not @history.mysteries.is_empty() { <MysteryList history={edit @history}/> }
   </div>
+}
+
+view MysteryList(edit history: History) {
+  var clicked_at: F64? = none
+
+  // As with a tooth, a second press mustn't undo the first.
+  fn click_box(event: PointerEvent) {
+    if is_repeat(event, @clicked_at) { event.prevent_default() }
+    @clicked_at = event.time_stamp
+  }
+
+  <section id="mysteries" class="mysteries" aria-labelledby="mysteries-title">
+    <header>
+      <h3 id="mysteries-title">"Your mystery teeth"</h3>
+      if @history.has_both_kinds() {
+        <label>
+          <input
+            type="checkbox"
+            checked={@history.are_mysteries_last}
+            on.click={click_box(event)}
+            on.change={@history = History(@history.numbered, @history.mysteries, checked)}
+          />
+          "These came out after my numbered teeth"
+        </label>
+      }
+    </header>
+    <ul>
+      for tooth in @history.mysteries {
+        <li class="tile">
+          <span class="mystery"><b>"?"</b>" {tooth.label()}"</span>
+          <SwitchButton
+            tooth={tooth}
+            words="Make it {ordinal(@history.numbered.size + 1)}"
+            on.press={@history.number(tooth)}
+          />
+        </li>
+      }
+    </ul>
+  </section>
+}
+
+// Moves a tooth to the other list, where its button has the same id.
+view SwitchButton(tooth: Tooth, words: Str, on.press) {
+  fn click(event: PointerEvent) {
+    // The keyboard follows the tooth. For a finger or a mouse, that would scroll the list away.
+    if event.click_count == 0 { Window.focus("switch-{tooth.name}") }
+    on.press()
+  }
+
+  <button
+    type="button"
+    id="switch-{tooth.name}"
+    aria-label="{words}: {tooth.label()}"
+    on.click={click(event)}
+  >
+    {words}
+  </button>
 }

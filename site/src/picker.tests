@@ -1,0 +1,170 @@
+import test_tabs { BrowserTab, css, open_blank_tab, open_tab, wait }
+import ./helpers { class_of, fill_in, lettered, make_mystery, open_histories }
+
+with test_tabs
+
+const a = lettered[0]
+const b = lettered[1]
+const c = lettered[2]
+const d = lettered[3]
+const box = "These came out after my numbered teeth"
+
+// What the gaps of A to D show, with "-" for a tooth that's in place.
+fn gaps_shown(tab: BrowserTab) -> Text {
+  [a, b, c, d]
+    .map(tooth => {
+      tab.texts(css(".tooth[aria-label='{tooth.title()}'] .marker")).first() else "-"
+    })
+    .join("")
+}
+
+fn scores_shown(tab: BrowserTab) -> List<Text> {
+  tab.click("Show all")
+  tab.texts(css(".slot:not(.last) .summary"))
+}
+
+fn open_form(child: Str) -> BrowserTab {
+  tab = open_histories(class_of(child))
+  tab.click("Ada's smile")
+  tab
+}
+
+test "mystery teeth are listed apart, the numbered ones close up, and that outlasts a reload" {
+  tab = open_tab("/")
+  fill_in(tab, "Ada", [a, c, b, d])
+  expect gaps_shown(tab) == "1324" and not tab.is_visible(box)
+  for tooth in each([c, d], [d, c]) { make_mystery(tab, tooth) }
+  expect gaps_shown(tab) == "12??" and not tab.is_checked(box)
+  expect tab.texts(css(".entry")) == ["1st top left front tooth", "2nd top right front tooth"]
+  expect tab.texts(css(".mystery")) == ["? bottom left front tooth", "? bottom right front tooth"]
+
+  tab.click("Save smile")
+  tab.reload()
+  expect scores_shown(tab) == ["uncertain", "uncertain", "uncertain", "uncertain"]
+  expect tab.is_visible("190 pairs of teeth, 125 uncertain")
+  tab.click("Ada's smile")
+  expect gaps_shown(tab) == "12??"
+}
+
+test "the box is a change that's saved, and it starts unticked again after the mysteries run out" {
+  tab = open_form("AB(CD)")
+  tab.click(box)
+  tab.click("Cancel")
+  expect tab.is_visible("Leave without saving?")
+  tab.click("Keep going")
+  tab.click("Save smile")
+  tab.reload()
+  expect scores_shown(tab) == ["1 to 0", "1 to 0", "uncertain", "uncertain"]
+  expect tab.is_visible("190 pairs of teeth, 121 uncertain")
+
+  tab.click("Ada's smile")
+  tab.click("Make it 3rd: {d.label()}")
+  expect tab.is_checked(box)
+  tab.click("Make it 4th: {c.label()}")
+  expect gaps_shown(tab) == "1243" and not tab.is_visible(box)
+  make_mystery(tab, c)
+  expect tab.is_visible(box) and not tab.is_checked(box)
+}
+
+test "a plain click still puts any lost tooth back, or adds the next numbered one" {
+  tab = open_form("A+(BC)")
+  tab.click(b.title())
+  expect gaps_shown(tab) == "1-?-" and tab.is_checked(box)
+  tab.click(a.title())
+  expect gaps_shown(tab) == "--?-" and not tab.is_visible(box)
+  expect not tab.has_text(css(".lost"), "Still have them all?")
+  tab.click(b.title())
+  expect gaps_shown(tab) == "-1?-" and not tab.is_checked(box)
+  for tooth in [c, b] { tab.click(tooth.title()) }
+  expect tab.has_text(css(".lost"), "Still have them all?")
+}
+
+test "making a mystery is a change, but making the same ones in another order isn't" {
+  tab = open_form("A(CD)")
+  tab.click("Make it 2nd: {c.label()}")
+  tab.click("Cancel")
+  tab.click("Keep going")
+  make_mystery(tab, c)
+  tab.click("Cancel")
+  expect tab.count(css("dialog")) == 0
+}
+
+test "dragging a numbered tooth keeps the mystery teeth and the box" {
+  set_time_limit(120s)
+  tab = open_form("AB+(CD)")
+  tab.drag("Move {b.title()}", "Move {a.title()}")
+  expect gaps_shown(tab) == "21??" and tab.is_checked(box)
+}
+
+test "the keyboard follows a tooth from list to list, and a held key moves it once" {
+  tab = open_form("ABC")
+  key = each("enter", "space")
+  tab.focus("Not sure when: {a.label()}")
+  tab.key_down(key)
+  wait(1s)
+  tab.key_repeat(key)
+  tab.key_up(key)
+  expect gaps_shown(tab) == "?12-" and tab.is_focused("Make it 3rd: {a.label()}")
+  tab.press("shift+tab")
+  tab.press("space")
+  expect tab.is_checked(box)
+  tab.press("tab")
+  tab.press(key)
+  expect gaps_shown(tab) == "312-" and tab.is_focused("Not sure when: {a.label()}")
+}
+
+fn open_phone(height: Int, lost: [Tooth]) -> BrowserTab {
+  tab = open_blank_tab()
+  tab.add_touch_screen()
+  tab.resize(360, height)
+  tab.visit("/")
+  fill_in(tab, "Ada", lost)
+  tab
+}
+
+// The second press is on the same spot, whatever has moved there.
+fn press_twice(tab: BrowserTab, target: Str, is_finger: Bool) {
+  wait(1s)
+  if not is_finger { return tab.double_click(target) }
+  (spot, form) = (tab.bounding_box(target), tab.bounding_box(css(".editor")))
+  for _ in 0..2 {
+    tab.finger_down(
+      css(".editor"),
+      spot.x + spot.width / 2.0 - form.x,
+      spot.y + spot.height / 2.0 - form.y,
+    )
+    tab.finger_up()
+    wait(150ms)
+  }
+}
+
+test "a double click or a double tap counts once, though the rows move under it" {
+  set_time_limit(120s)
+  tab = open_phone(1000, [a, b, c])
+  is_finger = each(false, true)
+  press_twice(tab, "Not sure when: {a.label()}", is_finger)
+  expect gaps_shown(tab) == "?12-" and not tab.is_checked(box)
+  press_twice(tab, "Not sure when: {c.label()}", is_finger)
+  expect gaps_shown(tab) == "?1?-" and not tab.is_checked(box)
+  press_twice(tab, "Make it 2nd: {a.label()}", is_finger)
+  expect gaps_shown(tab) == "21?-" and not tab.is_checked(box)
+  press_twice(tab, box, is_finger)
+  expect tab.is_checked(box)
+  press_twice(tab, css(".mysteries label"), is_finger)
+  expect not tab.is_checked(box)
+  press_twice(tab, "Make it 3rd: {c.label()}", is_finger)
+  expect gaps_shown(tab) == "213-"
+}
+
+test "on a phone, the buttons suit a finger, and the first mystery tooth brings the box into view" {
+  set_time_limit(120s)
+  tab = open_phone(640, Tooth.all[2..10])
+  tab.tap("Not sure when: {Tooth.all[2].label()}")
+  wait(1s)
+  (mysteries, footer) =
+    (tab.bounding_box(css(".mysteries")), tab.bounding_box(css(".editor footer")))
+  expect 0.0 < mysteries.y and mysteries.y + mysteries.height <= footer.y
+  targets = tab.bounding_boxes(css(".tile button, .mysteries label"))
+  expect targets.size == 9 and targets.all(it => it.width >= 44.0 and it.height >= 44.0)
+  expect not tab.overflows_horizontally(css("dialog"))
+}
