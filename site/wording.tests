@@ -1,7 +1,10 @@
 // No child's smile is ever labeled late or abnormal. These tests read all that the page can say.
 import test_tabs { BrowserTab, open_tab }
 import ./src/captions { caption, summary }
-import ./src/helpers { any_class, high_left, low_left, low_right, open_circle_class, open_class }
+import ./src/helpers {
+  any_class, high_left, class_of, low_left, low_right, open_circle_class, open_class,
+  open_histories,
+}
 import ./src/history { History }
 import ./src/show { last_beat, scene_at }
 import ./src/steps { steps_of }
@@ -10,7 +13,7 @@ import ./src/teeth { Tooth }
 // This list is longer than the one for names, and shares no code with it.
 const unkind_words: List<Text> = [
   "late", "abnormal", "abnormally", "delayed", "behind", "slow", "weird", "overdue", "lagging",
-  "unusual", "atypical", "odd", "strange", "wrong", "outlier",
+  "unusual", "atypical", "odd", "strange", "wrong", "outlier", "forgot", "forgetful", "careless",
 ]
 
 fn unkind_words_in(text: [u8]) -> List<Text> {
@@ -90,6 +93,19 @@ test "nothing that's shown of the invented class is unkind" with test_tabs {
 test "nothing that's shown of a circle of votes is unkind" with test_tabs {
   seen = play_through(open_circle_class())
   expect seen.contains("round in a circle, and one tooth has to go")
+  expect unkind_words_in(seen) == []
+}
+
+test "nothing that's shown of mystery teeth is unkind" with test_tabs {
+  set_time_limit(120s)
+  tab = open_histories(class_of("AB(CD) (AB)"))
+  var seen = play_through(tab) + regroup_every_way(tab)
+  tab.click("Ada's smile")
+  seen.add(tab.screen())
+  for words in ["nobody remembers", "A bit of a mystery", "order unknown", "Your mystery teeth"] {
+    expect seen.contains(words)
+  }
+
   expect unkind_words_in(seen) == []
 }
 

@@ -36,6 +36,8 @@ h3 { margin: 0 0 0.2rem; color: var(--foreground); font-size: 1.05rem; }
   font-weight: 800;
 }
 
+.mystery-note { padding: 0.75rem 1rem; border: 2px dashed var(--uncertain); border-radius: 1.25rem; color: var(--muted-foreground); font-size: 0.95rem; }
+
 .explorer { display: grid; grid-template-columns: minmax(0, 1fr); gap: 1rem; }
 .panel { padding: 1rem; border: 1px solid var(--border); border-radius: 1.25rem; background: var(--card); }
 

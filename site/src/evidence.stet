@@ -78,4 +78,12 @@ view Method() {
       "Your own can be quite different!"
     </li>
   </ol>
+  <aside class="mystery-note">
+    <h3>"What about mystery teeth?"</h3>
+    "Lots of people know that a tooth came out, but not when. That's a mystery tooth, and it still "
+    "counts! It came out before every tooth that's still there, so it gets those votes. You never "
+    "have to guess. If you don't know which of two teeth went first, you just skip that vote. If you "
+    "tick the box to say that your mystery teeth came last, your numbered teeth go before them. "
+    "When nobody remembers which of two teeth went first, they're both marked uncertain."
+  </aside>
 }

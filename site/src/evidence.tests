@@ -1,4 +1,4 @@
-import test_tabs { BrowserTab, css, wait }
+import test_tabs { BrowserTab, css, open_tab, wait }
 import ./helpers {
   class_of, muddled_class, open_circle_class, open_class, open_histories, open_small_class,
 }
@@ -41,6 +41,14 @@ test "children who lost both teeth in an unknown order stand apart from those wh
   expect ballot(tab).join(", ")
     == "A first, Lost A first: 1, Ada, Lost B first: 0, "
       + "Lost both, order unknown, so no vote: 2, Bo, Cy, Both in place, so no vote: 1, Di"
+}
+
+test "the lesson explains mystery teeth, and the invented class has some to look at" {
+  set_time_limit(120s)
+  tab = open_tab("/")
+  expect tab.has_text(css(".evidence"), "That's a mystery tooth, and it still counts!")
+  tab.click("History")
+  expect tab.is_visible("A bit of a mystery")
 }
 
 test "any two teeth can be compared, but not a tooth with itself" {

@@ -29,9 +29,16 @@ table rough_age(jaw: Jaw, kind: Kind) -> F64 {
 // The same seed always gives the same class.
 pub fn invent_class(seed: Int) -> Classroom {
   var rng = random.new(seed), class = Classroom()
-  for id, name in rng.sample(first_names, class_size) {
-    history = invent_history(edit rng)
-    class.put(Child { id: u32(id), name: Name(name), history }) catch _ {
+  names = rng.sample(first_names, class_size)
+  var histories = List.filled_by(class_size, _ => invent_history(edit rng))
+  for turn, edit history in histories[..3 + rng.below(4)] {
+    // It takes two gaps to have a tooth of each kind.
+    while history.numbered.size < 2 { history = invent_history(edit rng) }
+    history = with_mysteries(edit rng, history.numbered, turn % 2 == 0)
+  }
+
+  for id, name in names {
+    class.put(Child { id: u32(id), name: Name(name), history: histories[id] }) catch _ {
       panic("the invented names are all valid and different")
     }
   }
@@ -48,6 +55,20 @@ fn invent_history(edit rng: Rng) -> History {
   }
 
   History(losses.sorted_by(loss => loss.0).map(loss => loss.1))
+}
+
+// A child only ticks the box if their mystery teeth really are their last ones.
+fn with_mysteries(edit rng: Rng, teeth: [Tooth], is_ticked: Bool) -> History {
+  count = 1 + rng.below(teeth.size - 1)
+  mysteries = if is_ticked { teeth[teeth.size - count..].list() } else { rng.sample(teeth, count) }
+  History(teeth.filter(tooth => not mysteries.has(tooth)), mysteries, is_ticked)
+}
+
+test "three to six invented children have mystery teeth, and only some tick the box" (seed: Int) {
+  histories = invent_class(seed).children.map(child => child.history)
+  mysterious = histories.filter(history => not history.mysteries.is_empty())
+  expect 3 <= mysterious.size <= 6
+  expect 0 < mysterious.count(history => history.are_mysteries_last) < mysterious.size
 }
 
 test "every invented class is full, and has something to compare" (seed: Int) {
