@@ -56,18 +56,51 @@ fn story_of(history: History, depth: Size) -> List<Tooth>? {
     if begins(history, depth, story.teeth) { result == story.teeth }
   }
 
-  // Without the tick, a mystery tooth may have come out before any of the numbered ones.
-  gaps = history.gaps()
-  settled = if history.has_both_kinds() and not history.are_mysteries_last {
-    0
-  } else if history.mysteries.size > 1 {
-    history.numbered.size
-  } else {
-    gaps.size
+  prove every story: Story {
+    if begins(history, depth, story.teeth) {
+      story.teeth.size <= settled_count(history)
+        and story.teeth == (history.numbered + history.mysteries)[..story.teeth.size]
+    }
+  } by {
+    votes_settle_no_more(history, depth, story.teeth, story.teeth.size)
   }
 
+  gaps = history.gaps()
   size = min(depth, gaps.size)
-  if size <= settled { gaps[..size] } else { none }
+  if size <= settled_count(history) { gaps[..size] } else { none }
+}
+
+// How many of a child's first teeth their votes settle.
+fn settled_count(history: History) -> Int {
+  // Without the tick, a mystery tooth may have come out before any of the numbered ones.
+  if history.has_both_kinds() and not history.are_mysteries_last { return 0 }
+  history.numbered.size + if history.mysteries.size == 1 { 1 } else { 0 }
+}
+
+proof fn votes_settle_no_more(history: History, depth: Size, teeth: [Tooth], count: Int) {
+  require begins(history, depth, teeth), 0 <= count <= teeth.size
+
+  spec gaps = history.numbered + history.mysteries
+  claim count <= settled_count(history) and teeth[..count] == gaps[..count]
+
+  if count > 0 {
+    at = count - 1
+    votes_settle_no_more(history, depth, teeth, at)
+
+    // The next tooth would need a vote over each mystery tooth that's left.
+    prove Tooth.all.all_distinct(tooth => tooth)
+    prove history.mysteries.all_distinct(tooth => tooth)
+    prove every other in history.mysteries { not teeth[..at].has(other) }
+    prove every other in history.mysteries {
+      teeth[at] == other or remembers_before(history, teeth[at], other)
+    }
+
+    prove if history.mysteries.size > 1 { history.mysteries[0] != history.mysteries[1] }
+    prove not teeth[..at].has(gaps[at])
+    prove teeth[at] == gaps[at] or remembers_before(history, teeth[at], gaps[at])
+    prove teeth[at] == gaps[at]
+    prove count <= settled_count(history)
+  }
 }
 
 // What a label means. Only the matching of histories looks at any other child.
@@ -100,11 +133,12 @@ spec data Story { teeth: List<Tooth> }
 // Whether the child's own votes make these their first `depth` teeth, or all their teeth if they've
 // lost fewer. They vote for each of them over every tooth that isn't listed before it.
 spec fn begins(history: History, depth: Size, teeth: [Tooth]) -> Bool {
-  teeth.size == min(depth, history.gaps().size) and every at, tooth in teeth {
-    history.has_lost(tooth) and not teeth[..at].has(tooth) and every other: Tooth {
-      teeth[..at + 1].has(other) or remembers_before(history, tooth, other)
+  teeth.size == min(depth, history.numbered.size + history.mysteries.size)
+    and every at, tooth in teeth {
+      history.has_lost(tooth) and not teeth[..at].has(tooth) and every other: Tooth {
+        teeth[..at + 1].has(other) or remembers_before(history, tooth, other)
+      }
     }
-  }
 }
 
 spec fn sharing(class: [Child], depth: Size, teeth: [Tooth]) -> Int {
@@ -121,6 +155,13 @@ fn label_of(child: Child, class: [Child], grouping: Grouping) -> Label {
     :history(depth) => {
       story = story_of(child.history, depth) else return :mystery
       alike = class.count(other => story_of(other.history, depth) == story)
+      spec found = Story { teeth: story }
+      prove every other in class {
+        (story_of(other.history, depth) == found.teeth) == begins(other.history, depth, found.teeth)
+      }
+
+      prove begins(child.history, depth, found.teeth)
+        and sharing(class, depth, found.teeth) == alike
       if alike > 1 { :story(story) } else { :one_of_a_kind }
     }
   }

@@ -50,13 +50,21 @@ pub fn History.new(
 }
 
 pub fn History.has_lost(self, tooth: Tooth) -> Bool {
-  claim result == any gap in @gaps() { gap == tooth }
+  claim result == any gap in @numbered + @mysteries { gap == tooth }
 
   @numbered.has(tooth) or @mysteries.has(tooth)
 }
 
 // Every lost tooth, of either kind.
-pub fn History.gaps(self) -> List<Tooth> { @numbered + @mysteries }
+pub fn History.gaps(self) -> List<Tooth> {
+  claim every later in 0..result.size {
+    every earlier in 0..later { result[earlier] != result[later] }
+  }
+
+  prove Tooth.all.all_distinct(tooth => tooth)
+  prove @mysteries.all_distinct(tooth => tooth)
+  @numbered + @mysteries
+}
 
 pub fn History.has_both_kinds(self) -> Bool {
   not @numbered.is_empty() and not @mysteries.is_empty()
@@ -111,6 +119,8 @@ pub proof fn keeps_no_order_of_mysteries(a: History, b: History) {
   require a.numbered == b.numbered and a.are_mysteries_last == b.are_mysteries_last
   require every tooth: Tooth { a.has_lost(tooth) == b.has_lost(tooth) }
   claim a == b
+
+  filter_same(Tooth.all, tooth => a.mysteries.has(tooth), tooth => b.mysteries.has(tooth))
 }
 
 fn without(teeth: [Tooth], tooth: Tooth) -> List<Tooth> { teeth.filter(other => other != tooth) }

@@ -2,7 +2,7 @@
 import ./circles { Chain, free_among, free_to_fall, is_chain, is_free, leads_to, may_fall }
 import ./history { History }
 import ./teeth { Tooth }
-import ./votes { beats, remembers_before, tally }
+import ./votes { beats, remembers_before, tally, wins }
 
 part order_proofs
 
@@ -79,7 +79,8 @@ pub proof fn follows_a_class_that_remembers(histories: [History], earlier: Size,
 }
 
 pub fn is_lost_by_anyone(histories: [History], tooth: Tooth) -> Bool {
-  claim result == any history in histories { history.gaps().has(tooth) }
+  claim result
+    == any history in histories { history.numbered.has(tooth) or history.mysteries.has(tooth) }
 
   histories.any(history => history.has_lost(tooth))
 }

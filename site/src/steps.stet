@@ -159,12 +159,8 @@ fn step_at(histories: [History], order: [Tooth], at: Size) -> Step {
     contest,
     tied_with: ties_of(histories, tooth),
     is_on_circle: is_on_circle(histories, tooth),
-    unordered_with: order.filter(other => {
-      other != tooth and tally(histories, tooth, other).verdict() == :no_evidence
-    }),
-    may_be_out_of_turn: order[at + 1..].any(rival => {
-      histories.any(history => vote(history, tooth, rival) == :order_unknown)
-    }),
+    unordered_with: without_votes(histories, tooth, order),
+    may_be_out_of_turn: has_unknown_order(histories, tooth, order[at + 1..]),
     score,
   }
 }
@@ -182,8 +178,49 @@ fn ties_of(histories: [History], tooth: Tooth) -> List<Tooth> {
   Tooth.all.filter(other => tally(histories, tooth, other).verdict() == :tied)
 }
 
+fn without_votes(histories: [History], tooth: Tooth, order: [Tooth]) -> List<Tooth> {
+  proved require every other: Tooth { order.has(other) == is_lost_by_anyone(histories, other) }
+
+  claim every other: Tooth { result.has(other) == is_unordered(histories, tooth, other) }
+  claim result.is_empty() != any other: Tooth { is_unordered(histories, tooth, other) }
+
+  order.filter(other => other != tooth and tally(histories, tooth, other).verdict() == :no_evidence)
+}
+
+fn has_unknown_order(histories: [History], tooth: Tooth, later: [Tooth]) -> Bool {
+  proved require not later.has(tooth)
+
+  claim is_surely_first(histories, tooth, later)
+    == (not result and every rival in later { tally(histories, tooth, rival).second == 0 })
+
+  prove every rival in later {
+    (tally(histories, tooth, rival).second == 0)
+      == every history in histories { not remembers_before(history, rival, tooth) }
+  }
+
+  prove every rival in later {
+    every history in histories {
+      (if history.has_lost(rival) { remembers_before(history, tooth, rival) })
+        == (vote(history, tooth, rival) != :order_unknown
+          and not remembers_before(history, rival, tooth))
+    }
+  }
+
+  later.any(rival => histories.any(history => vote(history, tooth, rival) == :order_unknown))
+}
+
 // If nobody disagrees, a tooth's closest vote is the one that the fewest children could cast.
 fn fewest_votes(histories: [History], tooth: Tooth, fallen: [Tooth]) -> Tally? {
+  claim (result is none) == every other: Tooth { fallen.has(other) }
+  claim if result is some(votes) {
+    (any other: Tooth {
+      not fallen.has(other) and votes == tally(histories, tooth, other)
+    })
+      and every other: Tooth {
+        fallen.has(other) or votes.first <= tally(histories, tooth, other).first
+      }
+  }
+
   standing = Tooth.all.filter(other => not fallen.has(other))
   opponent = try standing.min_by(other => tally(histories, tooth, other).first)
   tally(histories, tooth, opponent)
