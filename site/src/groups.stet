@@ -77,6 +77,7 @@ fn settled_count(history: History) -> Int {
   history.numbered.size + if history.mysteries.size == 1 { 1 } else { 0 }
 }
 
+// A story that the votes settle is the start of the child's gaps, and no longer than that count.
 proof fn votes_settle_no_more(history: History, depth: Size, teeth: [Tooth], count: Int) {
   require begins(history, depth, teeth), 0 <= count <= teeth.size
 

@@ -71,16 +71,5 @@ proof fn stays_after_its_start(histories: [History], waiting: [Tooth], teeth: [T
     stays_after_its_start(histories, waiting, teeth, at - 1)
     prove wins(histories, :unopposed, teeth[at - 1], teeth[at])
     prove every history in histories { not remembers_before(history, teeth[at], teeth[at - 1]) }
-    prove every history in histories { not remembers_before(history, teeth[at], teeth[0]) } by {
-      orders_every_pair(history, teeth[at], teeth[at - 1], teeth[0])
-    }
-  }
-}
-
-// If such a child puts `a` before `c`, then any other tooth is after `a` or before `c`.
-proof fn orders_every_pair(history: History, a: Tooth, b: Tooth, c: Tooth) {
-  require history.mysteries.is_empty()
-  claim if remembers_before(history, a, c) {
-    remembers_before(history, a, b) or remembers_before(history, b, c)
   }
 }

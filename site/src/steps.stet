@@ -193,19 +193,6 @@ fn has_unknown_order(histories: [History], tooth: Tooth, later: [Tooth]) -> Bool
   claim is_surely_first(histories, tooth, later)
     == (not result and every rival in later { tally(histories, tooth, rival).second == 0 })
 
-  prove every rival in later {
-    (tally(histories, tooth, rival).second == 0)
-      == every history in histories { not remembers_before(history, rival, tooth) }
-  }
-
-  prove every rival in later {
-    every history in histories {
-      (if history.has_lost(rival) { remembers_before(history, tooth, rival) })
-        == (vote(history, tooth, rival) != :order_unknown
-          and not remembers_before(history, rival, tooth))
-    }
-  }
-
   later.any(rival => histories.any(history => vote(history, tooth, rival) == :order_unknown))
 }
 
