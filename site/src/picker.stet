@@ -158,11 +158,13 @@ view SwitchButton(tooth: Tooth, words: Str, on.press) {
     on.press()
   }
 
+  // The row doesn't hear the press, or a hand that slips would start to drag it.
   <button
     type="button"
     id="switch-{tooth.name}"
     aria-label="{words}: {tooth.label()}"
     on.click={click(event)}
+    on.pointerdown={event.stop_propagation()}
   >
     {words}
   </button>

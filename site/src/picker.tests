@@ -96,6 +96,16 @@ test "dragging a numbered tooth keeps the mystery teeth and the box" {
   expect gaps_shown(tab) == "21??" and tab.is_checked(box)
 }
 
+test "a mouse that slips while it presses a tooth's button doesn't drag the row instead" {
+  set_time_limit(120s)
+  tab = open_form("AB")
+  tab.point_at("Not sure when: {a.label()}", 20.0, 20.0)
+  tab.pointer_down()
+  tab.point_at("Not sure when: {a.label()}", 35.0, 25.0)
+  tab.pointer_up()
+  expect gaps_shown(tab) == "?1--"
+}
+
 test "the keyboard follows a tooth from list to list, and a held key moves it once" {
   tab = open_form("ABC")
   key = each("enter", "space")
