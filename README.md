@@ -21,7 +21,7 @@ It's written in Stet, whose pages are experimental. It has only been tried in Ch
 
 The page can be open in several tabs. If one of them changes a smile, a form that was already open in another can't save over it or remove it, and says why. The browser asks before leaving a form that has changes, or a class that the device couldn't save.
 
-Mouths are drawn as they look in a mirror. A gap is any baby tooth that's been lost, even if a new one has grown there. A double click, a double tap or a held key counts as one press on a tooth.
+Mouths are drawn as they look in a mirror. A gap is any baby tooth that's been lost, even if a new one has grown there. A double click, a double tap or a held key counts as one press on a tooth, its button or the box.
 
 A name's extra spaces and invisible characters are dropped, apart from the joiners that some scripts and emoji need. Two names count as the same if they differ only in those, in capitals, or in wide or fancy forms of a letter. If the first version of this page saved a name that's now refused, the smile is kept under a numbered name, such as "Mary Ann 2" or "Smile 2". A teacher should remove one of them if both are the same child.
 
@@ -32,7 +32,7 @@ A name draws only in its own place, and what spills is cut off. In the form's ti
 - **A teacher should be in the room.** Any child can type a name, and change or remove any smile. A removal can be undone for ten seconds, and a change can't be undone.
 - **The name check knows six words.** "Late Sam" is refused, but "SamIsLate", "l4te" and "not normal" are accepted. Two kinds of apostrophe make two names.
 - **There's no download.** The class's only copy is in this browser, which can lose its last minute of saves if it's killed.
-- **The page's first version can't read a newer save.** If a save can't be read, the page says so and the next smile starts a new class. The old text stays under `whole-class-smiles.unread` until the class is cleared, where only a programmer can get it.
+- **Earlier versions of the page can't read a newer save.** One that's still open in a tab from before mystery teeth shows them as in place, and drops them if it saves, so reload it. Classes saved earlier open with every tooth numbered. If a save can't be read, the page says so and the next smile starts a new class. The old text stays under `whole-class-smiles.unread` until the class is cleared, where only a programmer can get it.
 
 ## How the order is found
 
@@ -50,14 +50,15 @@ The tray scores each other tooth by its closest vote against one that's still in
 
 - **One vote each.** A child adds at most one vote to any pair, for the tooth that they remember losing first. A class never holds two smiles whose names count as the same. Which names those are is only tested, and nothing can stop a child from entering under two names.
 - **Two teeth still in place give no evidence.**
+- **No child votes on an order that they didn't give.** Two mystery teeth get no vote, and nor do a numbered tooth and a mystery one unless the box is ticked. A smile keeps no trace of the order in which its mystery teeth were clicked, and its box is only ticked while it has both kinds. That the form's buttons make the right change is only tested.
 - **A pair counts as uncertain** just when its votes are tied or there are none, and just then its result begins with "Uncertain".
 - **The list behind the chart and the table** has each pair of teeth once, with that pair's own votes, in the square that those two teeth label.
-- **The order follows the votes.** It has each tooth that anyone has lost, once, and no others. A tooth only falls ahead of one that beats it when no waiting tooth is unbeaten, and a circle of votes among the waiting teeth runs through them both. Even then, it never goes against a pair on which all the voters agree. Finding the order always ends, and never panics.
-- **A step counts as disputed** just when some child lost one of the later teeth first. Its rival is a later tooth with the largest share of the votes against it.
-- **A step is marked uncertain** just when its tooth ties with another, however far apart they fall, or is on a circle of votes. So wherever the order goes against a vote, both teeth are marked. A step counts as breaking a circle just when a later tooth beats it. Which reason its caption gives is only tested.
+- **The order follows the votes.** It has each tooth that anyone has lost, once, and no others. A tooth only falls ahead of one that beats it when no waiting tooth is unbeaten, and a circle of votes among the waiting teeth runs through them both. Even then, it only goes against an unopposed win when a circle of unopposed wins among the waiting teeth runs through them both, and never in a class without mystery teeth. Finding the order always ends, and never panics.
+- **A step counts as disputed** just when some child votes for one of the later teeth over it. Its rival is a later tooth with the largest share of the votes against it.
+- **A step is marked uncertain** just when its tooth ties with another, however far apart they fall, is on a circle of votes, or has no votes either way with another tooth that falls. So wherever the order goes against a vote, both teeth are marked, and a tooth that isn't marked beats every later one. A step counts as breaking a circle just when a later tooth beats it. Which reason its caption gives is only tested.
 - **Each gap in the grin** has its tooth's place in the order, and that step's mark.
-- **Each score in the tray** is the vote between that tooth and one that's still in the grin, which is its rival if it has one. An uncertain step says so instead. Any other step lacks a score only if no tooth is left.
-- **Regrouping** puts each child in exactly one group, and no group is empty. A group's kind is true of everyone in it: the number of gaps, the side with more, the teeth that they share, or that nobody shares them. A smile counts as symmetric just when every gap's twin is a gap too.
+- **Each score in the tray** is the vote between that tooth and one that's still in the grin, which is its rival if it has one, and otherwise the one with the fewest votes. An uncertain step says so instead. Any other step lacks a score only if no tooth is left.
+- **Regrouping** puts each child in exactly one group, and no group is empty. A group's kind is true of everyone in it: the number of gaps, the side with more, the teeth that they share, or that nobody whose history can be matched shares them. A smile is "A bit of a mystery" just when its own votes don't settle the teeth being matched. A smile counts as symmetric just when every gap's twin is a gap too.
 - **Nobody replaces or erases a smile that they haven't seen.** Saving, removing and clearing are each told which smiles were on the screen. They keep all the others, and any newer version of those. That they're told rightly is only tested, and a browser can still lose one of two saves that tabs make within a few milliseconds.
 - **Clear class** erases only after a yes in a dialog, and nothing writes to storage except that, saving a smile and removing one. These rely on Stet's experimental model of a page.
 
@@ -73,21 +74,23 @@ Apart from the last, these proofs are about the values that the views are given,
 
 ### Only tested
 
-**No smile is labeled late or abnormal.** The page never asks for an age, or scores a smile against the shared order, and its labels come from one short list in groups.stet. site/wording.tests looks for fifteen unkind words in the code and styles, in the captions of a hundred classes, and on the screen for the invented class, a circle of votes and every kind of group. It can't notice a judgment that's made in other words.
+**No smile is labeled late or abnormal.** The page never asks for an age, or scores a smile against the shared order, and its labels come from one short list in groups.stet. site/wording.tests looks for eighteen unkind words, such as "slow" and "forgetful", in the code and styles, in the captions of two hundred classes, and on the screen for the invented class, a circle of votes, mystery teeth and every kind of group. It can't notice a judgment that's made in other words.
 
 **No name draws over another child's smile, or over the page's words and buttons.** test/names_in_place.mjs reads the pixels of glitchy names and of real ones with stacked marks, among the small smiles, among the voters, in the form and in the messages. A real name has to show whole. It only tries the fonts that are installed, and a new place that shows a name has to be added to it.
 
 These are only tested too:
 
-- Which tooth falls next when the rules above allow several. The order is compared with a plain model, including in classes that are full of circles.
+- Which tooth falls next when the rules above allow several. The order is compared with a plain model, including in classes that are full of circles or mystery teeth. Classes without mystery teeth are compared with a model of the rule from before there were any.
 - Which rival wobbles among equals, and how long the grin hesitates.
-- Saving, and the upgrade of a class that the first version saved.
+- That no caption says that nobody lost a tooth first when someone may have. It's proved that each step knows whether anyone may have.
+- That "A bit of a mystery" comes last, and that each invented class has three to six children with mystery teeth, some ticked and some not.
+- Saving, and opening a class that an earlier version saved.
 - That an erased smile leaves no copy in the browser, and that the browser asks before unsaved work is left.
 - That names with a hyphen or an apostrophe are accepted, and the words of Clear class's question.
 - That the smiles run from A to Z, with accented letters beside plain ones.
 - The wording of captions and groups' labels, and all that the page draws. Page tests read the figures back from classes that were worked by hand, and compare every square of the chart and every row of the table with a count of their own.
 
-The animations were only looked at.
+The animations were only looked at. The form is tested by mouse, touch and keyboard, and at a phone's size, but no child has tried it.
 
 ## The code
 
@@ -101,4 +104,4 @@ It's in site/src, where a view's styles are in the .css file of the same name.
 | The state | lesson, player |
 | The views | app, masthead, stage, grin, tug, tray, gallery, glide, mouth, editor, picker, evidence, chart, pair_table, ballot |
 
-It uses Stet's look, icons, dialogs, toasts, tabs, sortable list and data table. The chart of pairs isn't a data table, since it's a triangular drawing, and the Table tab beside it has the same votes in one. extra/undo is left out, since a second click undoes a tooth and a toast undoes a removal. The menus of teeth are plain `<select>`s, since their options need no markup.
+It uses Stet's look, icons, dialogs, toasts, tabs, sortable list and data table. The chart of pairs isn't a data table, since it's a triangular drawing, and the Table tab beside it has the same votes in one. extra/undo is left out, since a second click undoes a tooth and a toast undoes a removal. The mystery teeth aren't a second sortable list, since they have no order. The menus of teeth are plain `<select>`s, since their options need no markup.
