@@ -12,7 +12,8 @@ It's written in Stet, whose pages are experimental. It has only been tried in Ch
 
 ## Using it
 
-- **Play** the invented class, or step through it and let the children guess. At a hesitation, two teeth are lettered A and B, and each small smile shows its vote.
+- **Play** the invented class, or step through it. At a hesitation, two teeth are lettered A and B, and each small smile shows its vote.
+- **Press a tooth** in the giant grin to guess that it falls next, by mouse, touch or keyboard. That works on any tooth that's still there, while the show isn't playing and a tooth has yet to fall. The next tooth in the order falls, the show stays paused, and a line by the caption answers. Guesses aren't saved or counted.
 - **Add my smile** puts a child in *Our class*, which is saved in this browser and sent nowhere. Click a small smile to change or remove it. Invented smiles can be changed too, until the page is reloaded or another class is invented.
 - **Not sure when** makes a lost tooth a *mystery tooth*, whose gap shows "?" and which has no number. If it's numbered again, it goes last. A child with both kinds can tick "These came out after my numbered teeth", which is cleared and hidden whenever either kind runs out. Both choices are saved, and count as changes to the smile.
 - **Group by** regroups the small smiles by their gaps, their symmetry or their history. A mystery tooth is a gap like any other, but History only matches a smile if that child's own votes settle the teeth being matched, in order. The rest go in a last group, "A bit of a mystery".
@@ -43,6 +44,21 @@ Of the teeth that are left, the one that loses the fewest pairs falls next, thou
 A tooth's place is marked uncertain, in its gap and in the tray, just when it ties with another tooth, is on a circle of votes, or has no votes either way with another tooth that falls. It's on a circle when it beats a tooth that beats another, and so on back to itself, whichever of them have already fallen. A tie isn't a link. The caption gives the reason, and stays up longer. If a tooth both ties and is on a circle, its caption gives the circle when a later tooth beats it, and otherwise the tie. If it does neither, the caption says that nobody remembers which went first. Missing votes bring no "A or B?", and no caption says that nobody lost a tooth first when someone may have, and forgotten.
 
 The tray scores each other tooth by its closest vote against one that's still in the grin. If those are all unopposed, that's the one with the fewest votes. A twentieth tooth has no such vote, and is called the "last one".
+
+## How a guess is answered
+
+A guess drops exactly one tooth, and changes no smile, vote or order. If the guessed tooth fell, the line is "You guessed it!" Otherwise it names the tooth that fell, then the guessed one, then the class's votes on those two. A pair with tied or missing votes is always marked uncertain, so the line only says "comes before" when the votes do.
+
+| The tooth that fell | The line, after "Good try!" |
+|-|-|
+| wins the pair | The … comes before the …, 2 to 1. |
+| ties | The … ties with the …, 1 to 1, so it's uncertain. |
+| has no votes either way | The … and the … have no votes, 0 to 0, so it's uncertain. |
+| loses the pair | The … loses to the …, 1 to 2, in a circle of votes, so it's uncertain. |
+
+The line goes when the show next moves, either way, or the class changes, even if only a name does. So it stays for a moment after Play is pressed, until the next wobble. Another guess replaces it.
+
+A double click, a double tap or a held key is one guess. Two taps within half a second are a double tap even if they're on different teeth, since a finger easily lands on a neighbor.
 
 ## The rules, and how they're kept
 
