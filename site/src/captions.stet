@@ -54,7 +54,7 @@ fn opening(class_size: Size, step_count: Size) -> Caption {
   } else {
     Caption {
       heading: "{class_size.with_noun("smile", "smiles")}, one giant grin",
-      detail: "Which tooth will fall first? Make a guess, then press Play.",
+      detail: "Which tooth will fall first? Press a tooth to guess, or press Play.",
     }
   }
 }

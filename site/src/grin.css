@@ -1,4 +1,4 @@
-.grin { display: block; width: 100%; height: 100%; overflow: visible; user-select: none; }
+.grin { display: block; width: 100%; height: 100%; overflow: visible; user-select: none; touch-action: manipulation; }
 
 .cheek { fill: #ff9d6b; opacity: 0.6; }
 .white { fill: white; stroke: var(--ink); stroke-width: 9; }
@@ -30,10 +30,19 @@ text { font-weight: 800; text-anchor: middle; dominant-baseline: central; }
 .letter { fill: var(--ink); font-size: 46px; }
 .unknown { fill: #8d7590; font-size: 36px; }
 
-.socket { --turn: 1; }
+.socket { --turn: 1; outline: none; -webkit-tap-highlight-color: transparent; }
 .socket.left { --turn: -1; }
 .loose:not([data-letter]) { --enamel: #ffeaa6; }
-.gone .falling { opacity: 0; }
+.gone .falling { opacity: 0; pointer-events: none; }
+
+/* This stays still behind a tooth, so that a wobble can't take the tooth from under a press. */
+.reach { fill: transparent; stroke-width: 26; stroke-linejoin: round; }
+.socket:focus-visible .reach { stroke: var(--sunny); }
+.socket[aria-disabled="false"] { cursor: pointer; }
+
+@media (hover: hover) {
+  .socket[aria-disabled="false"]:not([data-letter]):hover { --enamel: #ffd0de; }
+}
 
 @media (prefers-reduced-motion: no-preference) {
   [data-mood="calm"] .eyeball { animation: blink 4.5s infinite; }

@@ -2,6 +2,7 @@
 import ./lesson
 import ./mouth { Crown, Gums, Marker }
 import ./player
+import ./presses { is_repeat }
 import ./shapes
 import ./show
 import ./teeth { Tooth }
@@ -12,7 +13,7 @@ pub view Grin() {
   <svg
     class="grin"
     viewBox="-560 -400 1120 660"
-    role="img"
+    role="group"
     aria-label="The giant grin, with {@gaps.with_noun("gap", "gaps")}"
     data-mood={mood(player.scene).name}
   >
@@ -66,10 +67,21 @@ fn glance(tooth: Tooth) -> F64 {
   if tooth.side == :left { -reach } else { reach }
 }
 
+// The teeth share this, since the second tap of a double one can easily land on a neighbor.
+var clicked_at: F64? = none
+
 view GiantTooth(tooth: Tooth) {
   live pose = pose_of(tooth)
   live letter = player.spotlight.letter_of(tooth)
+  live can_guess = player.can_guess(tooth)
 
+  fn click(event: PointerEvent) {
+    if not @can_guess { return }
+    if not is_repeat(event, @clicked_at) { player.guess(tooth) }
+    @clicked_at = event.time_stamp
+  }
+
+  // A tooth that can't be pressed is still a button, so that it keeps the focus when it falls.
   <g
     class="socket"
     class.left={tooth.side == :left}
@@ -77,8 +89,16 @@ view GiantTooth(tooth: Tooth) {
     class.gone={@pose is :gone(_, _)}
     data-socket={tooth.name}
     data-letter={@letter?.name}
+    role="button"
+    tabindex={if @can_guess { 0 } else { -1 }}
+    aria-label="Guess the {tooth.label()}"
+    aria-disabled={not @can_guess}
     transform={shapes.position(tooth)}
+    on.click={click(event)}
+    on.keydown.enter.prevent={if not event.repeat { player.guess(tooth) }}
+    on.keydown.space.prevent={if not event.repeat { player.guess(tooth) }}
   >
+    <path class="reach" transform={shapes.tilt(tooth)} d={shapes.outline(tooth)}/>
     if @pose is :gone(place, is_uncertain) {
       <Marker text="{place}{if is_uncertain { "?" } else { "" }}" is_uncertain={is_uncertain}/>
     }

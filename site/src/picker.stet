@@ -3,6 +3,7 @@ import extra/sortable { Sortable }
 import ./captions { ordinal }
 import ./history { History }
 import ./mouth { Crown, Gums, Marker }
+import ./presses { is_repeat }
 import ./shapes
 import ./teeth { Tooth }
 
@@ -33,14 +34,6 @@ pub view Picker(edit history: History) {
 fn mark_of(history: History, tooth: Tooth) -> Text? {
   if history.mysteries.has(tooth) { return "?" }
   history.numbered.find(tooth).map(at => "{at + 1}")
-}
-
-const double_tap_ms = 500.0
-
-// The browser's count won't do for a finger, since two quick taps may well be on different teeth.
-fn is_repeat(event: PointerEvent, clicked_at: F64?) -> Bool {
-  if not event.touch { return event.click_count > 1 }
-  clicked_at is some(before) and event.time_stamp - before < double_tap_ms
 }
 
 // Young children often press twice, or hold a key down. That mustn't put the tooth back.

@@ -1,9 +1,14 @@
 // Where the show has got to, and whether it's playing.
+import ./guesses { beat_after_guess }
 import ./lesson
 import ./show
+import ./teeth { Tooth }
 
 pub var beat: Size = 0
 pub var is_playing = false
+
+// The tooth that a child pressed, if that's what brought the show to this beat.
+pub var guessed: Tooth? = none
 
 pub live last_beat = show.last_beat(lesson.steps)
 pub live scene = show.scene_at(lesson.steps, @beat)
@@ -14,7 +19,7 @@ task advance {
 
   while @beat < @last_beat {
     await sleep(@scene.duration())
-    @beat += 1
+    move_to(@beat + 1)
   }
 
   @is_playing = false
@@ -27,8 +32,20 @@ task start_over {
   go_to(0)
 }
 
+// A change of name leaves the show where it is, but that's a change to the class too.
+task forget_guess {
+  restart on lesson.children
+
+  @guessed = none
+}
+
+fn move_to(beat: Size) {
+  if beat != @beat { @guessed = none }
+  @beat = beat
+}
+
 pub fn play() {
-  if @beat >= @last_beat { @beat = 0 }
+  if @beat >= @last_beat { move_to(0) }
   @is_playing = true
 }
 
@@ -36,5 +53,15 @@ pub fn pause() { @is_playing = false }
 
 pub fn go_to(wanted: Int) {
   @is_playing = false
-  @beat = wanted.clamp(0, @last_beat)
+  move_to(wanted.clamp(0, @last_beat))
+}
+
+pub fn can_guess(tooth: Tooth) -> Bool {
+  not @is_playing and beat_after_guess(lesson.steps, @beat, tooth) is not none
+}
+
+pub fn guess(tooth: Tooth) {
+  if @is_playing { return }
+  move_to(beat_after_guess(lesson.steps, @beat, tooth) else return)
+  @guessed = tooth
 }

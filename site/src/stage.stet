@@ -2,6 +2,7 @@
 import icons { Icon }
 import ./captions { caption }
 import ./grin { Grin }
+import ./guesses { answer }
 import ./lesson
 import ./player
 import ./tug { Tug }
@@ -14,6 +15,10 @@ pub view Stage() {
     <div class="desk">
       <Controls/>
       <div class="caption" role="status">
+        // The key has a screen reader say the line again when two guesses get the same one.
+        if player.guessed is some(guessed) and player.scene is :fallen(place, step) {
+          <div key={place} class="answer">{answer(lesson.histories, step.tooth, guessed)}</div>
+        }
         <h2>{@words.heading}</h2>
         <p>{@words.detail}</p>
       </div>

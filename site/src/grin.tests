@@ -1,0 +1,136 @@
+import test_tabs { BrowserTab, css, open_tab, wait }
+import ./helpers { add_child, class_of, heading, lettered, open_histories }
+
+with test_tabs
+
+const a = lettered[0]
+const b = lettered[1]
+const c = lettered[2]
+const d = lettered[3]
+const a_beats = "Good try! The top left front tooth comes before the"
+
+fn open_grin() -> BrowserTab { open_histories(class_of("ABC ABC BCA")) }
+
+fn button(tooth: Tooth) -> Text { "Guess the {tooth.label()}" }
+
+// Clicks the middle of a tooth's place, whatever is there.
+fn press(tab: BrowserTab, tooth: Tooth) {
+  tab.point_at(css(".grin"), shapes.center(tooth).x, shapes.center(tooth).y)
+  tab.pointer_down()
+  tab.pointer_up()
+}
+
+// The line counts only if it's where a screen reader will announce it.
+fn line(tab: BrowserTab) -> Text { tab.texts(css("[role=status] .answer")).join("") }
+
+fn gaps(tab: BrowserTab) -> Int { tab.count(css(".gone")) }
+
+test "a right guess drops its tooth, and the show stays paused" {
+  tab = open_grin()
+  expect tab.has_text(css(".caption"), "Press a tooth to guess") and line(tab) == ""
+  tab.click(button(a))
+  expect heading(tab) == "1st: top left front tooth" and line(tab) == "You guessed it!"
+  expect tab.texts(css(".slot .summary")) == ["2 to 1"]
+  wait(5s)
+  expect gaps(tab) == 1 and line(tab) == "You guessed it!" and tab.is_visible("Play")
+}
+
+test "each guess drops the next tooth and replaces the line, until none is left to fall" {
+  set_time_limit(120s)
+  tab = open_grin()
+  press(tab, c)
+  expect gaps(tab) == 1 and line(tab) == "{a_beats} bottom left front tooth, 2 to 1."
+  wait(1s)
+  press(tab, c)
+  expect gaps(tab) == 2
+  expect line(tab)
+    == "Good try! The top right front tooth comes before the bottom left front tooth, 3 to 0."
+  wait(1s)
+  press(tab, c)
+  expect gaps(tab) == 3 and line(tab) == "You guessed it!"
+  press(tab, d)
+  expect heading(tab) == "3rd: bottom left front tooth" and line(tab) == "You guessed it!"
+}
+
+test "a double click is one guess, a gap takes none, and a step takes the line away" {
+  set_time_limit(120s)
+  tab = open_grin()
+  tab.double_click(button(d))
+  expect gaps(tab) == 1 and line(tab) == "{a_beats} bottom right front tooth, 3 to 0."
+  wait(1s)
+  press(tab, a)
+  expect gaps(tab) == 1 and line(tab) == "{a_beats} bottom right front tooth, 3 to 0."
+  tab.click("Step forward")
+  expect gaps(tab) == 1 and line(tab) == ""
+}
+
+test "the keyboard can guess during a wobble, and the line doesn't come back with its tooth" {
+  tab = open_grin()
+  tab.click("Step forward")
+  expect heading(tab) == "Hmm… A or B?"
+  tab.press_in(button(b), each("enter", "space"))
+  expect gaps(tab) == 1 and line(tab) == "{a_beats} top right front tooth, 2 to 1."
+  tab.click("Step back")
+  expect gaps(tab) == 0 and line(tab) == ""
+  tab.click("Step forward")
+  expect gaps(tab) == 1 and line(tab) == ""
+}
+
+test "a press does nothing while the show plays, or after it ends" {
+  set_time_limit(120s)
+  tab = open_grin()
+  tab.click("Play")
+  wait(100ms)
+  press(tab, d)
+  tab.press("enter")
+  expect heading(tab) == "Hmm… A or B?" and line(tab) == "" and tab.is_visible("Pause")
+  wait(20s)
+  press(tab, d)
+  expect heading(tab) == "That's the likely order!" and line(tab) == ""
+}
+
+test "a guess leaves the votes and the smiles alone, and another class takes its line away" {
+  tab = open_histories(class_of("AB+(C) A(B) (A)"))
+  (chart, saved) = (tab.texts(css(".cell")), tab.stored(:local, "whole-class-smiles"))
+  tab.click(button(b))
+  expect gaps(tab) == 1 and line(tab) == "{a_beats} top right front tooth, 2 to 0."
+  expect tab.texts(css(".cell")) == chart and tab.stored(:local, "whole-class-smiles") == saved
+  expect [1, 2, 3].map(at => tab.count(css(".portrait:nth-child({at}) .crown"))) == [17, 18, 19]
+  expect tab.stored_keys(:local) == ["whole-class-smiles"]
+  tab.click("Invented class")
+  expect line(tab) == ""
+  tab.click("Our class")
+  expect line(tab) == ""
+}
+
+test "the line stays until the show really moves" {
+  tab = open_grin()
+  tab.click(button(a))
+  for control in [css(".slot .place", text: "1st"), "Play"] {
+    tab.click(control)
+    expect line(tab) == "You guessed it!"
+  }
+
+  wait(2100ms)
+  expect heading(tab) == "Wobble, wobble…" and line(tab) == ""
+  wait(1s)
+  expect gaps(tab) == 2 and line(tab) == ""
+}
+
+test "a change of name takes the line away, and so does a smile from another tab" {
+  tab = open_grin()
+  tab.click(button(a))
+  tab.click("Ada's smile")
+  tab.type("First name or nickname", "Adele")
+  tab.click("Save smile")
+  expect gaps(tab) == 1 and line(tab) == ""
+  tab.click(button(b))
+  expect line(tab) == "You guessed it!"
+  add_child(open_tab("/"), "Di", [c])
+  expect gaps(tab) == 0 and line(tab) == ""
+}
+
+test "a class with no lost teeth has nothing to guess" {
+  tab = open_histories(class_of("-"))
+  expect Tooth.all.all(tooth => tab.is_disabled(button(tooth)))
+}
