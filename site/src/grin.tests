@@ -1,4 +1,4 @@
-import test_tabs { BrowserTab, css, open_tab, wait }
+import test_tabs { BrowserTab, css, open_blank_tab, open_tab, wait }
 import ./helpers { add_child, class_of, heading, lettered, open_histories }
 
 with test_tabs
@@ -133,4 +133,46 @@ test "a change of name takes the line away, and so does a smile from another tab
 test "a class with no lost teeth has nothing to guess" {
   tab = open_histories(class_of("-"))
   expect Tooth.all.all(tooth => tab.is_disabled(button(tooth)))
+}
+
+test "a held key is one guess, and the focus stays in place when its tooth falls" {
+  tab = open_grin()
+  (key, tooth) = (each("enter", "space"), each(a, d))
+  tab.focus(button(tooth))
+  tab.key_down(key)
+  wait(1s)
+  tab.key_repeat(key)
+  tab.key_up(key)
+  expect gaps(tab) == 1 and tab.is_focused(button(tooth))
+  tab.press("tab")
+  expect tab.is_focused(button(Tooth.all[Int(tooth) + 1]))
+}
+
+test "Tab passes over a gap" {
+  tab = open_grin()
+  tab.click("Step forward")
+  tab.click("Step forward")
+  tab.press_in(button(b), "shift+tab")
+  expect tab.is_focused(button(:top_left_side))
+}
+
+fn tap(tab: BrowserTab, tooth: Tooth) {
+  tab.finger_down(css(".grin"), shapes.center(tooth).x, shapes.center(tooth).y)
+  tab.finger_up()
+  wait(150ms)
+}
+
+test "a double tap is one guess, even if the finger slips to the next tooth" {
+  set_time_limit(120s)
+  tab = open_blank_tab()
+  tab.add_touch_screen()
+  tab.resize(360, 740)
+  tab.visit("/")
+  for tooth in [d, each(d, :bottom_right_side)] { tap(tab, tooth) }
+  expect gaps(tab) == 1 and line(tab).ends_with("before the bottom right front tooth, 13 to 9.")
+
+  // A tap on a gap isn't the first half of anything.
+  wait(1s)
+  for tooth in [c, d] { tap(tab, tooth) }
+  expect gaps(tab) == 2 and line(tab) == "You guessed it!"
 }
