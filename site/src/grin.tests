@@ -1,5 +1,5 @@
 import test_tabs { BrowserTab, css, open_blank_tab, open_tab, wait }
-import ./helpers { add_child, class_of, heading, lettered, open_histories }
+import ./helpers { add_child, class_of, heading, lettered, open_class, open_histories }
 
 with test_tabs
 
@@ -175,4 +175,29 @@ test "a double tap is one guess, even if the finger slips to the next tooth" {
   wait(1s)
   for tooth in [c, d] { tap(tab, tooth) }
   expect gaps(tab) == 2 and line(tab) == "You guessed it!"
+}
+
+test "the longest line is whole and in sight, covers nothing, and moves no tooth or button" {
+  set_time_limit(120s)
+  (x, y, z) = (Tooth.bottom_left_pointy, Tooth.bottom_right_side, Tooth.bottom_right_pointy)
+  tab = open_class([("Ada", [x, y, z]), ("Bo", [y, z, x]), ("Cy", [z, x, y])])
+  for (width, height) in [
+    (320, 640), (390, 844), (520, 900), (1024, 768), (1280, 720), (1920, 1080),
+  ] {
+    tab.resize(width, height)
+    tab.click(button(z))
+    expect line(tab).contains("in a circle of votes")
+    (box, stage) = (tab.bounding_box(css(".answer")), tab.bounding_box(css(".stage")))
+    expect stage.x <= box.x and box.x + box.width <= stage.x + stage.width
+    expect box.y + box.height <= F64(height) and not tab.overflows_horizontally(css(".answer"))
+    others = tab.bounding_boxes(css(".reach, .controls, .caption h2, .caption p, .stage .tug"))
+    expect not others.any(other => other.overlaps(box))
+
+    // This is the same beat without the line.
+    tab.click("Step back")
+    tab.click("Step forward")
+    expect tab.bounding_boxes(css(".reach, .controls")) == others[..21]
+    tab.click("Step back")
+    wait(1s)
+  }
 }
