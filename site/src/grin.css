@@ -35,10 +35,13 @@ text { font-weight: 800; text-anchor: middle; dominant-baseline: central; }
 .loose:not([data-letter]) { --enamel: #ffeaa6; }
 .gone .falling { opacity: 0; pointer-events: none; }
 
-/* This stays still behind a tooth, so that a wobble can't take the tooth from under a press. */
+/* This stays in a tooth's place. It shows the focus, and takes a press while the tooth flies home. */
 .reach { fill: transparent; stroke-width: 26; stroke-linejoin: round; }
 .socket:focus-visible .reach { stroke: var(--sunny); }
 .socket[aria-disabled="false"] { cursor: pointer; }
+
+/* The look would fade a gap, and every tooth while the show plays. */
+.socket[aria-disabled="true"] { opacity: 1; cursor: default; }
 
 @media (hover: hover) {
   .socket[aria-disabled="false"]:not([data-letter]):hover { --enamel: #ffd0de; }

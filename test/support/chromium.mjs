@@ -58,9 +58,9 @@ function tabOf(send, address) {
   return {
     run,
     waitFor,
-    async open(width, height) {
+    async open(width, height, motion = "reduce") {
       await send("Emulation.setDeviceMetricsOverride", { width, height, deviceScaleFactor: 1, mobile: false });
-      await send("Emulation.setEmulatedMedia", { features: [{ name: "prefers-reduced-motion", value: "reduce" }] });
+      await send("Emulation.setEmulatedMedia", { features: [{ name: "prefers-reduced-motion", value: motion }] });
       // At an address that it has seen, the page would scroll back to where it was, a moment later.
       await send("Page.navigate", { url: `${address}?visit=${++visits}` });
       await waitFor("main");
@@ -70,6 +70,8 @@ function tabOf(send, address) {
       const point = { x: box.x + box.width / 2, y: box.y + box.height / 2 };
       await send("Input.dispatchMouseEvent", { type: "mouseMoved", ...point });
     },
+    // The type is "mousePressed" or "mouseReleased".
+    mouse: (type, point) => send("Input.dispatchMouseEvent", { type, button: "left", clickCount: 1, ...point }),
     // Returns a PNG of the window, in base 64.
     screenshot: async () => (await send("Page.captureScreenshot", { optimizeForSpeed: true })).data,
   };
