@@ -61,6 +61,10 @@ pub fn can_guess(tooth: Tooth) -> Bool {
 }
 
 pub fn guess(tooth: Tooth) {
+  // Only these functions change the class, and so its votes and its order.
+  claim lesson.save never called and lesson.remove never called and lesson.clear never called
+  claim lesson.choose never called and lesson.invent_another never called
+
   if @is_playing { return }
   move_to(beat_after_guess(lesson.steps, @beat, tooth) else return)
   @guessed = tooth
