@@ -6,7 +6,7 @@ It's written in Stet, whose pages are experimental. It has only been tried in Ch
 
     stet run --watch    # serves it at http://127.0.0.1:8080, and needs Node 22.15 or later
     stet test           # runs the tests, some of them in Chromium
-    stet test --scripts # also checks the pixels that names draw
+    stet test --scripts # also checks the pixels that names draw, and presses moving teeth
     stet prove          # proves the claims
     stet release        # writes the site to site/dist
 
@@ -74,9 +74,11 @@ A double click, a double tap or a held key is one guess. Two taps within half a 
 - **A step is marked uncertain** just when its tooth ties with another, however far apart they fall, is on a circle of votes, or has no votes either way with another tooth that falls. So wherever the order goes against a vote, both teeth are marked, and a tooth that isn't marked beats every later one. A step counts as breaking a circle just when a later tooth beats it. Which reason its caption gives is only tested.
 - **Each gap in the grin** has its tooth's place in the order, and that step's mark.
 - **Each score in the tray** is the vote between that tooth and one that's still in the grin, which is its rival if it has one, and otherwise the one with the fewest votes. An uncertain step says so instead. Any other step lacks a score only if no tooth is left.
+- **A guess drops exactly one tooth,** which is the next in the order and the one that the caption is about. It's refused just when it's on a gap or no tooth is left to fall. That it's also refused while the show plays is only tested.
+- **A guess's line** is "You guessed it!" just when the guessed tooth is the one that fell. Any other line has the class's real votes on the two teeth that it names, and says "uncertain" unless the tooth that fell wins them. That the two are on a circle when it says so is only tested.
 - **Regrouping** puts each child in exactly one group, and no group is empty. A group's kind is true of everyone in it: the number of gaps, the side with more, the teeth that they share, or that nobody whose history can be matched shares them. A smile is "A bit of a mystery" just when its own votes don't settle the teeth being matched. A smile counts as symmetric just when every gap's twin is a gap too.
 - **Nobody replaces or erases a smile that they haven't seen.** Saving, removing and clearing are each told which smiles were on the screen. They keep all the others, and any newer version of those. That they're told rightly is only tested, and a browser can still lose one of two saves that tabs make within a few milliseconds.
-- **Clear class** erases only after a yes in a dialog, and nothing writes to storage except that, saving a smile and removing one. These rely on Stet's experimental model of a page.
+- **Clear class** erases only after a yes in a dialog, and nothing writes to storage except that, saving a smile and removing one. Making a guess calls none of the five functions that change or switch the class. These rely on Stet's experimental model of a page.
 
 Apart from the last, these proofs are about the values that the views are given, and say nothing of a call that panics. Passing the class to those functions, and drawing their answers, are only tested.
 
@@ -100,13 +102,15 @@ These are only tested too:
 - Which rival wobbles among equals, and how long the grin hesitates.
 - That no caption says that nobody lost a tooth first when someone may have. It's proved that each step knows whether anyone may have.
 - That "A bit of a mystery" comes last, and that each invented class has three to six children with mystery teeth, some ticked and some not.
+- That a press on the grin makes one guess, when the line goes, and that it's in the caption's live region. No screen reader has been tried.
+- That the line covers no tooth or button, and moves none but the tray on a phone, at six sizes of screen.
 - Saving, and opening a class that an earlier version saved.
 - That an erased smile leaves no copy in the browser, and that the browser asks before unsaved work is left.
 - That names with a hyphen or an apostrophe are accepted, and the words of Clear class's question.
 - That the smiles run from A to Z, with accented letters beside plain ones.
 - The wording of captions and groups' labels, and all that the page draws. Page tests read the figures back from classes that were worked by hand, and compare every square of the chart and every row of the table with a count of their own.
 
-The animations were only looked at. The form is tested by mouse, touch and keyboard, and at a phone's size, but no child has tried it.
+The animations were only looked at, though test/moving_teeth.mjs checks that a wobbling tooth can be pressed and that a falling one doesn't take its neighbor's press. The form and the guesses are tested by mouse, touch and keyboard, and at a phone's size, but no child has tried them.
 
 ## The code
 
@@ -114,9 +118,9 @@ It's in site/src, where a view's styles are in the .css file of the same name.
 
 | | |
 |-|-|
-| The rules | teeth, history, names, classroom, votes, circles, order, steps, pairs, groups, show |
+| The rules | teeth, history, names, classroom, votes, circles, order, steps, pairs, groups, show, guesses |
 | Their longer proofs | circle_proofs, order_proofs |
-| Other plain functions | captions, shapes, invented, old_saves |
+| Other plain functions | captions, shapes, invented, old_saves, presses |
 | The state | lesson, player |
 | The views | app, masthead, stage, grin, tug, tray, gallery, glide, mouth, editor, picker, evidence, chart, pair_table, ballot |
 
