@@ -64,23 +64,42 @@ A double click, a double tap or a held key is one guess. Two taps within half a 
 
 ### Proved, for every class
 
+These proofs are about the rules that work out each answer, and say nothing of a call that panics. **What joins those rules to the screen is only tested:** that each press asks the right rule about the right thing, how the answer is drawn, each tooth's name and place in the mouth, and most of the wording.
+
+**Votes**
+
 - **One vote each.** A child adds at most one vote to any pair, for the tooth that they remember losing first. A class never holds two smiles whose names count as the same. Which names those are is only tested, and nothing can stop a child from entering under two names.
 - **Two teeth still in place give no evidence.**
-- **No child votes on an order that they didn't give.** Two mystery teeth get no vote, and nor do a numbered tooth and a mystery one unless the box is ticked. A smile keeps no trace of the order in which its mystery teeth were clicked, and its box is only ticked while it has both kinds. That the form's buttons make the right change is only tested.
-- **A pair counts as uncertain** just when its votes are tied or there are none, and just then its result begins with "Uncertain".
-- **The list behind the chart and the table** has each pair of teeth once, with that pair's own votes, in the square that those two teeth label.
-- **The order follows the votes.** It has each tooth that anyone has lost, once, and no others. A tooth only falls ahead of one that beats it when no waiting tooth is unbeaten, and a circle of votes among the waiting teeth runs through them both. Even then, it only goes against an unopposed win when a circle of unopposed wins among the waiting teeth runs through them both, and never in a class without mystery teeth. Finding the order always ends, and never panics.
-- **A step counts as disputed** just when some child votes for one of the later teeth over it. Its rival is a later tooth with the largest share of the votes against it.
-- **A step is marked uncertain** just when its tooth ties with another, however far apart they fall, is on a circle of votes, or has no votes either way with another tooth that falls. So wherever the order goes against a vote, both teeth are marked, and a tooth that isn't marked beats every later one. A step counts as breaking a circle just when a later tooth beats it. Which reason its caption gives is only tested.
-- **Each gap in the grin** has its tooth's place in the order, and that step's mark.
-- **Each score in the tray** is the vote between that tooth and one that's still in the grin, which is its rival if it has one, and otherwise the one with the fewest votes. An uncertain step says so instead. Any other step lacks a score only if no tooth is left.
-- **A guess drops exactly one tooth,** which is the next in the order and the one that the caption is about. It's refused just when it's on a gap or no tooth is left to fall. That it's also refused while the show plays is only tested.
-- **A guess's line** is "You guessed it!" just when the guessed tooth is the one that fell. Any other line has the class's real votes on the two teeth that it names, and says "uncertain" unless the tooth that fell wins them. That the two are on a circle when it says so is only tested.
-- **Regrouping** puts each child in exactly one group, and no group is empty. A group's kind is true of everyone in it: the number of gaps, the side with more, the teeth that they share, or that nobody whose history can be matched shares them. A smile is "A bit of a mystery" just when its own votes don't settle the teeth being matched. A smile counts as symmetric just when every gap's twin is a gap too.
-- **Nobody replaces or erases a smile that they haven't seen.** Saving, removing and clearing are each told which smiles were on the screen. They keep all the others, and any newer version of those. That they're told rightly is only tested, and a browser can still lose one of two saves that tabs make within a few milliseconds.
-- **Clear class** erases only after a yes in a dialog, and nothing writes to storage except that, saving a smile and removing one. Making a guess calls none of the five functions that change or switch the class. These rely on Stet's experimental model of a page.
+- **No child votes on an order that they didn't give.** Two mystery teeth get no vote, and nor do a numbered tooth and a mystery one unless the box is ticked. A smile keeps no trace of the order in which its mystery teeth were clicked, and its box is only ticked while it has both kinds.
+- **A pair's result begins with "Uncertain"** just when its votes are tied or there are none.
+- **The chart and the table** are given each pair of teeth once, with that pair's own votes, in the square that those two teeth label.
 
-Apart from the last, these proofs are about the values that the views are given, and say nothing of a call that panics. Passing the class to those functions, and drawing their answers, are only tested.
+**The show**
+
+- **The order** has each tooth that anyone has lost, once, and no others. Finding it always ends, and never panics.
+- **The order follows the votes.** A tooth only falls ahead of one that beats it when every waiting tooth is beaten by another, and a circle of votes among the waiting teeth runs through those two. To go against an unopposed win, that circle has to be made only of unopposed wins, which can't happen without mystery teeth.
+- **A tooth has a rival** to wobble with just when some child votes for a later tooth over it. The rival is a later tooth with the largest share of the votes against it.
+- **A tooth's place is marked uncertain** just when it ties with another tooth, is on a circle of votes, or has no votes either way with another tooth that falls. So wherever the order goes against a vote, both teeth are marked, and a tooth that isn't marked beats every later one. Which reason its caption gives is only tested.
+- **Each gap in the grin** has its tooth's place in the order, and that place's mark.
+- **Each score in the tray** is the tooth's real vote against its rival. If it has no rival, it's against whichever tooth in the grin it gets the fewest votes over. The tray says "uncertain" instead for a marked tooth, and "last one" only if no tooth is left.
+
+**Guesses**
+
+- **A guess drops exactly one tooth,** which is the next in the order and the one that the caption is about. It's refused just when it's on a gap or no tooth is left to fall. That it's also refused while the show plays is only tested.
+- **A guess's line** is "You guessed it!" just when the guessed tooth is the one that fell. Any other line has the class's real votes on those two teeth, and says "uncertain" unless the tooth that fell wins. That the two are on a circle when it says so is only tested.
+
+**Smiles**
+
+- **Regrouping** puts each child in exactly one group, and no group is empty. Everyone in a group has what it stands for: that number of gaps, more gaps on that side, or the same first teeth in the same order. A smile is symmetric just when both sides have the same gaps. By History, it's a mystery just when its own votes don't settle the teeth being matched, and one of a kind when they do and nobody else's match.
+- **Saving, removing and clearing leave other smiles alone.** Each is told which smiles the person was looking at. It keeps all the others, and any that another tab has changed since. A form that was left open can still bring back an erased smile.
+
+Keeping the class in the browser isn't proved. A save can fail or be unreadable, and one of two saves that tabs make within a few milliseconds can be lost. REVIEWS.md has a case in which a tab stops saving, so that even Clear class erases nothing.
+
+### Proved, if Stet's experimental model of a page is right
+
+- **Clear class erases only after a yes in a dialog.**
+- **Nothing writes to the browser's storage** except saving a smile, removing one and clearing the class.
+- **A guess calls none of the five functions** that save a smile, remove one, or clear, switch or invent a class. That nothing else changes a class is only tested.
 
 ### Checked by the compiler
 
