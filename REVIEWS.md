@@ -36,3 +36,38 @@ All of it was on the built page, in Chromium. No screen reader was tried.
 4. **Should a change of name restart the show?** In the class Ada ABC, Bo ABC and Cy BCA, renaming Ada to Zed puts every tooth back, and renaming her to Abe doesn't. No vote changes either way.
 
 An earlier ticket settled three more gaps, which are still there. "SamIsLate" and "not normal" are accepted as names, any child can change any smile, and there's no download.
+
+## 2027-01-09, a second look
+
+There are two small bugs, one in the form and one in the bar of votes. The code hasn't changed since the review above, so its bug and its questions stand.
+
+### What was tried
+
+This looked where that review didn't, on the built page in Chromium. No screen reader or real touch screen was tried.
+
+- 671 random steps in the form, by mouse and touch, against a model. All 24 smiles were saved as entered. Rows were also moved by dragging and by the keyboard.
+- Double taps and clicks that open or close a dialog, at five sizes of screen, and a held Enter, repeated Escapes and Japanese typing in the form.
+- Going Back to the page after the class had changed, a frozen tab, blocked storage, the site's data cleared under an open page, and six removals in a row.
+- Pictures of dark mode, high contrast, a 320-pixel phone and a phone on its side, and which tooth a press reaches across each crown.
+- The table's filter and pages while the class changes, and the order of 39 names in six scripts.
+
+### Bug 1: "Not sure when" can move a different tooth, and make no mystery
+
+**Input.** Open a smile with three numbered teeth: top left front, top right front and bottom left front. Tap or click the dots on the first row once, without dragging. Three seconds later, press "Not sure when" on the third row, and save.
+
+**The right answer.** The bottom left front tooth becomes a mystery, as the form and README.md say, and the other two stay 1st and 2nd.
+
+**What it did.** It made no mystery, and moved the top left front tooth from 1st to 3rd. That order was saved, so the child votes for the tooth that they weren't sure of over the one that they lost first. The new numbers do show before saving, but the only sign before the press is a faint shadow on the first row, and the form speaks only of dragging. The first row's own "Not sure when" makes no mystery either, on the first press.
+
+### Bug 2: the bar of votes hides A's number when A has few votes
+
+**Input.** In a window of 1366 by 768, take a class of 24. One child lost the top left front tooth and then the top right front, and 23 lost them the other way round. Step forward once, to "Hmm… A or B?".
+
+**The right answer.** The bar shows 1 and 23, as it shows 23 and 1 when the class is reversed. That one vote is the reason for the hesitation.
+
+**What it did.** It shows only 23, with a blank sliver for A. That's so at 1920 by 1080 too, and 2 to 22 cuts the 2 short. About a third of 100 invented classes had a hesitation this lopsided. The bar under "How does the grin know?" does the same, and shows 0 to 24 as just "24". In dark mode, its 0 to 0 can't be read at all. The votes themselves are right.
+
+### For the owner to decide
+
+1. **Should Undo cover Save smile on a phone?** At 390 by 664, remove Ada, and within ten seconds add Di with one tooth. The message hides most of both buttons, and its Undo is over the middle of Save smile. A tap there brings Ada back and leaves Di unsaved in the open form.
+2. **Should Enter on "These came out after my numbered teeth" tick it?** It saves the smile unticked and closes the form. That's usual for a form, but Enter works a tooth and its button, and a saved change can't be undone.
