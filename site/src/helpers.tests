@@ -64,22 +64,28 @@ pub fn class_of(children: Str) -> List<History> {
 
 // Opens the page on a class that's already saved, in which every lost tooth is numbered.
 pub fn open_class(lists: List<(Text, List<Tooth>)>) -> BrowserTab {
-  open_smiles(lists.map(list => list.0), lists.map(list => History(list.1)))
+  tab = open_tab("/")
+  store_smiles(tab, lists.map(list => list.0), lists.map(list => History(list.1)))
+  tab
+}
+
+pub fn open_histories(histories: [History]) -> BrowserTab {
+  tab = open_tab("/")
+  store_class(tab, histories)
+  tab
 }
 
 // The children are Ada, Bo, Cy and so on.
-pub fn open_histories(histories: [History]) -> BrowserTab {
-  open_smiles(["Ada", "Bo", "Cy", "Di", "Eve", "Flo", "Gus"], histories)
+pub fn store_class(tab: BrowserTab, histories: [History]) {
+  store_smiles(tab, ["Ada", "Bo", "Cy", "Di", "Eve", "Flo", "Gus"], histories)
 }
 
-fn open_smiles(names: [Text], histories: [History]) -> BrowserTab {
+fn store_smiles(tab: BrowserTab, names: [Text], histories: [History]) {
   children = List.filled_by(histories.size, at => {
     Child { id: u32(at), name: Name(names[at]), history: histories[at] }
   })
 
-  tab = open_tab("/")
   tab.store(:local, "whole-class-smiles", "\{\"stet_version\":2,\"class\":{json.encode(children)}}")
-  tab
 }
 
 pub fn names_shown(tab: BrowserTab) -> List<Text> { tab.texts(css(".portrait .name")) }

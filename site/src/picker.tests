@@ -1,5 +1,5 @@
 import test_tabs { BrowserTab, css, open_blank_tab, open_tab, wait }
-import ./helpers { class_of, fill_in, lettered, make_mystery, open_histories }
+import ./helpers { class_of, fill_in, lettered, make_mystery, open_histories, store_class }
 
 with test_tabs
 
@@ -177,4 +177,33 @@ test "on a phone, the buttons suit a finger, and the first mystery tooth brings 
   targets = tab.bounding_boxes(css(".tile button, .mysteries label"))
   expect targets.size == 9 and targets.all(it => it.width >= 44.0 and it.height >= 44.0)
   expect not tab.overflows_horizontally(css("dialog"))
+}
+
+fn open_touch_screen(children: Str) -> BrowserTab {
+  tab = open_blank_tab()
+  tab.add_touch_screen()
+  tab.visit("/")
+  store_class(tab, class_of(children))
+  tab
+}
+
+fn press(tab: BrowserTab, target: Str, is_finger: Bool) {
+  if is_finger { tab.tap(target) } else { tab.click(target) }
+}
+
+test "Not sure when makes its own tooth a mystery, after a tap on a row's dots" {
+  set_time_limit(120s)
+  tab = open_touch_screen("ABC ABC BCA")
+  is_finger = each(false, true)
+  (tooth, gaps) = each((c, "12?-"), (a, "?12-"))
+  tab.click("Ada's smile")
+  press(tab, "Move {a.title()}", is_finger)
+  wait(3s)
+  press(tab, "Not sure when: {tooth.label()}", is_finger)
+  tab.click("Save smile")
+  tab.type("Tooth A", a.title())
+  tab.type("Tooth B", c.title())
+  expect tab.texts(css(".ballot .rope span")) == ["1", "1"]
+  tab.click("Ada's smile")
+  expect gaps_shown(tab) == gaps and not tab.is_checked(box)
 }
