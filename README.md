@@ -16,6 +16,7 @@ It's written in Stet, whose pages are experimental. It has only been tried in Ch
 - **Press a tooth** in the giant grin to guess that it falls next, by mouse, touch or keyboard. That works on any tooth that's still there, while the show isn't playing and a tooth has yet to fall. The next tooth in the order falls, the show stays paused, and a line by the caption answers. Guesses aren't saved or counted.
 - **Add my smile** puts a child in *Our class*, which is saved in this browser and sent nowhere. Click a small smile to change or remove it. Invented smiles can be changed too, until the page is reloaded or another class is invented.
 - **Not sure when** makes a lost tooth a *mystery tooth*, whose gap shows "?" and which has no number. If it's numbered again, it goes last. A child with both kinds can tick "These came out after my numbered teeth", which is cleared and hidden whenever either kind runs out. Both choices are saved, and count as changes to the smile.
+- **To move a numbered tooth,** drag its row, or tap its dots and then its new place, or press Space on its dots and use the arrow keys. Pressing a button, a tooth or the box meanwhile puts the row back, and does just what that control says.
 - **Group by** regroups the small smiles by their gaps, their symmetry or their history. A mystery tooth is a gap like any other, but History only matches a smile if that child's own votes settle the teeth being matched, in order. The rest go in a last group, "A bit of a mystery".
 - **How does the grin know?** has the votes on all 190 pairs of teeth, and shows who cast them.
 - **Clear class** erases the smiles that its question counted, and any spare copy of an earlier save that the browser has kept.

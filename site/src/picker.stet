@@ -1,4 +1,6 @@
 // A mouth in which a child clicks the teeth that they've lost, and the list that this makes.
+import browser
+import page
 import extra/sortable { Sortable }
 import ./captions { ordinal }
 import ./history { History }
@@ -62,7 +64,16 @@ view ToothButton(tooth: Tooth, mark: Text?, on.toggle) {
   </g>
 }
 
+// A row that a tap or a key has lifted, and that's waiting to be given its new place.
+const lifted_row = ".sortable.choosing .lifted"
+
 view LostList(edit history: History) {
+  // This is the Sortable's key. Starting it afresh puts a lifted row back where it was.
+  var put_backs = 0
+
+  // How many pixels of a lifted row are below the top of the form's footer.
+  var overhang = 0.0
+
   fn reorder(move: sortable.Move<Tooth>) {
     var teeth = copy @history.numbered
     move.apply(edit teeth, tooth => tooth)
@@ -76,7 +87,31 @@ view LostList(edit history: History) {
     if @history.mysteries.size == 1 { Window.scroll_into_view("mysteries") }
   }
 
-  <div class="lost" tabindex="-1">
+  // After a tap on a row's dots, the Sortable takes the next click on any row as the place to move
+  // it to, and a button there never hears it. This listens from the start, so it hears it sooner.
+  task hear_buttons_first {
+    window.on_click(click => press_past_lifted_row(click), capture: true)
+  }
+
+  fn press_past_lifted_row(click: browser.PointerEvent) {
+    button = click.target_element?.closest(".sortable.choosing .tile button") else return
+    tooth = @history.numbered.first_where(it => switch_id(it) == button.id) else return
+    click.stop_immediate_propagation()
+    @put_backs += 1
+    make_mystery(tooth)
+  }
+
+  task measure_overhang {
+    loop {
+      await Window.wait_for_match(lifted_row)
+      while page.rect(lifted_row) is some(row) and page.rect(".editor footer") is some(footer) {
+        @overhang = row.y + row.height - footer.y
+        _ = await Window.next_frame()
+      }
+    }
+  }
+
+  <div class="lost" tabindex="-1" style.--overhang="{@overhang}px">
     if @history.gaps().is_empty() {
       <p class="muted">"Still have them all? That's a smile too, so go ahead and save it."</p>
     } else if @history.numbered.is_empty() {
@@ -84,6 +119,7 @@ view LostList(edit history: History) {
     } else {
       <p class="muted">"Click a gap to put its tooth back, or drag these to change the order."</p>
       <Sortable
+        key={@put_backs}
         items={@history.numbered}
         id={tooth => tooth}
         name={tooth => tooth.title()}
@@ -143,18 +179,20 @@ view MysteryList(edit history: History) {
   </section>
 }
 
+fn switch_id(tooth: Tooth) -> HtmlName { "switch-{tooth.name}" }
+
 // Moves a tooth to the other list, where its button has the same id.
 view SwitchButton(tooth: Tooth, words: Str, on.press) {
   fn click(event: PointerEvent) {
     // The keyboard follows the tooth. For a finger or a mouse, that would scroll the list away.
-    if event.click_count == 0 { Window.focus("switch-{tooth.name}") }
+    if event.click_count == 0 { Window.focus(switch_id(tooth)) }
     on.press()
   }
 
   // The row doesn't hear the press, or a hand that slips would start to drag it.
   <button
     type="button"
-    id="switch-{tooth.name}"
+    id={switch_id(tooth)}
     aria-label="{words}: {tooth.label()}"
     on.click={click(event)}
     on.pointerdown={event.stop_propagation()}

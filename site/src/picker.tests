@@ -317,6 +317,8 @@ test "a lifted row never takes a press from the buttons that it scrolls under" {
     // This step fails if something else is at that point.
     for button in ["Cancel", "Save smile"] { tab.point_at(button, 60.0, 20.0) }
   }
+
+  expect tab.bounding_box(css(".lifted")).y > tab.bounding_box(css(".editor footer")).y
 }
 
 test "a row that the keys are moving stays in sight, above the form's buttons" {
