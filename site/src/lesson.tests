@@ -275,3 +275,37 @@ test "no copy of a removed smile is left in the browser, however it was saved" {
   tab.click("Undo")
   expect is_kept_anywhere(tab, "Mary")
 }
+
+fn open_three_twice() -> (BrowserTab, BrowserTab) {
+  (open_histories(class_of("ABC ABC BCA")), open_tab("/"))
+}
+
+fn clear_class(tab: BrowserTab) {
+  tab.click("Clear class")
+  tab.click("Erase")
+}
+
+fn remove_smile(tab: BrowserTab, name: Str) {
+  tab.click("{name}'s smile")
+  tab.click("Remove")
+}
+
+fn names_after_reload(tab: BrowserTab) -> List<Text> {
+  tab.reload()
+  tab.click("Our class")
+  names_shown(tab)
+}
+
+test "a form that was left open doesn't bring back a smile that another tab has erased" {
+  (tab, other) = open_three_twice()
+  is_cleared = each(true, false)
+  left: List<Text> = if is_cleared { [] } else { ["Bo", "Cy"] }
+  tab.click("Ada's smile")
+  if is_cleared { clear_class(other) } else { remove_smile(other, "Ada") }
+  tab.click("Save smile")
+  expect not is_kept_anywhere(tab, "Ada")
+  expect tab.has_text(css("#name-problem"), "removed in another tab")
+  expect names_after_reload(tab) == left
+  add_child(tab, "Ada", [low_left])
+  expect names_after_reload(tab) == ["Ada"] + left
+}
