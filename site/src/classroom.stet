@@ -28,6 +28,11 @@ pub data ChangedElsewhere {}
 pub fn Classroom.put(edit self, child: Child, seen: Child? = none) {
   claim loses_only(if seen is some(smile) { [smile] } else { [] }, old @children, @children)
 
+  // Only a smile that's added afresh can put an id in the class, so an erased one stays erased.
+  claim every after in @children {
+    seen is none or any before in old @children { before.id == after.id }
+  }
+
   spec is_changed = any other in old @children { other.id == child.id and seen != other }
   spec is_taken = any other in old @children {
     other.id != child.id and other.name.key() == child.name.key()
@@ -51,6 +56,9 @@ pub fn Classroom.put(edit self, child: Child, seen: Child? = none) {
 
 pub fn Classroom.remove(edit self, seen: Child) {
   claim loses_only([seen], old @children, @children)
+
+  // A removal can be undone, so one that erased nothing would bring back what someone else erased.
+  claim if succeeds { (old @children).has(seen) }
   claim fails == any child in old @children { child.id == seen.id and child != seen }
   claim if fails { identical(self, old self) }
   claim if succeeds {

@@ -309,3 +309,20 @@ test "a form that was left open doesn't bring back a smile that another tab has 
   add_child(tab, "Ada", [low_left])
   expect names_after_reload(tab) == ["Ada"] + left
 }
+
+test "no button of a form that was left open leads to an erased smile coming back" {
+  (tab, other) = open_three_twice()
+  tab.click("Ada's smile")
+  if each(false, true) { tab.click(low_left.title()) }
+  match each(0..3) {
+    0 => clear_class(other)
+    1 => remove_smile(other, "Ada")
+    // A tab that's frozen doesn't hear of the change.
+    else => tab.store(:local, "whole-class-smiles", none, is_heard: false)
+  }
+
+  tab.click(each("Save smile", "Remove"))
+  if tab.is_visible("Undo") { tab.click("Undo") }
+  expect not is_kept_anywhere(tab, "Ada")
+  expect tab.has_text(css("#name-problem"), "removed in another tab")
+}
