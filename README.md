@@ -21,7 +21,7 @@ It's written in Stet, whose pages are experimental. It has only been tried in Ch
 - **How does the grin know?** has the votes on all 190 pairs of teeth, and shows who cast them.
 - **Clear class** erases the smiles that its question counted, and any spare copy of an earlier save that the browser has kept.
 
-The page can be open in several tabs. If one of them changes a smile, a form that was already open in another can't save over it or remove it, and says why. The browser asks before leaving a form that has changes, or a class that the device couldn't save.
+The page can be open in several tabs. If one of them changes or erases a smile, a form that was already open in another can't save it or remove it. It stays open, and says why. The browser asks before leaving a form that has changes, or a class that the device couldn't save.
 
 Mouths are drawn as they look in a mirror. A gap is any baby tooth that's been lost, even if a new one has grown there. A double click, a double tap or a held key counts as one press on a tooth, its button or the box.
 
@@ -92,7 +92,8 @@ These proofs are about the rules that work out each answer, and say nothing of a
 **Smiles**
 
 - **Regrouping** puts each child in exactly one group, and no group is empty. Everyone in a group has what it stands for: that number of gaps, more gaps on that side, or the same first teeth in the same order. A smile is symmetric just when both sides have the same gaps. By History, it's a mystery just when its own votes don't settle the teeth being matched, and one of a kind when they do and nobody else's match.
-- **Saving, removing and clearing leave other smiles alone.** Each is told which smiles the person was looking at. It keeps all the others, and any that another tab has changed since. A form that was left open can still bring back an erased smile.
+- **Saving, removing and clearing leave other smiles alone.** Each is told which smiles the person was looking at. It keeps all the others, and any that another tab has changed since.
+- **An erased smile stays erased.** Changing or removing a smile is refused once it has gone from the class, so only adding one can put it there. That only Undo and Add my smile do that is only tested.
 
 Keeping the class in the browser isn't proved. A save can fail or be unreadable, and one of two saves that tabs make within a few milliseconds can be lost. REVIEWS.md has a case in which a tab stops saving, so that even Clear class erases nothing.
 

@@ -21,8 +21,8 @@ spec fn loses_only(seen: [Child], before: [Child], after: [Child]) -> Bool {
   every child in before { seen.has(child) or after.has(child) }
 }
 
-// The class has a different version of this child's smile from the one that was seen.
-pub data ChangedElsewhere {}
+// What has happened to a child's smile since it was seen.
+pub type Stale = changed | removed
 
 // Adds a child, or replaces the smile that they were `seen` to have.
 pub fn Classroom.put(edit self, child: Child, seen: Child? = none) {
@@ -34,17 +34,19 @@ pub fn Classroom.put(edit self, child: Child, seen: Child? = none) {
   }
 
   spec is_changed = any other in old @children { other.id == child.id and seen != other }
+  spec is_removed = seen is not none and every other in old @children { other.id != child.id }
   spec is_taken = any other in old @children {
     other.id != child.id and other.name.key() == child.name.key()
   }
 
-  claim fails == (is_changed or is_taken)
+  claim fails == (is_changed or is_removed or is_taken)
   claim if fails { identical(self, old self) }
   claim if succeeds {
     @children == (old @children).filter(other => other.id != child.id) + [child]
   }
 
-  if @children.any(other => other.id == child.id and seen != other) { fail ChangedElsewhere {} }
+  if @children.any(other => other.id == child.id and seen != other) { fail Stale.changed }
+  if seen is not none and @children.all(other => other.id != child.id) { fail Stale.removed }
   key = child.name.key()
   if @children.any(other => other.id != child.id and other.name.key() == key) {
     fail NameProblem.taken
@@ -58,14 +60,14 @@ pub fn Classroom.remove(edit self, seen: Child) {
   claim loses_only([seen], old @children, @children)
 
   // A removal can be undone, so one that erased nothing would bring back what someone else erased.
-  claim if succeeds { (old @children).has(seen) }
-  claim fails == any child in old @children { child.id == seen.id and child != seen }
+  claim succeeds == (old @children).has(seen)
   claim if fails { identical(self, old self) }
   claim if succeeds {
     @children == (old @children).filter(child => child.id != seen.id)
   }
 
-  if @children.any(child => child.id == seen.id and child != seen) { fail ChangedElsewhere {} }
+  if @children.any(child => child.id == seen.id and child != seen) { fail Stale.changed }
+  if not @children.has(seen) { fail Stale.removed }
   @children.retain(child => child.id != seen.id)
 }
 

@@ -37,11 +37,19 @@ test "a smile that has changed since it was seen isn't replaced, removed or clea
   var class = Classroom()
   class.put(newer)
   class.put(child(2, "Bo"))
-  expect class.put(child(1, "Ada B"), seen: seen) fails ChangedElsewhere {}
-  expect class.put(seen) fails ChangedElsewhere {}
-  expect class.remove(seen) fails ChangedElsewhere {}
+  expect class.put(child(1, "Ada B"), seen: seen) fails Stale.changed
+  expect class.put(seen) fails Stale.changed
+  expect class.remove(seen) fails Stale.changed
   class.clear([seen, child(2, "Bo")])
   expect class.children == [newer]
+}
+
+test "a smile that has gone since it was seen isn't put back or removed, but can be added afresh" {
+  var class = Classroom()
+  expect class.put(child(1, "Ada B"), seen: child(1, "Ada")) fails Stale.removed
+  expect class.remove(child(1, "Ada")) fails Stale.removed
+  class.put(child(1, "Ada"))
+  expect class.children == [child(1, "Ada")]
 }
 
 test "a saved class with two names under one id isn't loaded" {

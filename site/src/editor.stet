@@ -2,7 +2,7 @@
 import router
 import widgets/dialog
 import widgets/toasts
-import ./classroom { ChangedElsewhere, Child }
+import ./classroom { Child, Stale }
 import ./history { History }
 import ./lesson { Source }
 import ./names { Name, NameProblem, max_letters }
@@ -37,7 +37,7 @@ action offer_undo(removed: Child) {
     lesson.save(:ours, removed, none) catch problem {
       match problem {
         NameProblem(_) => toasts.show("There's another {name} in the class now.", kind: :error)
-        ChangedElsewhere(_) => toasts.show("{name}'s smile is already back, from another tab.")
+        Stale(_) => toasts.show("{name}'s smile is already back, from another tab.")
       }
     }
   }
@@ -80,7 +80,7 @@ view SmileForm(visit: Visit, on.close) {
     lesson.save(visit.source, child, visit.before) catch failure {
       match failure {
         NameProblem(found) => refuse(:name(found))
-        ChangedElsewhere(_) => refuse(:changed_elsewhere)
+        Stale(found) => refuse(:stale(found))
       }
 
       return
@@ -90,7 +90,7 @@ view SmileForm(visit: Visit, on.close) {
   }
 
   fn remove(child: Child) {
-    lesson.remove(child) catch _ { return refuse(:changed_elsewhere) }
+    lesson.remove(child) catch found { return refuse(:stale(found)) }
     offer_undo(child)
     on.close()
   }
@@ -148,7 +148,7 @@ view SmileForm(visit: Visit, on.close) {
   </dialog.AlertDialog>
 }
 
-type Problem = name(NameProblem) | changed_elsewhere
+type Problem = name(NameProblem) | stale(Stale)
 
 fn explain(problem: Problem) -> Text {
   match problem {
@@ -157,6 +157,8 @@ fn explain(problem: Problem) -> Text {
     :name(:judging) => "Every smile is just right. Try a first name or a friendly nickname."
     :name(:taken) =>
       "Someone has that name. If it's you, cancel and click your smile. If not, add an initial."
-    :changed_elsewhere => "This smile has been changed in another tab. Cancel, and open it again."
+    :stale(:changed) => "This smile has been changed in another tab. Cancel, and open it again."
+    :stale(:removed) =>
+      "This smile was removed in another tab. To add it again, cancel and press Add my smile."
   }
 }

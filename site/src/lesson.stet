@@ -61,7 +61,7 @@ pub fn choose(source: Source) { @chosen = source }
 pub fn invent_another() { @invented_class = invent_class(Random.below(1_000_000_000)) }
 
 // Shows the class that the child was saved in. It fails if another child there has their name, or
-// if their smile has changed since it was `seen`.
+// if their smile has changed or gone since it was `seen`.
 pub fn save(source: Source, child: Child, seen: Child?) {
   match source {
     :invented => @invented_class.put(child, seen: seen)

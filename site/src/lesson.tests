@@ -1,7 +1,7 @@
 import test_tabs { BrowserTab, TabStorageArea, css, open_tab, role, wait }
 import ./helpers {
   add_child, class_of, heading, high_left, low_left, make_mystery, names_shown, open_class,
-  open_histories, open_small_class,
+  open_histories, open_small_class, store_class,
 }
 
 with test_tabs
@@ -205,11 +205,10 @@ test "a form that was left open doesn't remove another tab's change, which Undo 
 
 test "Undo doesn't replace a smile that another tab has saved since" {
   (tab, other) = open_twice()
-  other.click("Ada's smile")
-  tab.click("Ada's smile")
-  tab.click("Remove")
-  other.click("Top left front tooth")
-  other.click("Save smile")
+  remove_smile(tab, "Ada")
+
+  // A form in an earlier version of the page would do this.
+  store_class(tab, class_of("CA"))
   tab.click("Undo")
   expect gaps_shown(other) == 2
   expect tab.is_visible("Ada's smile is already back, from another tab.")
