@@ -1,6 +1,6 @@
 import json
 import random
-import test_tabs { BrowserTab, css, open_tab }
+import test_tabs { BrowserTab, TabStorageArea, css, open_tab }
 import ./classroom { Child }
 import ./history { History }
 import ./names { Name }
@@ -89,6 +89,33 @@ fn store_smiles(tab: BrowserTab, names: [Text], histories: [History]) {
 }
 
 pub fn names_shown(tab: BrowserTab) -> List<Text> { tab.texts(css(".portrait .name")) }
+
+// Two tabs show Ada, Bo and Cy.
+pub fn open_three_twice() -> (BrowserTab, BrowserTab) {
+  (open_histories(class_of("ABC ABC BCA")), open_tab("/"))
+}
+
+pub fn clear_class(tab: BrowserTab) {
+  tab.click("Clear class")
+  tab.click("Erase")
+}
+
+pub fn remove_smile(tab: BrowserTab, name: Str) {
+  tab.click("{name}'s smile")
+  tab.click("Remove")
+}
+
+pub fn names_after_reload(tab: BrowserTab) -> List<Text> {
+  tab.reload()
+  tab.click("Our class")
+  names_shown(tab)
+}
+
+pub fn is_kept_anywhere(tab: BrowserTab, name: Str) -> Bool {
+  [TabStorageArea.local, :session, :device, :tab, :unsent].any(area => {
+    tab.stored_keys(area).any(key => (tab.stored(area, key) else "").contains(name))
+  })
+}
 
 pub fn heading(tab: BrowserTab) -> Text { tab.texts(css(".caption h2")).join("") }
 

@@ -1,7 +1,8 @@
-import test_tabs { BrowserTab, TabStorageArea, css, open_tab, role, wait }
+import test_tabs { BrowserTab, css, open_tab, role, wait }
 import ./helpers {
-  add_child, class_of, heading, high_left, low_left, make_mystery, names_shown, open_class,
-  open_histories, open_small_class, store_class,
+  add_child, class_of, clear_class, heading, high_left, is_kept_anywhere, low_left, make_mystery,
+  names_after_reload, names_shown, open_class, open_histories, open_small_class, open_three_twice,
+  remove_smile, store_class,
 }
 
 with test_tabs
@@ -223,12 +224,6 @@ test "clearing the class erases just the smiles that its question counted" {
   expect names_shown(other) == ["Bo"]
 }
 
-fn is_kept_anywhere(tab: BrowserTab, name: Str) -> Bool {
-  [TabStorageArea.local, :session, :device, :tab, :unsent].any(area => {
-    tab.stored_keys(area).any(key => (tab.stored(area, key) else "").contains(name))
-  })
-}
-
 test "clearing a class whose names were tidied as it loaded leaves no copy in the browser" {
   tab = open_tab("/")
   mary = `{"id":1,"name":{"text":"Mary  Ann"},"history":{"lost":["top_left_front"]}}`
@@ -273,26 +268,6 @@ test "no copy of a removed smile is left in the browser, however it was saved" {
   expect not is_kept_anywhere(tab, "Mary")
   tab.click("Undo")
   expect is_kept_anywhere(tab, "Mary")
-}
-
-fn open_three_twice() -> (BrowserTab, BrowserTab) {
-  (open_histories(class_of("ABC ABC BCA")), open_tab("/"))
-}
-
-fn clear_class(tab: BrowserTab) {
-  tab.click("Clear class")
-  tab.click("Erase")
-}
-
-fn remove_smile(tab: BrowserTab, name: Str) {
-  tab.click("{name}'s smile")
-  tab.click("Remove")
-}
-
-fn names_after_reload(tab: BrowserTab) -> List<Text> {
-  tab.reload()
-  tab.click("Our class")
-  names_shown(tab)
 }
 
 test "a form that was left open doesn't bring back a smile that another tab has erased" {
