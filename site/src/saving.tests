@@ -1,9 +1,13 @@
 // What the page does when the browser won't store a change.
-import test_tabs { BrowserTab, css }
+import json
+import random
+import test_tabs { BrowserTab, css, open_tab }
+import ./classroom { Child }
 import ./helpers {
-  add_child, clear_class, is_kept_anywhere, lettered, names_after_reload, names_shown,
-  open_three_twice,
+  add_child, class_of, clear_class, is_kept_anywhere, lettered, names_after_reload, names_shown,
+  open_histories, open_three_twice, remove_smile,
 }
+import ./teeth { Tooth }
 
 with test_tabs
 
@@ -64,4 +68,168 @@ test "a stored smile wins its name from an unsaved one, and the page says so" {
   expect names_after_reload(tab) == ["Ada", "Bo", "Cy", "Di", "Eve"]
   tab.click("Di's smile")
   expect tab.texts(css(".entry")) == ["1st {b.label()}"]
+}
+
+test "Clear class says so if the browser refuses, and the next change erases them" {
+  (tab, _) = open_three_twice()
+  tab.set_storage_full(true)
+  clear_class(tab)
+  expect says(tab, "3 smiles couldn't be erased") and is_kept_anywhere(tab, "Ada")
+  tab.set_storage_full(false)
+  add_child(tab, "Di", [])
+  expect names_after_reload(tab) == ["Di"] and not is_kept_anywhere(tab, "Ada")
+}
+
+test "Clear class says so if it keeps a smile that was changed after it was counted" {
+  (tab, other) = open_three_twice()
+  tab.click("Clear class")
+  toggle_tooth(other, "Ada", 0)
+  tab.click("Erase")
+  expect names_shown(tab) == ["Ada"] and says(tab, "Ada's smile couldn't be erased")
+}
+
+test "Clear class erases the spare copies of several saves that couldn't be read" {
+  tab = open_tab("/")
+  for name in ["Mary", "Nia"] {
+    tab.store(:local, "whole-class-smiles", "\{\"class\":[\{\"name\":\"{name}\"}]}")
+    tab.reload()
+    add_child(tab, "Ada", [])
+    expect is_kept_anywhere(tab, name)
+  }
+
+  clear_class(tab)
+  expect tab.stored_keys(:local) == ["whole-class-smiles"]
+}
+
+test "a removal that's stored later leaves no spare copy of the smile" {
+  tab = open_tab("/")
+  mary = `{"id":1,"name":{"text":"Mary  Ann"},"history":{"lost":[]}}`
+  tab.store(:local, "whole-class-smiles", "\{\"class\":[{mary}]}")
+  tab.set_storage_full(true)
+  remove_smile(tab, "Mary Ann")
+  tab.set_storage_full(false)
+  add_child(tab, "Ada", [])
+  expect not is_kept_anywhere(tab, "Mary")
+}
+
+test "a removal that was undone before it was stored doesn't outlast another tab's" {
+  (tab, other) = open_three_twice()
+  tab.set_storage_full(true)
+  remove_smile(tab, "Ada")
+  tab.click("Undo")
+  expect not says(tab, not_saved)
+  tab.set_storage_full(false)
+  remove_smile(other, "Ada")
+  add_child(tab, "Di", [])
+  expect names_after_reload(tab) == ["Bo", "Cy", "Di"]
+}
+
+test "a tab that was frozen with unsaved changes keeps what it didn't hear of" {
+  (tab, other) = open_with_unsaved_di()
+  other.close()
+  tab.set_storage_full(false)
+  saved = tab.stored(:local, "whole-class-smiles") else ""
+  tab.store(:local, "whole-class-smiles", saved.replace("Bo", "Flo"), is_heard: false)
+  add_child(tab, "Eve", [])
+  expect names_after_reload(tab) == ["Ada", "Cy", "Di", "Eve", "Flo"]
+}
+
+fn toggle_tooth(tab: BrowserTab, name: Str, tooth: Size) {
+  tab.click("{name}'s smile")
+  tab.click(lettered[tooth].title())
+  tab.click("Save smile")
+}
+
+// A plain model of two tabs and their storage, written from the ticket. Nobody changes their name
+// in it, so a class is a smile or none for each of these.
+const names: List<Text> = ["Ada", "Bo", "Cy"]
+
+// `born` tells a smile from one that was added afresh under the same name.
+data Smile { born: Int, lost: List<Tooth> }
+type Class = List<Smile?>
+
+// Returns the names over which a tab's unsaved change clashes with the new save.
+fn hear_of_save(edit shown: Class, before: Class, after: Class) -> List<Text> {
+  var clashes = List<Text>()
+  for at, name in names {
+    is_afresh = shown[at] is some(smile) and smile.born != before[at]?.born
+    if after[at] == before[at] or (is_afresh and after[at] is none) { continue }
+    if shown[at] != before[at] and shown[at] != after[at] { clashes.push(name) }
+    shown[at] = after[at]
+  }
+
+  clashes
+}
+
+fn described(class: Class) -> List<(Text, List<Tooth>)> {
+  List.filled_by(names.size, at => class[at].map(it => (names[at], it.lost))).filter_map(it => it)
+}
+
+data Save { class: List<Child> }
+Save is json.Json
+
+fn in_storage(tab: BrowserTab) -> List<(Text, List<Tooth>)> {
+  text = (tab.stored(:local, "whole-class-smiles") else "").replace(`"stet_version":2,`, "")
+  json.decode<Save>(text).class.map(it => (it.name.text, it.history.numbered)).sorted_by(it => it.0)
+}
+
+// Makes a change at random, both in the tab and in the model of what it shows.
+fn change_something(tab: BrowserTab, edit shown: Class, at: Size, roll: Size, born: Int) {
+  if edit shown[at] is some(smile) and roll < 4 {
+    tooth = lettered[roll]
+    toggle_tooth(tab, names[at], roll)
+    smile.lost = if smile.lost.has(tooth) {
+      smile.lost.filter(it => it != tooth)
+    } else {
+      smile.lost + [tooth]
+    }
+  } else if shown[at] is none {
+    add_child(tab, names[at], [])
+    shown[at] = Smile { born, lost: [] }
+  } else if roll < 6 {
+    remove_smile(tab, names[at])
+    shown[at] = none
+  } else {
+    clear_class(tab)
+    shown.fill(none)
+  }
+}
+
+fn dismiss_all(tab: BrowserTab) {
+  while tab.count(css(".toast")) > 0 { tab.click(css(".toast:first-child .toast-dismiss")) }
+  if tab.is_visible("Dismiss") { tab.click("Dismiss") }
+}
+
+test "whatever two tabs do as the storage fills and empties, each change is stored or owned up to" {
+  set_time_limit(120s)
+  var rng = random.new(each(0..8))
+  (first, second) = (open_histories(class_of("- - -")), open_tab("/"))
+  tabs = [first, second]
+  var stored: Class = List.filled(names.size, some(Smile { born: -1, lost: [] }))
+  var shown = List.filled(2, stored)
+  for tab in tabs { tab.click("Our class") }
+  for step in 0..16 {
+    (me, is_full) = (rng.below(2), rng.below(2) == 0)
+    (tab, other) = (tabs[me], tabs[1 - me])
+    tab.set_storage_full(is_full)
+    change_something(tab, edit shown[me], rng.below(names.size), rng.below(7), step)
+
+    var clashes = List<Text>()
+    if not is_full {
+      mine = copy shown[me]
+      clashes = hear_of_save(edit shown[1 - me], stored, mine)
+      stored = mine
+    }
+
+    expect in_storage(tab) == described(stored)
+    expect says(tab, not_saved) == (shown[me] != stored)
+    expect names.filter(name => other.count(css(".toast"), showing: "{name}'s smile") > 0)
+      == clashes
+    for at, each_tab in tabs {
+      expect names_shown(each_tab) == described(shown[at]).map(it => it.0)
+      expect each_tab.count(css(".portrait .crown"))
+        == described(shown[at]).sum(it => 20 - it.1.size)
+      dismiss_all(each_tab)
+    }
+  }
 }
