@@ -78,6 +78,34 @@ pub fn Classroom.clear(edit self, seen: [Child]) {
   @children.retain(child => not seen.has(child))
 }
 
+pub fn Classroom.smile_of(self, id: u32) -> Child? {
+  claim every child in @children { (result == child) == (child.id == id) }
+  claim if result is some(child) { @children.has(child) and child.id == id }
+
+  @children.first_where(child => child.id == id)
+}
+
+// This class, with these children as the other one has them. One that it lacks is erased.
+pub fn Classroom.taking(self, ids: [u32], other: Classroom) -> Classroom {
+  proved require every taken in other.children {
+    every kept in @children {
+      not ids.has(taken.id) or ids.has(kept.id) or taken.name.key() != kept.name.key()
+    }
+  }
+
+  claim every child: Child {
+    result.children.has(child)
+      == if ids.has(child.id) { other.children.has(child) } else { @children.has(child) }
+  }
+
+  claim every id: u32 {
+    result.smile_of(id) == if ids.has(id) { other.smile_of(id) } else { @smile_of(id) }
+  }
+
+  kept = @children.filter(child => not ids.has(child.id))
+  Classroom { children: kept + other.children.filter(child => ids.has(child.id)) }
+}
+
 // The alphabet says nothing about anyone's teeth, so it's the order that smiles are shown in.
 pub fn Classroom.by_name(self) -> List<Child> {
   claim is_permutation(result, @children)
