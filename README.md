@@ -19,9 +19,11 @@ It's written in Stet, whose pages are experimental. It has only been tried in Ch
 - **To move a numbered tooth,** drag its row, or tap its dots and then its new place, or press Space on its dots and use the arrow keys. Pressing a button, a tooth or the box meanwhile puts the row back, and does just what that control says.
 - **Group by** regroups the small smiles by their gaps, their symmetry or their history. A mystery tooth is a gap like any other, but History only matches a smile if that child's own votes settle the teeth being matched, in order. The rest go in a last group, "A bit of a mystery".
 - **How does the grin know?** has the votes on all 190 pairs of teeth, and shows who cast them.
-- **Clear class** erases the smiles that its question counted, and any spare copy of an earlier save that the browser has kept.
+- **Clear class** erases the smiles that its question counted, and any spare copy of an earlier save that the browser has kept. It says so if it couldn't, or if it kept a smile that another tab changed after the count.
 
 The page can be open in several tabs. If one of them changes or erases a smile, a form that was already open in another can't save it or remove it. It stays open, and says why. The browser asks before leaving a form that has changes, or a class that the device couldn't save.
+
+If the browser won't store a change, the lesson still runs on the screen, and a message says so each time. That stays until it's dismissed or nothing is left unsaved. Once there's room, the tab's next change stores its unsaved ones too. Meanwhile it shows and keeps what other tabs save. If one of those saves clashes with an unsaved change, over one smile or one name, the stored one wins, and a message names the smile that lost. Changes that cancel out, such as a removal and its Undo, leave nothing unsaved.
 
 Mouths are drawn as they look in a mirror. A gap is any baby tooth that's been lost, even if a new one has grown there. A double click, a double tap or a held key counts as one press on a tooth, its button or the box.
 
@@ -94,8 +96,9 @@ These proofs are about the rules that work out each answer, and say nothing of a
 - **Regrouping** puts each child in exactly one group, and no group is empty. Everyone in a group has what it stands for: that number of gaps, more gaps on that side, or the same first teeth in the same order. A smile is symmetric just when both sides have the same gaps. By History, it's a mystery just when its own votes don't settle the teeth being matched, and one of a kind when they do and nobody else's match.
 - **Saving, removing and clearing leave other smiles alone.** Each is told which smiles the person was looking at. It keeps all the others, and any that another tab has changed since.
 - **An erased smile stays erased.** Changing or removing a smile is refused once it has gone from the class, so only adding one can put it there. That only Undo and Add my smile do that is only tested.
+- **Unsaved changes never undo another tab's.** When the two are merged, whatever the other tab added, changed or erased stays so. Every other smile is as this tab has it, unless a different stored smile still has its name.
 
-Keeping the class in the browser isn't proved. A save can fail or be unreadable, and one of two saves that tabs make within a few milliseconds can be lost. REVIEWS.md has a case in which a tab stops saving, so that even Clear class erases nothing.
+Keeping the class in the browser isn't proved, and nor is saying that a change wasn't kept. A save can fail or be unreadable, and one of two saves that tabs make within a few milliseconds can be lost.
 
 ### Proved, if Stet's experimental model of a page is right
 
@@ -125,7 +128,7 @@ These are only tested too:
 - That "A bit of a mystery" comes last, and that each invented class has three to six children with mystery teeth, some ticked and some not.
 - That a press on the grin makes one guess, when the line goes, and that it's in the caption's live region. No screen reader has been tried.
 - That the line covers no tooth or button, and moves none but the tray on a phone, at six sizes of screen.
-- Saving, and opening a class that an earlier version saved.
+- Saving, and opening a class that an earlier version saved. Two tabs, whose storage fills and empties at random, are compared with a plain model of what each shows, stores and says.
 - That an erased smile leaves no copy in the browser, and that the browser asks before unsaved work is left.
 - That names with a hyphen or an apostrophe are accepted, and the words of Clear class's question.
 - That the smiles run from A to Z, with accented letters beside plain ones.
@@ -139,10 +142,10 @@ It's in site/src, where a view's styles are in the .css file of the same name.
 
 | | |
 |-|-|
-| The rules | teeth, history, names, classroom, votes, circles, order, steps, pairs, groups, show, guesses |
+| The rules | teeth, history, names, classroom, merging, votes, circles, order, steps, pairs, groups, show, guesses |
 | Their longer proofs | circle_proofs, order_proofs |
 | Other plain functions | captions, shapes, invented, old_saves, presses |
-| The state | lesson, player |
+| The state | lesson, saving, player |
 | The views | app, masthead, stage, grin, tug, tray, gallery, glide, mouth, editor, picker, evidence, chart, pair_table, ballot |
 
 It uses Stet's look, icons, dialogs, toasts, tabs, sortable list and data table. The chart of pairs isn't a data table, since it's a triangular drawing, and the Table tab beside it has the same votes in one. extra/undo is left out, since a second click undoes a tooth and a toast undoes a removal. The mystery teeth aren't a second sortable list, since they have no order. The menus of teeth are plain `<select>`s, since their options need no markup.

@@ -1,11 +1,8 @@
 // The class that's on the screen, and what follows from it. The real class is saved in this
 // browser, and the invented one lasts until the page is reloaded.
-import json { Json }
-import router
-import storage
-import ./classroom { Child, Classroom }
+import ./classroom { Child }
 import ./invented { invent_class }
-import ./old_saves { SavedV1 }
+import ./saving
 import ./steps { steps_of }
 
 pub table Source | label: Str {
@@ -13,48 +10,22 @@ pub table Source | label: Str {
   ours           | "Our class"
 }
 
-data Saved { class: Classroom }
-
-Saved is Json {
-  is_saved = true
-  version = 2
-  fn upgrade(take old: SavedV1) -> Saved { Saved { class: old.upgraded() } }
-}
-
-const store_key = "whole-class-smiles"
-
-live store = storage.slot(store_key, Saved { class: Classroom() })
-
-// When a slot saves over a text that it read only in part, or couldn't read at all, it keeps a
-// spare copy of that text. Those have children's names in them too.
-type SpareCopy = replaced | unread
-
-fn erase(spare: SpareCopy) { _ = Storage.set(:local, "{store_key}.{spare.name}", none) }
-
 // This seed's class has a split vote, a tie and some agreement, so the first show has them all.
 var invented_class = invent_class(12)
 var chosen: Source? = none
 
 // Until someone chooses, the page shows the real class if there is one.
 pub live source: Source = @chosen
-  else if @store.value.class.children.is_empty() { :invented } else { :ours }
+  else if saving.class.children.is_empty() { :invented } else { :ours }
 
 pub live children = if @source == :ours {
-  @store.value.class.by_name()
+  saving.class.by_name()
 } else {
   @invented_class.by_name()
 }
 
-pub live is_unreadable = @store.is_unreadable
 pub live histories = @children.map(child => child.history)
 pub live steps = steps_of(@histories)
-
-// If the device wouldn't take a change, it's only on the screen.
-task ask_before_leaving {
-  run while @store.has_failed
-
-  await router.ask_before_leaving("Leave, and lose the changes that couldn't be saved?")
-}
 
 pub fn choose(source: Source) { @chosen = source }
 
@@ -65,20 +36,28 @@ pub fn invent_another() { @invented_class = invent_class(Random.below(1_000_000_
 pub fn save(source: Source, child: Child, seen: Child?) {
   match source {
     :invented => @invented_class.put(child, seen: seen)
-    :ours => @store.change(saved => saved.class.put(child, seen: seen))
+    :ours => {
+      var class = saving.newest()
+      class.put(child, seen: seen)
+      saving.keep(class)
+    }
   }
 
   @chosen = source
 }
 
 pub fn remove(seen: Child) {
-  @store.change(saved => saved.class.remove(seen))
-  erase(:replaced)
+  var class = saving.newest()
+  class.remove(seen)
+  saving.keep(class)
   @chosen = :ours
 }
 
 pub fn clear(seen: [Child]) {
-  @store.change(saved => saved.class.clear(seen))
-  for spare in SpareCopy.all { erase(spare) }
+  var class = saving.newest()
+  class.clear(seen)
+  saving.keep(class)
+  saving.erase_spare_copies()
+  for kept in seen.filter_map(child => class.smile_of(child.id)) { saving.say_not_erased(kept) }
   @chosen = :ours
 }

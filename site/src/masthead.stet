@@ -3,6 +3,7 @@ import icons { Icon }
 import widgets/dialog
 import ./editor
 import ./lesson { Source }
+import ./saving
 
 action clear_class() {
   skip if running
@@ -44,7 +45,7 @@ pub view Masthead() {
       <Icon name={icons.plus}/>"Add my smile"
     </button>
   </header>
-  if lesson.is_unreadable {
+  if saving.is_unreadable {
     <p class="alert warning" role="alert">
       "The class that was saved in this browser couldn't be read. Adding a smile starts a new one."
     </p>

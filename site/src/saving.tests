@@ -1,8 +1,6 @@
 // What the page does when the browser won't store a change.
-import json
 import random
 import test_tabs { BrowserTab, css, open_tab }
-import ./classroom { Child }
 import ./helpers {
   add_child, class_of, clear_class, is_kept_anywhere, lettered, names_after_reload, names_shown,
   open_histories, open_three_twice, remove_smile,
@@ -91,20 +89,20 @@ test "Clear class says so if it keeps a smile that was changed after it was coun
 test "Clear class erases the spare copies of several saves that couldn't be read" {
   tab = open_tab("/")
   for name in ["Mary", "Nia"] {
-    tab.store(:local, "whole-class-smiles", "\{\"class\":[\{\"name\":\"{name}\"}]}")
+    tab.store(:local, store_key, "\{\"class\":[\{\"name\":\"{name}\"}]}")
     tab.reload()
     add_child(tab, "Ada", [])
     expect is_kept_anywhere(tab, name)
   }
 
   clear_class(tab)
-  expect tab.stored_keys(:local) == ["whole-class-smiles"]
+  expect tab.stored_keys(:local) == [store_key]
 }
 
 test "a removal that's stored later leaves no spare copy of the smile" {
   tab = open_tab("/")
   mary = `{"id":1,"name":{"text":"Mary  Ann"},"history":{"lost":[]}}`
-  tab.store(:local, "whole-class-smiles", "\{\"class\":[{mary}]}")
+  tab.store(:local, store_key, "\{\"class\":[{mary}]}")
   tab.set_storage_full(true)
   remove_smile(tab, "Mary Ann")
   tab.set_storage_full(false)
@@ -128,8 +126,8 @@ test "a tab that was frozen with unsaved changes keeps what it didn't hear of" {
   (tab, other) = open_with_unsaved_di()
   other.close()
   tab.set_storage_full(false)
-  saved = tab.stored(:local, "whole-class-smiles") else ""
-  tab.store(:local, "whole-class-smiles", saved.replace("Bo", "Flo"), is_heard: false)
+  saved = tab.stored(:local, store_key) else ""
+  tab.store(:local, store_key, saved.replace("Bo", "Flo"), is_heard: false)
   add_child(tab, "Eve", [])
   expect names_after_reload(tab) == ["Ada", "Cy", "Di", "Eve", "Flo"]
 }
@@ -154,7 +152,11 @@ fn hear_of_save(edit shown: Class, before: Class, after: Class) -> List<Text> {
   for at, name in names {
     is_afresh = shown[at] is some(smile) and smile.born != before[at]?.born
     if after[at] == before[at] or (is_afresh and after[at] is none) { continue }
-    if shown[at] != before[at] and shown[at] != after[at] { clashes.push(name) }
+    have_both_erased = shown[at] is none and after[at]?.born != before[at]?.born
+    if shown[at] != before[at] and shown[at] != after[at] and not have_both_erased {
+      clashes.push(name)
+    }
+
     shown[at] = after[at]
   }
 
@@ -165,12 +167,9 @@ fn described(class: Class) -> List<(Text, List<Tooth>)> {
   List.filled_by(names.size, at => class[at].map(it => (names[at], it.lost))).filter_map(it => it)
 }
 
-data Save { class: List<Child> }
-Save is json.Json
-
 fn in_storage(tab: BrowserTab) -> List<(Text, List<Tooth>)> {
-  text = (tab.stored(:local, "whole-class-smiles") else "").replace(`"stet_version":2,`, "")
-  json.decode<Save>(text).class.map(it => (it.name.text, it.history.numbered)).sorted_by(it => it.0)
+  saved = json.decode<Saved>(tab.stored(:local, store_key) else "")
+  saved.class.by_name().map(it => (it.name.text, it.history.numbered))
 }
 
 // Makes a change at random, both in the tab and in the model of what it shows.
@@ -197,7 +196,6 @@ fn change_something(tab: BrowserTab, edit shown: Class, at: Size, roll: Size, bo
 
 fn dismiss_all(tab: BrowserTab) {
   while tab.count(css(".toast")) > 0 { tab.click(css(".toast:first-child .toast-dismiss")) }
-  if tab.is_visible("Dismiss") { tab.click("Dismiss") }
 }
 
 test "whatever two tabs do as the storage fills and empties, each change is stored or owned up to" {
