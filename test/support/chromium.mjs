@@ -58,9 +58,10 @@ function tabOf(send, address) {
   return {
     run,
     waitFor,
-    async open(width, height, motion = "reduce") {
+    async open(width, height, motion = "reduce", scheme = "light") {
       await send("Emulation.setDeviceMetricsOverride", { width, height, deviceScaleFactor: 1, mobile: false });
-      await send("Emulation.setEmulatedMedia", { features: [{ name: "prefers-reduced-motion", value: motion }] });
+      const features = [{ name: "prefers-reduced-motion", value: motion }, { name: "prefers-color-scheme", value: scheme }];
+      await send("Emulation.setEmulatedMedia", { features });
       // At an address that it has seen, the page would scroll back to where it was, a moment later.
       await send("Page.navigate", { url: `${address}?visit=${++visits}` });
       await waitFor("main");
