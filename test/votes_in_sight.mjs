@@ -1,10 +1,16 @@
 #!/usr/bin/env node
-// Both bars of votes show both numbers, whole and readable. This reads their pixels.
+// Both bars of votes show both numbers, whole and readable, and each side's length is its share of
+// the votes. This reads their pixels.
 import { withTab } from "./support/chromium.mjs";
 
 const a = "top_left_front", b = "top_right_front";
-const sizes = [[1366, 768], [390, 800]];
-const splits = [[1, 23], [2, 22], [0, 24]];
+
+// At 770 pixels, the grin's bar is about as short as it gets.
+const sizes = [[1366, 768], [390, 800], [770, 1000]];
+
+// Either side may have no votes, a few or most, with one to three digits.
+const splits = [[0, 1], [0, 24], [1, 1], [1, 23], [2, 22], [10, 110]].flatMap(([few, many]) =>
+  few === many ? [[few, many]] : [[few, many], [many, few]]);
 
 // These run in the page, down to `faultsOf`.
 function saveClass(lists) {
@@ -12,11 +18,12 @@ function saveClass(lists) {
   localStorage.setItem("whole-class-smiles", JSON.stringify({ stet_version: 2, class: smiles }));
 }
 
-function choosePair(...teeth) {
-  document.querySelectorAll(".ballot select").forEach((menu, at) => {
+async function choosePair(...teeth) {
+  for (const [at, menu] of document.querySelectorAll(".ballot select").entries()) {
     menu.value = teeth[at];
     for (const type of ["input", "change"]) menu.dispatchEvent(new Event(type, { bubbles: true }));
-  });
+    await new Promise(requestAnimationFrame);
+  }
 }
 
 // Finds each number, and makes a black copy of it that nothing can cover or cut off.
@@ -39,6 +46,11 @@ function findNumbers(selector) {
   }
 
   return numbers;
+}
+
+function sharesOf(selector) {
+  const bar = document.querySelector(selector), width = (it) => it.getBoundingClientRect().width;
+  return [...bar.querySelectorAll("[data-letter]")].map((side) => width(side) / width(bar));
 }
 
 // A number can be read if each solid pixel of its copy stands out from what's behind it.
@@ -73,8 +85,14 @@ async function faultsOf(tab, bar, votes) {
   await tab.run(() => copies.forEach((copy) => copy.remove()));
   await fill("");
 
-  const faults = votes.filter((count, at) => numbers[at]?.text !== `${count}` || !readable[at]);
-  return faults.map((count) => `doesn't show ${count}`);
+  const shares = await tab.run(sharesOf, bar), total = Math.max(votes[0] + votes[1], 1), faults = [];
+  for (const [at, count] of votes.entries()) {
+    if (numbers[at]?.text !== `${count}` || !readable[at]) faults.push(`doesn't show ${count}`);
+    if (!(Math.abs(shares[at] - count / total) < 0.002)) faults.push(`has the wrong length for ${count}`);
+  }
+
+  if (numbers[0]?.box.right > numbers[1]?.box.left) faults.push("runs its numbers together");
+  return faults;
 }
 
 await withTab(async (tab) => {
