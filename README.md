@@ -6,13 +6,13 @@ It's written in Stet, whose pages are experimental. It has only been tried in Ch
 
     stet run --watch    # serves it at http://127.0.0.1:8080, and needs Node 22.15 or later
     stet test           # runs the tests, some of them in Chromium
-    stet test --scripts # also checks the pixels that names draw, and presses moving teeth
+    stet test --scripts # also checks the pixels of names and votes, and presses moving teeth
     stet prove          # proves the claims
     stet release        # writes the site to site/dist
 
 ## Using it
 
-- **Play** the invented class, or step through it. At a hesitation, two teeth are lettered A and B, and each small smile shows its vote.
+- **Play** the invented class, or step through it. At a hesitation, two teeth are lettered A and B, and each small smile shows its vote. A bar of votes always shows both numbers, and each side's length is its share.
 - **Press a tooth** in the giant grin to guess that it falls next, by mouse, touch or keyboard. That works on any tooth that's still there, while the show isn't playing and a tooth has yet to fall. The next tooth in the order falls, the show stays paused, and a line by the caption answers. Guesses aren't saved or counted.
 - **Add my smile** puts a child in *Our class*, which is saved in this browser and sent nowhere. Click a small smile to change or remove it. Invented smiles can be changed too, until the page is reloaded or another class is invented.
 - **Not sure when** makes a lost tooth a *mystery tooth*, whose gap shows "?" and which has no number. If it's numbered again, it goes last. A child with both kinds can tick "These came out after my numbered teeth", which is cleared and hidden whenever either kind runs out. Both choices are saved, and count as changes to the smile.
@@ -127,6 +127,7 @@ These are only tested too:
 - That no caption says that nobody lost a tooth first when someone may have. It's proved that each step knows whether anyone may have.
 - That "A bit of a mystery" comes last, and that each invented class has three to six children with mystery teeth, some ticked and some not.
 - That a press on the grin makes one guess, when the line goes, and that it's in the caption's live region. No screen reader has been tried.
+- That both bars of votes show both numbers whole, in light and dark, and the right lengths. test/votes_in_sight.mjs reads their pixels.
 - That the line covers no tooth or button, and moves none but the tray on a phone, at six sizes of screen.
 - Saving, and opening a class that an earlier version saved. Two tabs, whose storage fills and empties at random, are compared with a plain model of what each shows, stores and says.
 - That an erased smile leaves no copy in the browser, and that the browser asks before unsaved work is left.

@@ -10,26 +10,22 @@ p { display: flex; gap: 0.4rem; align-items: center; margin: 0; font-size: 0.85r
   height: 1.75rem;
   border-radius: 1rem;
   background: var(--muted);
+  color: var(--ink);
   overflow: hidden;
 }
 
-/* Each side's length is exactly its share of the votes, so its number may hang over the end. */
-.rope span {
-  flex-basis: 0;
-  min-width: 0;
-  background: var(--enamel);
-  color: var(--ink);
-  font-weight: 800;
-  line-height: 1.75rem;
-  text-indent: 0.75rem;
-  transition: flex-grow 400ms;
-}
+/* With no votes, the numbers are on the bare rope, which is dark in dark mode. */
+.rope.slack { color: var(--foreground); }
 
-.rope span:last-child { direction: rtl; }
+/* Each side's length is exactly its share of the votes, so its number is laid over both sides. */
+.rope span { flex-basis: 0; background: var(--enamel); transition: flex-grow 400ms; }
+.rope b { position: absolute; font-weight: 800; line-height: 1.75rem; }
+.rope [data-letter="a"] b { left: 0.75rem; }
+.rope [data-letter="b"] b { right: 0.75rem; }
 
 .rope::after {
   content: "";
   position: absolute;
   inset: 0 auto 0 calc(50% - 1px);
-  border-left: 2px dotted var(--ink);
+  border-left: 2px dotted;
 }
