@@ -1,5 +1,8 @@
 import test_tabs { BrowserTab, css, open_blank_tab, open_tab, wait }
-import ./helpers { add_child, fill_in, high_left, low_left, low_right, names_shown, open_class }
+import ./helpers {
+  add_child, class_of, fill_in, high_left, low_left, low_right, names_shown, open_class,
+  remove_smile, store_class,
+}
 import ./teeth { Tooth }
 
 with test_tabs
@@ -249,4 +252,28 @@ test "however a tooth is pressed, it's pulled once, and a later press puts it ba
   }
 
   expect miscounted == []
+}
+
+fn open_three_at(width: Int, height: Int) -> BrowserTab {
+  tab = open_blank_tab()
+  tab.add_touch_screen()
+  tab.resize(width, height)
+  tab.visit("/")
+  store_class(tab, class_of("ABC ABC BCA"))
+  tab
+}
+
+test "on a phone, a smile can be saved while a removal can still be undone" {
+  set_time_limit(120s)
+  tab = open_three_at(390, 664)
+  remove_smile(tab, "Ada")
+  fill_in(tab, "Di", [high_left])
+  wait(8s)
+  save = tab.bounding_box("Save smile")
+  tab.finger_down("Save smile", save.width / 2.0, save.height / 2.0)
+  tab.finger_up()
+  expect tab.count(css(".editor")) == 0 and names_shown(tab) == ["Bo", "Cy", "Di"]
+  wait(1s)
+  tab.tap("Undo")
+  expect names_shown(tab) == ["Ada", "Bo", "Cy", "Di"]
 }
