@@ -25,6 +25,8 @@ The page can be open in several tabs. If one of them changes or erases a smile, 
 
 If the browser won't store a change, the lesson still runs on the screen, and a message says so each time. That stays until it's dismissed or nothing is left unsaved. Once there's room, the tab's next change stores its unsaved ones too. Meanwhile it shows and keeps what other tabs save. If one of those saves clashes with an unsaved change, over one smile or one name, the stored one wins, and a message names the smile that lost. Changes that cancel out, such as a removal and its Undo, leave nothing unsaved.
 
+No message covers the form, which gets shorter to leave room for them, and stays so until it's closed. Under a dialog they take at most a third of the window, and scroll if they need more.
+
 Mouths are drawn as they look in a mirror. A gap is any baby tooth that's been lost, even if a new one has grown there. A double click, a double tap or a held key counts as one press on a tooth, its button or the box.
 
 A name's extra spaces and invisible characters are dropped, apart from the joiners that some scripts and emoji need. Two names count as the same if they differ only in those, in capitals, or in wide or fancy forms of a letter. If the first version of this page saved a name that's now refused, the smile is kept under a numbered name, such as "Mary Ann 2" or "Smile 2". A teacher should remove one of them if both are the same child.
@@ -128,6 +130,7 @@ These are only tested too:
 - That "A bit of a mystery" comes last, and that each invented class has three to six children with mystery teeth, some ticked and some not.
 - That a press on the grin makes one guess, when the line goes, and that it's in the caption's live region. No screen reader has been tried.
 - That both bars of votes show both numbers whole, in light and dark, and the right lengths. test/votes_in_sight.mjs reads their pixels.
+- That no message covers the form, at four sizes of screen, and that its buttons stay put when one goes.
 - That the line covers no tooth or button, and moves none but the tray on a phone, at six sizes of screen.
 - Saving, and opening a class that an earlier version saved. Two tabs, whose storage fills and empties at random, are compared with a plain model of what each shows, stores and says.
 - That an erased smile leaves no copy in the browser, and that the browser asks before unsaved work is left.

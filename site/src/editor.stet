@@ -1,4 +1,5 @@
 // The dialog in which a child adds their smile, or changes it.
+import browser
 import router
 import widgets/dialog
 import widgets/toasts
@@ -54,6 +55,10 @@ view SmileForm(visit: Visit, on.close) {
   var history = visit.before?.history else History()
   var problem: Problem? = none
 
+  // The pixels that the form leaves below itself for messages. This never shrinks, or Save smile
+  // would move from under a finger as a message went.
+  var message_room = 0.0
+
   live title = if visit.before is some(child) {
     "{child.name.in_sentence()}'s smile"
   } else {
@@ -67,6 +72,14 @@ view SmileForm(visit: Visit, on.close) {
     run while @has_changed
 
     await router.ask_before_leaving("Leave without saving?")
+  }
+
+  task make_room_for_messages {
+    if document.query_selector(".toast") is none { await Window.wait_for_match(".toast") }
+    list = document.query_selector(".toasts") else panic("each toast is in the list")
+    ResizeObserver(_ => {
+      @message_room = max(@message_room, list.get_bounding_client_rect().height)
+    }).observe(list)
   }
 
   fn refuse(found: Problem) {
@@ -107,7 +120,12 @@ view SmileForm(visit: Visit, on.close) {
     await on.close()
   }
 
-  <dialog.AlertDialog class="editor" aria-labelledby="editor-title" on.close={cancel()}>
+  <dialog.AlertDialog
+    class="editor"
+    aria-labelledby="editor-title"
+    style.--message-room="{@message_room}px"
+    on.close={cancel()}
+  >
     <form on.submit={save()}>
       <header>
         <h2 id="editor-title" class="with-name">{@title}</h2>

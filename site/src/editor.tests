@@ -298,7 +298,8 @@ test "no message covers any of the form, however many there are and whenever the
 
   tab.click("Cancel")
   messages = tab.bounding_box(css(".toasts"))
-  expect tab.bounding_boxes(css(".confirm button")).all(button => not button.overlaps(messages))
+  expect tab.bounding_boxes(css(".confirm-buttons button"))
+    .all(button => not button.overlaps(messages))
 }
 
 fn is_form_clear(tab: BrowserTab) -> Bool {
@@ -319,4 +320,26 @@ test "a message that goes doesn't move the form's buttons under a finger" {
   expect tab.count(css(".toast")) == 0 and tab.bounding_box("Save smile") == save
   tab.tap("Save smile")
   expect names_shown(tab).has("Ada") == is_undone and names_shown(tab).has("Di")
+}
+
+test "the form makes room for a message that's the first to come, or comes after the rest have gone" {
+  set_time_limit(120s)
+  tab = open_three_at(390, 664)
+  tab.set_storage_full(true)
+  for name in ["Ada", "Bo", "Cy"] {
+    tab.click("{name}'s smile")
+    tab.click(high_left.title())
+    tab.click("Save smile")
+  }
+
+  tab.click("Dismiss")
+  tab.set_storage_full(false)
+  fill_in(tab, "Di", [high_left, low_left, low_right])
+  for (theirs, messages) in [("A ABC BCA", 1), ("A A A", 2)] {
+    store_class(tab, class_of(theirs))
+    wait(100ms)
+    expect tab.count(css(".toast")) == messages and is_form_clear(tab)
+    tab.click(css(".toast:first-child .toast-dismiss"))
+    wait(1s)
+  }
 }
