@@ -37,6 +37,9 @@ A name draws only in its own place, and what spills is cut off. In the form's ti
 
 - **A teacher should be in the room.** Any child can type a name, and change or remove any smile. A removal can be undone for ten seconds, and a change can't be undone.
 - **The name check knows six words.** "Late Sam" is refused, but "SamIsLate", "l4te" and "not normal" are accepted. Two kinds of apostrophe make two names.
+- **Enter on the mystery teeth's box saves the smile,** as it does in most forms. Space ticks it.
+- **A change of name may restart the show,** though no vote changes.
+- **Clear class's question counts only the smiles that can be read.** The spare copy of a save that couldn't be read is erased too.
 - **There's no download.** The class's only copy is in this browser, which can lose its last minute of saves if it's killed.
 - **Earlier versions of the page can't read a newer save.** One that's still open in a tab from before mystery teeth shows them as in place, and drops them if it saves, so reload it. Classes saved earlier open with every tooth numbered. If a save can't be read, the page says so and the next smile starts a new class. The old text stays under `whole-class-smiles.unread` until the class is cleared, where only a programmer can get it.
 
@@ -128,6 +131,7 @@ These are only tested too:
 - Which rival wobbles among equals, and how long the grin hesitates.
 - That no caption says that nobody lost a tooth first when someone may have. It's proved that each step knows whether anyone may have.
 - That "A bit of a mystery" comes last, and that each invented class has three to six children with mystery teeth, some ticked and some not.
+- That a saved smile has only the order that its child gave. Each kind of control in the form is pressed by mouse and by touch, with and without a lifted row.
 - That a press on the grin makes one guess, when the line goes, and that it's in the caption's live region. No screen reader has been tried.
 - That both bars of votes show both numbers whole, in light and dark, and the right lengths. test/votes_in_sight.mjs reads their pixels.
 - That no message covers the form, at four sizes of screen, and that its buttons stay put when one goes.

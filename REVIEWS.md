@@ -1,5 +1,7 @@
 # Reviews
 
+The three bugs below have been fixed, and the owner has answered the six questions. README.md says what holds now.
+
 ## 2027-01-09, after guessing was added
 
 There's one bug, which needs a browser whose storage has been full. None was found in the votes, the order, the groups or the guesses.

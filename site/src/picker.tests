@@ -333,3 +333,11 @@ test "a row that the keys are moving stays in sight, above the form's buttons" {
     tab.point_at(css(".lifted"), 100.0, 45.0)
   }
 }
+
+test "Enter on the box saves the smile as it is" {
+  tab = open_form("AB(C)")
+  tab.press_in(box, "enter")
+  expect tab.count(css(".editor")) == 0
+  tab.click("Ada's smile")
+  expect gaps_shown(tab) == "12?-" and not tab.is_checked(box)
+}
