@@ -1,10 +1,7 @@
 // No child's smile is ever labeled late or abnormal. These tests read all that the page can say.
 import test_tabs { BrowserTab, open_tab }
 import ./src/captions { caption, summary }
-import ./src/helpers {
-  any_class, high_left, class_of, low_left, low_right, open_circle_class, open_class,
-  open_histories,
-}
+import ./src/helpers { a, any_class, c, class_of, d, open_circle_class, open_class, open_histories }
 import ./src/history { History }
 import ./src/show { last_beat, scene_at }
 import ./src/steps { steps_of }
@@ -114,9 +111,9 @@ test "no group's label is unkind, even for a child who's far from the rest" with
   tab = open_class([
     ("Ada", []),
     ("Bo", []),
-    ("Cy", [low_left]),
-    ("Di", [low_right]),
-    ("Eve", [low_right, high_left]),
+    ("Cy", [c]),
+    ("Di", [d]),
+    ("Eve", [d, a]),
     ("Flo", Tooth.all),
     ("Gus", Tooth.all),
   ])

@@ -1,6 +1,7 @@
 import test_tabs { BrowserTab, css, open_tab, wait }
 import ./helpers {
-  class_of, heading, lettered, open_circle_class, open_class, open_histories, open_small_class,
+  a, c, class_of, d, heading, letter_of, lettered, open_circle_class, open_class, open_histories,
+  open_small_class,
 }
 import ./names { is_judging }
 import ./teeth { Tooth }
@@ -54,8 +55,8 @@ test "the smiles regroup, and nobody is lost on the way" {
   }
 }
 
-fn marker_in(tab: BrowserTab, socket: Str) -> List<Text> {
-  tab.texts(css("[data-socket={socket}] .marker"))
+fn marker_in(tab: BrowserTab, tooth: Tooth) -> List<Text> {
+  tab.texts(css("[data-socket={tooth.name}] .marker"))
 }
 
 test "the grin and the tray show the order that was worked by hand" {
@@ -69,18 +70,18 @@ test "the grin and the tray show the order that was worked by hand" {
     "17 more no evidence uncertain",
   ]
 
-  expect marker_in(tab, "bottom_right_front") == ["1"]
-  expect marker_in(tab, "top_left_front") == ["2?"]
-  expect marker_in(tab, "bottom_left_front") == ["3?"]
+  expect marker_in(tab, d) == ["1"]
+  expect marker_in(tab, a) == ["2?"]
+  expect marker_in(tab, c) == ["3?"]
   expect tab.count(css(".gone")) == 3 and tab.count(css(".unknown")) == 17
 }
 
 test "the grin and the tray mark every tooth on a circle" {
   tab = open_circle_class()
   tab.click("Show all")
-  expect marker_in(tab, "top_left_front") == ["1?"]
-  expect marker_in(tab, "bottom_left_front") == ["2?"]
-  expect marker_in(tab, "bottom_right_front") == ["3?"]
+  expect marker_in(tab, a) == ["1?"]
+  expect marker_in(tab, c) == ["2?"]
+  expect marker_in(tab, d) == ["3?"]
   expect tab.texts(css(".marker.uncertain")) == ["1?", "2?", "3?"]
   expect tab.texts(css(".slot.uncertain")) == [
     "1st top left front uncertain",
@@ -101,8 +102,8 @@ fn show_all(class: Str) -> BrowserTab {
 fn order_shown(tab: BrowserTab) -> List<Text> {
   (teeth, scores) = (tab.texts(css(".slot:not(.last) .which")), tab.texts(css(".slot .summary")))
   List.filled_by(teeth.size, at => {
-    found = lettered.find_where(it => it.short_label() == teeth[at]) else panic("it has a letter")
-    "{"ABCDE"[found..found + 1]} {marker_in(tab, lettered[found].name).join("")} {scores[at]}"
+    tooth = lettered.first_where(it => it.short_label() == teeth[at]) else panic("it has a letter")
+    "{letter_of(tooth)} {marker_in(tab, tooth).join("")} {scores[at]}"
   })
 }
 
@@ -258,7 +259,7 @@ test "each grouping shows the groups that were worked by hand" {
 test "histories that begin alike only match until they part" {
   set_time_limit(120s)
   start = Tooth.all[..4]
-  tab = open_class([("Ada", start), ("Bo", start + [:bottom_left_front]), ("Cy", start)])
+  tab = open_class([("Ada", start), ("Bo", start + [c]), ("Cy", start)])
   tab.click("History")
   tab.type("Match on", "the first four teeth")
   expect groups_shown(tab) == ["Same 4 teeth, same order 3 Ada Bo Cy"]

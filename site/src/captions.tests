@@ -1,11 +1,7 @@
-import ./helpers { any_class, class_of, votes_by_model }
+import ./helpers { a, any_class, c, class_of, d, votes_by_model }
 import ./history { History }
 import ./show { scene_at }
 import ./steps { steps_of }
-
-const a = Tooth.bottom_left_front
-const b = Tooth.bottom_right_front
-const c = Tooth.top_left_front
 
 fn said(histories: [History], beat: Size) -> Text {
   steps = steps_of(histories)
@@ -19,7 +15,7 @@ test "a class with nothing to compare is told so" {
 }
 
 test "a split vote and an agreed one give their counts" {
-  histories = [History([a, b]), History([a]), History([b]), History()]
+  histories = class_of("CD C D -")
   expect said(histories, 2)
     == "1st: bottom left front tooth / It wins its closest remaining vote, 2 to 1."
   expect said(histories, 4)
@@ -27,14 +23,14 @@ test "a split vote and an agreed one give their counts" {
 }
 
 test "both teeth of a tie are called uncertain" {
-  histories = [History([a]), History([b])]
+  histories = class_of("C D")
   expect said(histories, 2).contains("Uncertain: it ties 1 to 1 with the bottom right front tooth.")
   expect said(histories, 4).ends_with("uncertain, since it tied with the bottom left front tooth.")
-  expect said(histories + [History([c])], 6).ends_with("since it tied with 2 earlier teeth.")
+  expect said(histories + [History([a])], 6).ends_with("since it tied with 2 earlier teeth.")
 }
 
 test "a circle is owned up to" {
-  histories = [History([a, b, c]), History([b, c, a]), History([c, a, b])]
+  histories = class_of("CDA DAC ACD")
   expect said(histories, 2).contains("Uncertain: the bottom right front tooth beats it 2 to 1")
 }
 
@@ -92,7 +88,7 @@ test "the children aren't said to remember a pair differently when its voters al
 }
 
 test "the ending counts the teeth that nobody has lost" {
-  expect said([History([a, b])], 5).contains("the other 18 teeth")
+  expect said([History([c, d])], 5).contains("the other 18 teeth")
   expect said([History(Tooth.all[1..])], 39).ends_with("the last tooth, so it stays.")
   expect said([History(Tooth.all)], 41).ends_with("all twenty teeth.")
 }
@@ -100,7 +96,7 @@ test "the ending counts the teeth that nobody has lost" {
 expect [1, 2, 3, 4, 11, 12, 13].map(ordinal) == ["1st", "2nd", "3rd", "4th", "11th", "12th", "13th"]
 
 test "a step that nobody disputes still shows how few votes it rests on" {
-  steps = steps_of([History([a, b]), History([a]), History()])
+  steps = steps_of(class_of("CD C -"))
   expect steps.map(summary) == ["2 to 0", "1 to 0"]
 }
 
@@ -122,8 +118,8 @@ test "the twentieth tooth is still uncertain if it tied" {
 }
 
 test "a vote isn't called a tooth's closest when it tied with an earlier tooth" {
-  // Here b ties with a, 2 to 2, and then beats c by 3 to 1.
-  histories = [History([a, b]), History([a, b]), History([b, a]), History([c, b, a])]
+  // Here D ties with C, 2 to 2, and then beats A by 3 to 1.
+  histories = class_of("CD CD DC ADC")
   expect said(histories, 4).contains("/ It wins its closest remaining vote, 3 to 1.")
 }
 

@@ -1,7 +1,6 @@
 import test_tabs { BrowserTab, css, open_blank_tab, open_tab, wait }
 import ./helpers {
-  add_child, class_of, fill_in, high_left, low_left, low_right, names_shown, open_class,
-  remove_smile, store_class,
+  a, add_child, c, class_of, d, fill_in, names_shown, open_class, remove_smile, store_class,
 }
 import ./teeth { Tooth }
 
@@ -9,7 +8,7 @@ with test_tabs
 
 test "a new smile joins the real class, shows its gaps and outlasts a reload" {
   tab = open_tab("/")
-  add_child(tab, " Ada ", [low_right, high_left])
+  add_child(tab, " Ada ", [d, a])
   tab.reload()
   expect names_shown(tab) == ["Ada"]
   expect tab.count(css(".portrait .crown")) == 18
@@ -22,7 +21,7 @@ test "a new smile joins the real class, shows its gaps and outlasts a reload" {
 test "names with a hyphen or an apostrophe are accepted, and are shown as typed after a reload" {
   tab = open_tab("/")
   for name in ["Mary-Jo", "D'Arcy", "O’Neil"] {
-    add_child(tab, name, [low_left])
+    add_child(tab, name, [c])
     expect names_shown(tab).has(name)
   }
 
@@ -32,7 +31,7 @@ test "names with a hyphen or an apostrophe are accepted, and are shown as typed 
 
 test "clicks are numbered in order, and a second click puts a tooth back" {
   tab = open_tab("/")
-  fill_in(tab, "Ada", [low_right, high_left, low_left, high_left])
+  fill_in(tab, "Ada", [d, a, c, a])
   expect tab.texts(css(".entry")) == ["1st bottom right front tooth", "2nd bottom left front tooth"]
   expect tab.texts(css("dialog .marker")) == ["2", "1"]
   tab.press_in("Top left front tooth", "space")
@@ -43,7 +42,7 @@ test "clicks are numbered in order, and a second click puts a tooth back" {
 test "a name that's refused is explained, and the teeth are kept" {
   tab = open_tab("/")
   add_child(tab, "Ada", [])
-  fill_in(tab, "", [low_left])
+  fill_in(tab, "", [c])
   for (name, advice) in [
     (" ", "Type a name"),
     ("ADA", "Someone has that"),
@@ -64,7 +63,7 @@ test "a name that's refused is explained, and the teeth are kept" {
 test "extra spaces and invisible characters don't get a name past its checks" {
   tab = open_tab("/")
   add_child(tab, "Mary Ann", [])
-  fill_in(tab, "", [low_left])
+  fill_in(tab, "", [c])
   for (name, advice) in [
     ("Mary  Ann", "Someone has that"),
     ("Ma\u{200B}ry Ann", "Someone has that"),
@@ -82,7 +81,7 @@ test "extra spaces and invisible characters don't get a name past its checks" {
 
 test "changing a smile replaces it" {
   tab = open_tab("/")
-  add_child(tab, "Ada", [low_left])
+  add_child(tab, "Ada", [c])
   tab.click("Ada's smile")
   tab.click("Top left front tooth")
   tab.click("Save smile")
@@ -91,7 +90,7 @@ test "changing a smile replaces it" {
 
 test "leaving a half-filled form asks first, and the next child starts afresh" {
   tab = open_tab("/")
-  fill_in(tab, "Ada", [low_left])
+  fill_in(tab, "Ada", [c])
   tab.press("escape")
   tab.click("Keep going")
   expect tab.count(css(".entry")) == 1
@@ -115,8 +114,8 @@ test "changing an invented smile leaves the real class alone" {
 
 test "children at two tabs can add smiles at once, but not under one name" {
   (first, second) = (open_tab("/"), open_tab("/"))
-  fill_in(first, "Ada", [low_left])
-  fill_in(second, "Ada", [low_right])
+  fill_in(first, "Ada", [c])
+  fill_in(second, "Ada", [d])
   first.click("Save smile")
   second.click("Save smile")
   expect second.has_text(css("#name-problem"), "Someone has that name")
@@ -135,7 +134,7 @@ test "Enter after a name goes on to the teeth, and doesn't save a smile with non
 test "a tooth can be dragged to an earlier place, and that order is saved" {
   set_time_limit(120s)
   tab = open_tab("/")
-  fill_in(tab, "Ada", [low_right, high_left, low_left])
+  fill_in(tab, "Ada", [d, a, c])
   tab.drag("Move Bottom left front tooth", "Move Bottom right front tooth")
   tab.click("Save smile")
   tab.click("Ada's smile")
@@ -161,7 +160,7 @@ test "the show waits while a smile is open" {
 
 test "the browser asks before a reload throws away a half-filled form" {
   tab = open_tab("/")
-  fill_in(tab, "Ada", [low_left, high_left])
+  fill_in(tab, "Ada", [c, a])
   tab.reload()
   expect tab.browser_messages() == ["Leave site?"]
 }
@@ -177,7 +176,7 @@ fn work_shown(tab: BrowserTab) -> (List<Text>, Int) {
 
 test "the browser asks before a reload just when that would lose something" {
   set_time_limit(120s)
-  tab = open_class([("Ada", [low_left])])
+  tab = open_class([("Ada", [c])])
   tab.set_storage_full(each(false, true))
   tab.click("Ada's smile")
   tab.type("First name or nickname", each("Ada", "Ada B"))
@@ -237,9 +236,9 @@ test "however a tooth is pressed, it's pulled once, and a later press puts it ba
   var miscounted = List<Press>()
   for press in Press.all {
     // These are neighbors, and the second is pressed with no pause.
-    for tooth in [low_left, low_right] { press_tooth(tab, tooth, press) }
+    for tooth in [c, d] { press_tooth(tab, tooth, press) }
     pulled = tab.texts(css(".entry"))
-    for tooth in [low_right, low_left] {
+    for tooth in [d, c] {
       wait(1s)
       press_tooth(tab, tooth, press)
     }
@@ -267,7 +266,7 @@ test "on a phone, a smile can be saved while a removal can still be undone" {
   set_time_limit(120s)
   tab = open_three_at(390, 664)
   remove_smile(tab, "Ada")
-  fill_in(tab, "Di", [high_left])
+  fill_in(tab, "Di", [a])
   wait(8s)
   save = tab.bounding_box("Save smile")
   tab.finger_down("Save smile", save.width / 2.0, save.height / 2.0)
@@ -287,7 +286,7 @@ test "no message covers any of the form, however many there are and whenever the
   tab = open_three_at(width, height)
   tab.set_storage_full(true)
   for name in ["Ada", "Bo", "Cy"][..each(1, 3)] { remove_smile(tab, name) }
-  fill_in(tab, "Di", [high_left, low_left, low_right])
+  fill_in(tab, "Di", [a, c, d])
   expect tab.count(css(".toast")) >= 2 and is_form_clear(tab)
 
   // Another tab's change to Ada brings one more message.
@@ -312,7 +311,7 @@ test "a message that goes doesn't move the form's buttons under a finger" {
   set_time_limit(120s)
   tab = open_three_at(390, 664)
   remove_smile(tab, "Ada")
-  fill_in(tab, "Di", [high_left, low_left, low_right])
+  fill_in(tab, "Di", [a, c, d])
   save = tab.bounding_box("Save smile")
   is_undone = each(false, true)
   if is_undone { tab.tap("Undo") } else { wait(11s) }
@@ -328,13 +327,13 @@ test "the form makes room for a message that's the first to come, or comes after
   tab.set_storage_full(true)
   for name in ["Ada", "Bo", "Cy"] {
     tab.click("{name}'s smile")
-    tab.click(high_left.title())
+    tab.click(a.title())
     tab.click("Save smile")
   }
 
   tab.click("Dismiss")
   tab.set_storage_full(false)
-  fill_in(tab, "Di", [high_left, low_left, low_right])
+  fill_in(tab, "Di", [a, c, d])
   for (theirs, messages) in [("A ABC BCA", 1), ("A A A", 2)] {
     store_class(tab, class_of(theirs))
     wait(100ms)

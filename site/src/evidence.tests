@@ -90,9 +90,11 @@ test "the table has the same votes, and can be searched for ties" {
     == ["Top left front tooth", "Bottom left front tooth", "2", "2", "Uncertain: a tie"]
 }
 
-// This counts the children who lost `a` while `b` was in place, without the page's own code.
-fn votes_for(histories: [History], a: Tooth, b: Tooth) -> Int {
-  histories.count(history => history.numbered.first_where(tooth => tooth == a or tooth == b) == a)
+// This counts the children who lost `one` while `other` was in place, without the page's own code.
+fn votes_for(histories: [History], one: Tooth, other: Tooth) -> Int {
+  histories.count(
+    history => history.numbered.first_where(tooth => tooth == one or tooth == other) == one
+  )
 }
 
 test "every square of the chart shows the votes on the two teeth that label it" {
@@ -105,13 +107,14 @@ test "every square of the chart shows the votes on the two teeth that label it" 
     expect labeled.sorted_by(tooth => Int(tooth)) == Tooth.all and tab.count(css(".cell")) == 190
 
     var uncertain = 0
-    for column, a in labeled {
+    for column, one in labeled {
       for row in column + 1..20 {
-        (for_a, for_b) =
-          (votes_for(histories, a, labeled[row]), votes_for(histories, labeled[row], a))
+        (for_one, for_other) =
+          (votes_for(histories, one, labeled[row]), votes_for(histories, labeled[row], one))
         square = css(".cell[transform='translate({37 * column} {26 * row})']")
-        expect tab.texts(square) == [if for_a == for_b { "?" } else { "{for_a}–{for_b}" }]
-        if for_a == for_b { uncertain += 1 }
+        expect tab.texts(square)
+          == [if for_one == for_other { "?" } else { "{for_one}–{for_other}" }]
+        if for_one == for_other { uncertain += 1 }
       }
     }
 
@@ -139,14 +142,15 @@ test "the table's pages have each pair once, with its own votes and result" {
 
   var listed = Set<(Int, Int)>(), results = Set<Text>()
   for row in cells.chunks(5) {
-    a = Tooth.all.first_where(tooth => tooth.title() == row[0]) else panic("A is a tooth")
-    b = Tooth.all.first_where(tooth => tooth.title() == row[1]) else panic("B is a tooth")
-    (for_a, for_b) = (votes_for(histories, a, b), votes_for(histories, b, a))
-    expect a != b and row[2] == "{for_a}" and row[3] == "{for_b}"
-    expect (row[4] == "A first") == (for_a > for_b) and (row[4] == "B first") == (for_b > for_a)
-    expect (row[4] == "Uncertain: a tie") == (for_a == for_b and for_a > 0)
-    expect (row[4] == "Uncertain: no evidence") == (for_a + for_b == 0)
-    listed.add((min(Int(a), Int(b)), max(Int(a), Int(b))))
+    one = Tooth.all.first_where(tooth => tooth.title() == row[0]) else panic("A is a tooth")
+    other = Tooth.all.first_where(tooth => tooth.title() == row[1]) else panic("B is a tooth")
+    (for_one, for_other) = (votes_for(histories, one, other), votes_for(histories, other, one))
+    expect one != other and row[2] == "{for_one}" and row[3] == "{for_other}"
+    expect (row[4] == "A first") == (for_one > for_other)
+      and (row[4] == "B first") == (for_other > for_one)
+    expect (row[4] == "Uncertain: a tie") == (for_one == for_other and for_one > 0)
+    expect (row[4] == "Uncertain: no evidence") == (for_one + for_other == 0)
+    listed.add((min(Int(one), Int(other)), max(Int(one), Int(other))))
     results.add(row[4])
   }
 

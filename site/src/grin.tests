@@ -1,12 +1,8 @@
 import test_tabs { BrowserTab, css, open_blank_tab, open_tab, wait }
-import ./helpers { add_child, class_of, heading, lettered, open_class, open_histories }
+import ./helpers { a, add_child, b, c, class_of, d, heading, open_class, open_histories }
 
 with test_tabs
 
-const a = lettered[0]
-const b = lettered[1]
-const c = lettered[2]
-const d = lettered[3]
 const a_beats = "Good try! The top left front tooth comes before the"
 
 fn open_grin() -> BrowserTab { open_histories(class_of("ABC ABC BCA")) }

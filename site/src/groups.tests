@@ -1,9 +1,5 @@
-import ./helpers { mystery_class, votes_by_model }
+import ./helpers { b, c, d, mystery_class, votes_by_model }
 import ./names { Name, is_judging }
-
-const left = Tooth.bottom_left_front
-const right = Tooth.bottom_right_front
-const top = Tooth.top_right_front
 
 fn child(name: Str, lost: [Tooth]) -> Child {
   Child { id: 0, name: Name(name), history: History(lost) }
@@ -11,13 +7,13 @@ fn child(name: Str, lost: [Tooth]) -> Child {
 
 fn listed(grouping: Grouping) -> List<Text> {
   class = [
-    child("Ada", [left, right, top]),
-    child("Bo", [left, right]),
-    child("Cy", [right, left]),
+    child("Ada", [c, d, b]),
+    child("Bo", [c, d]),
+    child("Cy", [d, c]),
     child("Di", []),
-    child("Ed", [left, right]),
-    child("Flo", [left, top]),
-    child("Gus", [left]),
+    child("Ed", [c, d]),
+    child("Flo", [c, b]),
+    child("Gus", [c]),
   ]
 
   groups_of(class, grouping).map(group => {
@@ -47,10 +43,10 @@ test "histories match only if their order does" {
 }
 
 test "a lone mystery tooth is a child's last if the box is ticked, or if it's their only gap" {
-  expect story_of(History([left], [top], true), 20) == [left, top]
-  expect story_of(History([], [top]), 20) == [top]
-  expect story_of(History([left], [top]), 1) is none
-  expect story_of(History([], [left, top]), 1) is none
+  expect story_of(History([c], [b], true), 20) == [c, b]
+  expect story_of(History([], [b]), 20) == [b]
+  expect story_of(History([c], [b]), 1) is none
+  expect story_of(History([], [c, b]), 1) is none
 }
 
 // A slow model that reads only the child's votes. The next tooth has one over all that are left.

@@ -1,11 +1,6 @@
-import ./helpers { any_class, class_of, lettered, votes_by_model }
+import ./helpers { a, any_class, b, c, class_of, d, votes_by_model }
 import ./show { last_beat }
 import ./steps { steps_of }
-
-const a = lettered[0]
-const b = lettered[1]
-const c = lettered[2]
-const d = lettered[3]
 
 // Where a guess takes the show from each beat, with "-" if it does nothing.
 fn moves(class: Str, guessed: Tooth) -> Text {

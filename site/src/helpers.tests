@@ -6,9 +6,19 @@ import ./history { History }
 import ./names { Name }
 import ./teeth { Tooth }
 
-pub const low_left = Tooth.bottom_left_front
-pub const low_right = Tooth.bottom_right_front
-pub const high_left = Tooth.top_left_front
+// Every test calls these five teeth A to E, as constants and in `class_of`. The page's own "tooth
+// A" and "tooth B" are whichever two it's comparing.
+pub const a = Tooth.top_left_front
+pub const b = Tooth.top_right_front
+pub const c = Tooth.bottom_left_front
+pub const d = Tooth.bottom_right_front
+pub const e = Tooth.bottom_left_side
+pub const lettered: List<Tooth> = [a, b, c, d, e]
+
+pub fn letter_of(tooth: Tooth) -> Text {
+  at = lettered.find(tooth) else panic("it has a letter")
+  "ABCDE"[at..at + 1]
+}
 
 pub fn fill_in(tab: BrowserTab, name: Str, lost: [Tooth]) {
   tab.click("Add my smile")
@@ -23,31 +33,14 @@ pub fn add_child(tab: BrowserTab, name: Str, lost: [Tooth]) {
 
 pub fn make_mystery(tab: BrowserTab, tooth: Tooth) { tab.click("Not sure when: {tooth.label()}") }
 
-// Worked by hand: low_right beats both of the others by 3 to 1, and they tie, 2 to 2. The tie goes
-// by reading order, so the order is low_right, high_left, low_left.
+// Worked by hand: D beats both A and C by 3 to 1, and they tie, 2 to 2. The tie goes by reading
+// order, so the order is D, A, C.
 pub fn open_small_class() -> BrowserTab {
-  open_class([
-    ("Eve", []),
-    ("Ada", [low_right, low_left]),
-    ("Bo", [low_right, low_left]),
-    ("Cy", [low_right, high_left]),
-    ("Di", [high_left, low_left]),
-  ])
+  open_class([("Eve", []), ("Ada", [d, c]), ("Bo", [d, c]), ("Cy", [d, a]), ("Di", [a, c])])
 }
 
-// Each of the three teeth beats the next by 2 to 1, and reading order puts high_left first.
-pub fn open_circle_class() -> BrowserTab {
-  open_class([
-    ("Ada", [low_left, low_right, high_left]),
-    ("Bo", [low_right, high_left, low_left]),
-    ("Cy", [high_left, low_left, low_right]),
-  ])
-}
-
-// These are the teeth A to E.
-pub const lettered: List<Tooth> = [
-  :top_left_front, :top_right_front, :bottom_left_front, :bottom_right_front, :bottom_left_side,
-]
+// Each of the three teeth beats the next by 2 to 1, and reading order puts A first.
+pub fn open_circle_class() -> BrowserTab { open_histories(class_of("CDA DAC ACD")) }
 
 fn teeth_of(letters: Str) -> List<Tooth> {
   letters.bytes.filter(it => it is 'A'..='E').map(it => lettered[Int(it - 'A')])

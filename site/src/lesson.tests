@@ -1,6 +1,7 @@
+import json
 import test_tabs { BrowserTab, css, open_tab, role, wait }
 import ./helpers {
-  add_child, class_of, clear_class, heading, high_left, is_kept_anywhere, low_left, make_mystery,
+  a, add_child, b, b, c, class_of, clear_class, heading, is_kept_anywhere, make_mystery,
   names_after_reload, names_shown, open_class, open_histories, open_small_class, open_three_twice,
   remove_smile, store_class,
 }
@@ -9,7 +10,7 @@ with test_tabs
 
 test "removing the last smile leaves an empty class, and Undo brings it back" {
   tab = open_tab("/")
-  add_child(tab, "Ada", [low_left, high_left])
+  add_child(tab, "Ada", [c, a])
   tab.reload()
   tab.click("Ada's smile")
   tab.click("Remove")
@@ -20,10 +21,10 @@ test "removing the last smile leaves an empty class, and Undo brings it back" {
 
 test "Undo doesn't give a second vote to a child who has added their smile again" {
   tab = open_tab("/")
-  add_child(tab, "Ada", [low_left, high_left])
+  add_child(tab, "Ada", [c, a])
   tab.click("Ada's smile")
   tab.click("Remove")
-  add_child(tab, "Ada", [low_left])
+  add_child(tab, "Ada", [c])
   tab.click("Undo")
   expect tab.is_visible("There's another Ada in the class now.")
   expect names_shown(tab) == ["Ada"] and tab.count(css(".portrait .crown")) == 19
@@ -44,7 +45,7 @@ test "clearing the class asks first" {
 }
 
 test "Clear class asks whether to clear, and declining keeps every smile" {
-  tab = open_class([("Ada", [low_left]), ("Bo", [])])
+  tab = open_class([("Ada", [c]), ("Bo", [])])
   tab.click("Clear class")
   expect tab.texts(css("dialog :is(h2, p, button)"))
     == ["Clear the whole class?", "This erases 2 smiles, and can't be undone.", "Cancel", "Erase"]
@@ -69,7 +70,7 @@ test "the show starts over when the class changes under it" {
   tab.click("Play")
   wait(5s)
   expect tab.count(css(".gone")) == 1
-  add_child(open_tab("/"), "Flo", [low_left])
+  add_child(open_tab("/"), "Flo", [c])
   wait(5s)
   expect heading(tab) == "6 smiles, one giant grin" and tab.count(css(".gone")) == 0
 
@@ -104,13 +105,12 @@ test "a class that the first version saved keeps its smiles, under names that ca
 
 // The page saved this class of ABC, ABC and BCA before it had mystery teeth.
 fn open_earlier_save() -> BrowserTab {
-  (a, b, c) = (`"top_left_front"`, `"top_right_front"`, `"bottom_left_front"`)
   saved_children = [
-    (3330359800, "Ada", "{a},{b},{c}"),
-    (2788639468, "Bo", "{a},{b},{c}"),
-    (4196761589, "Cy", "{b},{c},{a}"),
+    (3330359800, "Ada", [a, b, c]),
+    (2788639468, "Bo", [a, b, c]),
+    (4196761589, "Cy", [b, c, a]),
   ].map(((id, name, lost)) => {
-    "\{\"id\":{id},\"name\":\{\"text\":\"{name}\"},\"history\":\{\"lost\":[{lost}]}}"
+    "\{\"id\":{id},\"name\":\{\"text\":\"{name}\"},\"history\":\{\"lost\":{json.encode(lost)}}}"
   })
 
   tab = open_tab("/")
@@ -135,7 +135,7 @@ test "a mystery tooth is a change that another tab can't save over, and that Und
   (tab, other) = (open_earlier_save(), open_tab("/"))
   tab.click("Ada's smile")
   other.click("Ada's smile")
-  make_mystery(other, low_left)
+  make_mystery(other, c)
   other.click("Save smile")
   tab.click("Save smile")
   expect tab.has_text(css("#name-problem"), "changed in another tab")
@@ -166,7 +166,7 @@ test "a tick in the box is guarded and brought back in the same way" {
 }
 
 // Two tabs show a class in which Ada has one gap.
-fn open_twice() -> (BrowserTab, BrowserTab) { (open_class([("Ada", [low_left])]), open_tab("/")) }
+fn open_twice() -> (BrowserTab, BrowserTab) { (open_class([("Ada", [c])]), open_tab("/")) }
 
 fn give_ada_another_gap(tab: BrowserTab) {
   tab.click("Ada's smile")
@@ -218,7 +218,7 @@ test "Undo doesn't replace a smile that another tab has saved since" {
 test "clearing the class erases just the smiles that its question counted" {
   (tab, other) = open_twice()
   tab.click("Clear class")
-  add_child(other, "Bo", [low_left])
+  add_child(other, "Bo", [c])
   expect tab.is_visible("This erases 1 smile, and can't be undone.")
   tab.click("Erase")
   expect names_shown(other) == ["Bo"]
@@ -253,7 +253,7 @@ fn open_with_mary(origin: Origin) -> BrowserTab {
 
 test "no name is left in the browser after clearing, however it was saved" {
   tab = open_with_mary(each(Origin.all))
-  add_child(tab, "Ada", [low_left])
+  add_child(tab, "Ada", [c])
   expect is_kept_anywhere(tab, "Mary") and is_kept_anywhere(tab, "Ada")
   tab.click("Clear class")
   tab.click("Erase")
@@ -280,14 +280,14 @@ test "a form that was left open doesn't bring back a smile that another tab has 
   expect not is_kept_anywhere(tab, "Ada")
   expect tab.has_text(css("#name-problem"), "removed in another tab")
   expect names_after_reload(tab) == left
-  add_child(tab, "Ada", [low_left])
+  add_child(tab, "Ada", [c])
   expect names_after_reload(tab) == ["Ada"] + left
 }
 
 test "no button of a form that was left open leads to an erased smile coming back" {
   (tab, other) = open_three_twice()
   tab.click("Ada's smile")
-  if each(false, true) { tab.click(low_left.title()) }
+  if each(false, true) { tab.click(c.title()) }
   match each(0..3) {
     0 => clear_class(other)
     1 => remove_smile(other, "Ada")

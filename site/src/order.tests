@@ -1,15 +1,11 @@
 import random
-import ./helpers { class_of, lettered, muddled_class, mystery_class, votes_by_model }
+import ./helpers {
+  a, b, c, class_of, d, e, letter_of, muddled_class, mystery_class, votes_by_model,
+}
 import ./votes { Tally }
 
-const a = Tooth.bottom_left_front
-const b = Tooth.bottom_right_front
-const c = Tooth.top_left_front
-const d = Tooth.top_right_front
-const side = Tooth.bottom_left_side
-
 expect shared_order([]) == []
-expect shared_order([History(), History()]) == []
+expect shared_order(class_of("- -")) == []
 
 test "one child's order is the class's order" (teeth: List<Tooth>) {
   history = History(teeth)
@@ -17,53 +13,38 @@ test "one child's order is the class's order" (teeth: List<Tooth>) {
 }
 
 test "short lists and long lists combine" {
-  histories = [
-    History([b]),
-    History([a, b]),
-    History([b, a, d]),
-    History([a, b, d, c]),
-    History([b]),
-  ]
-  expect shared_order(histories) == [b, a, d, c]
+  histories = class_of("D CD DCB CDBA D")
+  expect shared_order(histories) == [d, c, b, a]
 }
 
 test "a tooth that wins every pair goes first, though another is more often at the top of a list" {
-  histories = List.filled(3, History([a, c, b]))
-    + List.filled(2, History([b, c, a]))
-    + List.filled(2, History([c, b, a]))
-  expect shared_order(histories) == [c, b, a]
+  histories = List.filled(3, History([c, a, d]))
+    + List.filled(2, History([d, a, c]))
+    + List.filled(2, History([a, d, c]))
+  expect shared_order(histories) == [a, d, c]
 }
 
 test "a circle is broken in favor of the tooth with the largest lead" {
-  // Here a beats b by 6 to 3, b beats c by 7 to 2, and c beats a by 5 to 4.
-  histories = List.filled(4, History([a, b, c]))
-    + List.filled(3, History([b, c, a]))
-    + List.filled(2, History([c, a, b]))
-  expect shared_order(histories) == [a, b, c]
+  // Here C beats D by 6 to 3, D beats A by 7 to 2, and A beats C by 5 to 4.
+  histories = List.filled(4, History([c, d, a]))
+    + List.filled(3, History([d, a, c]))
+    + List.filled(2, History([a, c, d]))
+  expect shared_order(histories) == [c, d, a]
 
-  // Here a beats b by only 4 to 3, while b beats c and c beats a by 5 to 2.
-  others = List.filled(2, History([a, b, c]))
-    + List.filled(3, History([b, c, a]))
-    + List.filled(2, History([c, a, b]))
-  expect shared_order(others) == [b, c, a]
+  // Here C beats D by only 4 to 3, while D beats A and A beats C by 5 to 2.
+  others = List.filled(2, History([c, d, a]))
+    + List.filled(3, History([d, a, c]))
+    + List.filled(2, History([a, c, d]))
+  expect shared_order(others) == [d, a, c]
 }
 
-// The only circle is a, side, d. No tooth loses fewer pairs than c, but a beats it.
-fn class_with_a_tooth_off_the_circle() -> List<History> {
-  lists: List<List<Tooth>> = [
-    [a],
-    [c, b, a, side],
-    [side, d, a, c],
-    [side, c, d],
-    [d, a, c, b, side],
-  ]
-  lists.map(teeth => History(teeth))
-}
+// The only circle is C, E, B. No tooth loses fewer pairs than A, but C beats it.
+fn class_with_a_tooth_off_the_circle() -> List<History> { class_of("C ADCE EBCA EAB BCADE") }
 
 test "a tooth that's on no circle waits for the one that beats it" {
   histories = class_with_a_tooth_off_the_circle()
-  expect tally(histories, a, c) == Tally { first: 3, second: 2 }
-  expect shared_order(histories) == [a, c, side, d, b]
+  expect tally(histories, c, a) == Tally { first: 3, second: 2 }
+  expect shared_order(histories) == [c, a, e, b, d]
 }
 
 test "it doesn't matter which child comes to the screen first" (lists: List<List<Tooth>>) {
@@ -139,20 +120,13 @@ test "the order matches the model when more children join a class that holds a t
   set_time_limit(120s)
   var rng = random.new(1)
   for _ in 0..400 {
-    extra = List.filled_by(2, _ => History(rng.sample([a, b, c, d, side], rng.below(6))))
+    extra = List.filled_by(2, _ => History(rng.sample([c, d, a, b, e], rng.below(6))))
     histories = class_with_a_tooth_off_the_circle() + extra
     expect shared_order(histories) == order_by_model(histories, heeds_unopposed: false)
   }
 }
 
-fn order_of(class: Str) -> Text {
-  shared_order(class_of(class))
-    .map(tooth => {
-      at = lettered.find(tooth) else panic("it has a letter")
-      "ABCDE"[at..at + 1]
-    })
-    .join("")
-}
+fn order_of(class: Str) -> Text { shared_order(class_of(class)).map(letter_of).join("") }
 
 test "a circle of unopposed wins is broken like any other" {
   expect order_of("AB(C) BC(A) CA(B)") == "ABC"

@@ -1,14 +1,10 @@
 import test_tabs { BrowserTab, css, open_blank_tab, open_tab, wait }
 import ./helpers {
-  class_of, fill_in, lettered, make_mystery, names_shown, open_histories, store_class,
+  a, b, c, class_of, d, fill_in, make_mystery, names_shown, open_histories, store_class,
 }
 
 with test_tabs
 
-const a = lettered[0]
-const b = lettered[1]
-const c = lettered[2]
-const d = lettered[3]
 const box = "These came out after my numbered teeth"
 
 // What the gaps of A to D show, with "-" for a tooth that's in place.

@@ -2,15 +2,13 @@
 import random
 import test_tabs { BrowserTab, css, open_tab }
 import ./helpers {
-  add_child, class_of, clear_class, is_kept_anywhere, lettered, names_after_reload, names_shown,
-  open_histories, open_three_twice, remove_smile,
+  a, add_child, b, class_of, clear_class, is_kept_anywhere, lettered, names_after_reload,
+  names_shown, open_histories, open_three_twice, remove_smile,
 }
 import ./teeth { Tooth }
 
 with test_tabs
 
-const a = lettered[0]
-const b = lettered[1]
 const not_saved = "couldn't be saved on this device"
 
 fn says(tab: BrowserTab, words: Str) -> Bool { tab.screen().contains(words) }

@@ -1,11 +1,9 @@
+import ./helpers { c, d }
 import ./history { History }
 import ./steps { steps_of }
 
-const a = Tooth.bottom_left_front
-const b = Tooth.bottom_right_front
-
-fn steps_with(for_a: Size, for_b: Size) -> List<Step> {
-  steps_of(List.filled(for_a, History([a])) + List.filled(for_b, History([b])))
+fn steps_with(for_c: Size, for_d: Size) -> List<Step> {
+  steps_of(List.filled(for_c, History([c])) + List.filled(for_d, History([d])))
 }
 
 fn poses(steps: [Step], tooth: Tooth) -> List<Pose> {
@@ -15,11 +13,11 @@ fn poses(steps: [Step], tooth: Tooth) -> List<Pose> {
 test "the winner and its rival both wobble, and then the winner falls" {
   steps = steps_with(1, 2)
   expect last_beat(steps) == 5
-  expect poses(steps, b)[..3] == [:firm, :loose, :gone(1, false)]
-  expect poses(steps, a)[..5] == [:firm, :loose, :firm, :loose, :gone(2, false)]
+  expect poses(steps, d)[..3] == [:firm, :loose, :gone(1, false)]
+  expect poses(steps, c)[..5] == [:firm, :loose, :firm, :loose, :gone(2, false)]
   expect poses(steps, :top_left_back)[4..] == [:firm, :unknown]
-  expect scene_at(steps, 1).spotlight() == :pair(a, b)
-  expect scene_at(steps, 3).spotlight() == :one(a)
+  expect scene_at(steps, 1).spotlight() == :pair(c, d)
+  expect scene_at(steps, 3).spotlight() == :one(c)
 }
 
 test "the closer the vote, the longer the grin hesitates" {

@@ -1,43 +1,37 @@
-import ./helpers { any_class, class_of, votes_by_model }
-
-const a = Tooth.bottom_left_front
-const b = Tooth.bottom_right_front
-const c = Tooth.top_left_front
-const d = Tooth.top_right_front
+import ./helpers { a, any_class, b, c, class_of, d, votes_by_model }
 
 test "a class that agrees has no doubt" {
-  steps = steps_of([History([a, b]), History([a]), History()])
+  steps = steps_of(class_of("CD C -"))
   expect steps.map(step => step.lost_by) == [2, 1]
   expect steps.all(step => step.agreement() == :agreed and step.doubt() == 0.0)
   expect not steps.any(step => step.is_uncertain())
 }
 
 test "the rival is the tooth with the largest share of the votes" {
-  // Here a beats b by 3 to 1, and c by 3 to 2.
-  steps =
-    steps_of([History([a, b]), History([a, b]), History([a, b]), History([c, b]), History([c])])
-  expect steps[0].contest == Contest { rival: c, votes: Tally { first: 3, second: 2 } }
+  // Here C beats D by 3 to 1, and A by 3 to 2.
+  steps = steps_of(class_of("CD CD CD AD A"))
+  expect steps[0].contest == Contest { rival: a, votes: Tally { first: 3, second: 2 } }
   expect steps[0].agreement() == :split and steps[0].doubt() == 0.8
   expect not steps[0].is_uncertain()
 }
 
 test "both teeth of a tie are uncertain" {
-  steps = steps_of([History([a, b, c]), History([c, a, b])])
-  expect steps.map(step => step.tooth) == [a, c, b]
-  expect steps.map(step => step.tied_with) == [[c], [a, b], [c]]
+  steps = steps_of(class_of("CDA ACD"))
+  expect steps.map(step => step.tooth) == [c, a, d]
+  expect steps.map(step => step.tied_with) == [[a], [c, d], [a]]
   expect steps.map(step => step.agreement()) == [:tied, :tied, :agreed]
   expect steps.all(step => step.is_uncertain())
 }
 
 test "a tooth that falls ahead of one that beats it is uncertain" {
-  steps = steps_of([History([a, b, c]), History([b, c, a]), History([c, a, b])])
-  expect steps.map(step => step.tooth) == [c, a, b]
-  expect steps[0].contest == Contest { rival: b, votes: Tally { first: 1, second: 2 } }
+  steps = steps_of(class_of("CDA DAC ACD"))
+  expect steps.map(step => step.tooth) == [a, c, d]
+  expect steps[0].contest == Contest { rival: d, votes: Tally { first: 1, second: 2 } }
   expect steps[0].agreement() == :circle and steps[0].is_uncertain() and steps[0].doubt() == 1.0
 }
 
 test "a tooth that only waits for a circle to be broken isn't uncertain" {
-  steps = steps_of([History([a, b, c, d]), History([b, c, a, d]), History([c, a, b, d])])
+  steps = steps_of(class_of("CDAB DACB ACDB"))
   expect steps.map(step => step.is_uncertain()) == [true, true, true, false]
 }
 
@@ -47,9 +41,9 @@ fn circle_of(teeth: [Tooth]) -> List<List<Tooth>> {
 }
 
 test "a tooth that falls between two circles is on neither" {
-  (first, second) = (circle_of([a, b, c]), circle_of(Tooth.all[..3]))
-  steps = steps_of(List.filled_by(3, child => History(first[child] + [d] + second[child])))
-  expect steps[3].tooth == d
+  (first, second) = (circle_of([c, d, a]), circle_of(Tooth.all[..3]))
+  steps = steps_of(List.filled_by(3, child => History(first[child] + [b] + second[child])))
+  expect steps[3].tooth == b
   expect steps.map(step => step.is_uncertain()) == [true, true, true, false, true, true, true]
 }
 
@@ -115,10 +109,10 @@ test "a sure step's score is its closest vote, or else its unopposed one with th
 }
 
 test "a tooth that's both tied and beaten blames the circle" {
-  // Here c ties with d, 3 to 3, and loses to b by 2 to 4.
-  circle = [History([a, b, c]), History([b, c, a]), History([c, a, b])]
-  histories = circle + circle.map(history => History([d] + history.numbered))
-  step = step_at(histories, [c, d, a, b], 0)
-  expect step.tied_with == [d] and step.agreement() == :circle
-  expect step.contest == Contest { rival: b, votes: Tally { first: 2, second: 4 } }
+  // Here A ties with B, 3 to 3, and loses to D by 2 to 4.
+  circle = class_of("CDA DAC ACD")
+  histories = circle + circle.map(history => History([b] + history.numbered))
+  step = step_at(histories, [a, b, c, d], 0)
+  expect step.tied_with == [b] and step.agreement() == :circle
+  expect step.contest == Contest { rival: d, votes: Tally { first: 2, second: 4 } }
 }

@@ -1,47 +1,43 @@
-import ./helpers { mystery_class, votes_by_model }
+import ./helpers { a, c, class_of, d, mystery_class, votes_by_model }
 
-const a = Tooth.bottom_left_front
-const b = Tooth.bottom_right_front
-const c = Tooth.top_left_front
-
-expect vote(History([a, b]), a, b) == :first
-expect vote(History([b, c, a]), a, b) == :second
+expect vote(History([c, d]), c, d) == :first
+expect vote(History([d, a, c]), c, d) == :second
 
 test "a lost tooth went before one that's still in place" {
-  expect vote(History([c, a]), a, b) == :first
-  expect vote(History([b]), a, b) == :second
+  expect vote(History([a, c]), c, d) == :first
+  expect vote(History([d]), c, d) == :second
 }
 
 test "two teeth that are still in place give no evidence" {
-  expect vote(History([c]), a, b) == :both_in_place
-  expect tally([History(), History([c])], a, b).verdict() == :no_evidence
+  expect vote(History([a]), c, d) == :both_in_place
+  expect tally(class_of("- A"), c, d).verdict() == :no_evidence
 }
 
 test "a child with many gaps counts no more than a child with one" {
-  counted = tally([History([a] + Tooth.all), History([b]), History()], a, b)
+  counted = tally([History([c] + Tooth.all), History([d]), History()], c, d)
   expect counted == Tally { first: 1, second: 1 }
   expect counted.verdict() == :tied
 }
 
 test "the tooth with more votes leads" {
-  histories = [History([a]), History([b, a]), History([b])]
-  expect tally(histories, a, b).verdict() == :second_leads
-  expect tally(histories, b, a).verdict() == :first_leads
+  histories = class_of("C DC D")
+  expect tally(histories, c, d).verdict() == :second_leads
+  expect tally(histories, d, c).verdict() == :first_leads
 }
 
 test "a mystery tooth went before one that's still in place" {
-  history = History([c], [a], each(false, true))
-  expect vote(history, a, b) == :first and vote(history, b, a) == :second
+  history = History([a], [c], each(false, true))
+  expect vote(history, c, d) == :first and vote(history, d, c) == :second
 }
 
 test "two mystery teeth give no vote" {
-  expect vote(History([c], [a, b], each(false, true)), a, b) == :order_unknown
+  expect vote(History([a], [c, d], each(false, true)), c, d) == :order_unknown
 }
 
 test "a numbered tooth only goes before a mystery one if the box is ticked" {
-  (unticked, ticked) = (History([a], [b]), History([a], [b], true))
-  expect vote(unticked, a, b) == :order_unknown and vote(unticked, b, a) == :order_unknown
-  expect vote(ticked, a, b) == :first and vote(ticked, b, a) == :second
+  (unticked, ticked) = (History([c], [d]), History([c], [d], true))
+  expect vote(unticked, c, d) == :order_unknown and vote(unticked, d, c) == :order_unknown
+  expect vote(ticked, c, d) == :first and vote(ticked, d, c) == :second
 }
 
 test "the votes match a plain model" {
