@@ -1,8 +1,9 @@
 // No child's smile is ever labeled late or abnormal. These tests read all that the page can say.
 import test_tabs { BrowserTab, open_tab }
 import ./src/captions { caption, summary }
-import ./src/helpers { a, any_class, c, class_of, d, open_circle_class, open_class, open_histories }
+import ./src/helpers { a, any_class, c, class_of, d }
 import ./src/history { History }
+import ./src/page_helpers { open_circle_class, open_class, open_histories }
 import ./src/show { last_beat, scene_at }
 import ./src/steps { steps_of }
 import ./src/teeth { Tooth }

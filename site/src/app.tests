@@ -1,9 +1,7 @@
 import test_tabs { BrowserTab, css, open_tab, wait }
-import ./helpers {
-  a, c, class_of, d, heading, letter_of, lettered, open_circle_class, open_class, open_histories,
-  open_small_class,
-}
+import ./helpers { a, c, class_of, d, letter_of, lettered }
 import ./names { is_judging }
+import ./page_helpers { heading, open_circle_class, open_class, open_histories, open_small_class }
 import ./teeth { Tooth }
 
 with test_tabs

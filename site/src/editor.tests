@@ -1,6 +1,8 @@
-import test_tabs { BrowserTab, css, open_blank_tab, open_tab, wait }
-import ./helpers {
-  a, add_child, c, class_of, d, fill_in, names_shown, open_class, remove_smile, store_class,
+import test_tabs { BrowserTab, css, open_tab, wait }
+import ./helpers { a, c, class_of, d }
+import ./page_helpers {
+  add_child, fill_in, form_says, hold_key, names_shown, open_class, open_touch_screen, remove_smile,
+  rename, store_class, three, toggle_tooth,
 }
 import ./teeth { Tooth }
 
@@ -51,11 +53,11 @@ test "a name that's refused is explained, and the teeth are kept" {
   ] {
     tab.type("First name or nickname", name)
     tab.click("Save smile")
-    expect tab.has_text(css("#name-problem"), advice) and tab.is_focused("First name or nickname")
+    expect form_says(tab, advice) and tab.is_focused("First name or nickname")
   }
 
   tab.type("First name or nickname", "Bo")
-  expect not tab.has_text(css("#name-problem"), "just right")
+  expect not form_says(tab, "just right")
   tab.click("Save smile")
   expect names_shown(tab) == ["Ada", "Bo"] and tab.count(css(".portrait .crown")) == 39
 }
@@ -72,7 +74,7 @@ test "extra spaces and invisible characters don't get a name past its checks" {
   ] {
     tab.type("First name or nickname", name)
     tab.click("Save smile")
-    expect tab.has_text(css("#name-problem"), advice)
+    expect form_says(tab, advice)
   }
 
   tab.reload()
@@ -82,9 +84,7 @@ test "extra spaces and invisible characters don't get a name past its checks" {
 test "changing a smile replaces it" {
   tab = open_tab("/")
   add_child(tab, "Ada", [c])
-  tab.click("Ada's smile")
-  tab.click("Top left front tooth")
-  tab.click("Save smile")
+  toggle_tooth(tab, "Ada", a)
   expect names_shown(tab) == ["Ada"] and tab.count(css(".portrait .crown")) == 18
 }
 
@@ -104,9 +104,7 @@ test "leaving a half-filled form asks first, and the next child starts afresh" {
 
 test "changing an invented smile leaves the real class alone" {
   tab = open_tab("/")
-  tab.click("Hana's smile")
-  tab.type("First name or nickname", "Aaron")
-  tab.click("Save smile")
+  rename(tab, "Hana", "Aaron")
   expect names_shown(tab)[0] == "Aaron" and names_shown(tab).size == 24
   tab.click("Our class")
   expect tab.is_visible("No smiles here yet") and tab.is_disabled("Play")
@@ -118,7 +116,7 @@ test "children at two tabs can add smiles at once, but not under one name" {
   fill_in(second, "Ada", [d])
   first.click("Save smile")
   second.click("Save smile")
-  expect second.has_text(css("#name-problem"), "Someone has that name")
+  expect form_says(second, "Someone has that name")
   second.type("First name or nickname", "Ada B")
   second.click("Save smile")
   expect names_shown(first) == ["Ada", "Ada B"] and names_shown(second) == ["Ada", "Ada B"]
@@ -140,13 +138,6 @@ test "a tooth can be dragged to an earlier place, and that order is saved" {
   tab.click("Ada's smile")
   expect tab.texts(css(".entry"))
     == ["1st bottom left front tooth", "2nd bottom right front tooth", "3rd top left front tooth"]
-}
-
-test "a double click on a tooth counts once" {
-  tab = open_tab("/")
-  fill_in(tab, "Ada", [])
-  tab.double_click("Top left front tooth")
-  expect tab.texts(css(".entry")) == ["1st top left front tooth"]
 }
 
 test "the show waits while a smile is open" {
@@ -189,21 +180,10 @@ test "the browser asks before a reload just when that would lose something" {
   expect (tab.browser_messages() == ["Leave site?"]) == (work_shown(tab) != before)
 }
 
-test "a double tap on a tooth counts once" {
-  set_time_limit(120s)
-  tab = open_blank_tab()
-  tab.add_touch_screen()
-  tab.visit("/")
-  fill_in(tab, "Ada", [])
-  tab.tap("Top left front tooth")
-  tab.tap("Top left front tooth")
-  expect tab.texts(css(".entry")) == ["1st top left front tooth"]
-}
+type Gesture = click | double_click | tap | double_tap | enter | space | held_enter | held_space
 
-type Press = click | double_click | tap | double_tap | enter | space | held_enter | held_space
-
-fn press_tooth(tab: BrowserTab, tooth: Tooth, press: Press) {
-  match press {
+fn press_tooth(tab: BrowserTab, tooth: Tooth, gesture: Gesture) {
+  match gesture {
     :click => tab.click(tooth.title())
     :double_click => tab.double_click(tooth.title())
     :tap => tab.tap(tooth.title())
@@ -212,39 +192,29 @@ fn press_tooth(tab: BrowserTab, tooth: Tooth, press: Press) {
       wait(150ms)
       tab.tap(tooth.title())
     }
-    :enter | :space => tab.press_in(tooth.title(), press.name)
-    :held_enter => hold_key(tab, tooth, "enter")
-    :held_space => hold_key(tab, tooth, "space")
+    :enter | :space => tab.press_in(tooth.title(), gesture.name)
+    :held_enter => hold_key(tab, tooth.title(), "enter")
+    :held_space => hold_key(tab, tooth.title(), "space")
   }
-}
-
-fn hold_key(tab: BrowserTab, tooth: Tooth, key: Str) {
-  tab.focus(tooth.title())
-  tab.key_down(key)
-  wait(1s)
-  tab.key_repeat(key)
-  tab.key_up(key)
 }
 
 test "however a tooth is pressed, it's pulled once, and a later press puts it back" {
   set_time_limit(120s)
-  tab = open_blank_tab()
-  tab.add_touch_screen()
-  tab.visit("/")
+  tab = open_touch_screen()
   fill_in(tab, "Ada", [])
   (left, right) = ("bottom left front tooth", "bottom right front tooth")
-  var miscounted = List<Press>()
-  for press in Press.all {
+  var miscounted = List<Gesture>()
+  for gesture in Gesture.all {
     // These are neighbors, and the second is pressed with no pause.
-    for tooth in [c, d] { press_tooth(tab, tooth, press) }
+    for tooth in [c, d] { press_tooth(tab, tooth, gesture) }
     pulled = tab.texts(css(".entry"))
     for tooth in [d, c] {
       wait(1s)
-      press_tooth(tab, tooth, press)
+      press_tooth(tab, tooth, gesture)
     }
 
     if pulled != ["1st {left}", "2nd {right}"] or tab.count(css(".entry")) > 0 {
-      miscounted.push(press)
+      miscounted.push(gesture)
     }
 
     wait(1s)
@@ -253,18 +223,9 @@ test "however a tooth is pressed, it's pulled once, and a later press puts it ba
   expect miscounted == []
 }
 
-fn open_three_at(width: Int, height: Int) -> BrowserTab {
-  tab = open_blank_tab()
-  tab.add_touch_screen()
-  tab.resize(width, height)
-  tab.visit("/")
-  store_class(tab, class_of("ABC ABC BCA"))
-  tab
-}
-
 test "on a phone, a smile can be saved while a removal can still be undone" {
   set_time_limit(120s)
-  tab = open_three_at(390, 664)
+  tab = open_touch_screen(three, width: 390, height: 664)
   remove_smile(tab, "Ada")
   fill_in(tab, "Di", [a])
   wait(8s)
@@ -283,7 +244,7 @@ const screens: List<(Int, Int)> = [(390, 664), (320, 568), (740, 360), (1366, 76
 test "no message covers any of the form, however many there are and whenever they come" {
   set_time_limit(120s)
   (width, height) = each(screens)
-  tab = open_three_at(width, height)
+  tab = open_touch_screen(three, width: width, height: height)
   tab.set_storage_full(true)
   for name in ["Ada", "Bo", "Cy"][..each(1, 3)] { remove_smile(tab, name) }
   fill_in(tab, "Di", [a, c, d])
@@ -309,7 +270,7 @@ fn is_form_clear(tab: BrowserTab) -> Bool {
 
 test "a message that goes doesn't move the form's buttons under a finger" {
   set_time_limit(120s)
-  tab = open_three_at(390, 664)
+  tab = open_touch_screen(three, width: 390, height: 664)
   remove_smile(tab, "Ada")
   fill_in(tab, "Di", [a, c, d])
   save = tab.bounding_box("Save smile")
@@ -323,14 +284,9 @@ test "a message that goes doesn't move the form's buttons under a finger" {
 
 test "the form makes room for a message that's the first to come, or comes after the rest have gone" {
   set_time_limit(120s)
-  tab = open_three_at(390, 664)
+  tab = open_touch_screen(three, width: 390, height: 664)
   tab.set_storage_full(true)
-  for name in ["Ada", "Bo", "Cy"] {
-    tab.click("{name}'s smile")
-    tab.click(a.title())
-    tab.click("Save smile")
-  }
-
+  for name in ["Ada", "Bo", "Cy"] { toggle_tooth(tab, name, a) }
   tab.click("Dismiss")
   tab.set_storage_full(false)
   fill_in(tab, "Di", [a, c, d])

@@ -1,8 +1,7 @@
 import test_tabs { BrowserTab, css, open_tab, wait }
-import ./helpers {
-  class_of, muddled_class, open_circle_class, open_class, open_histories, open_small_class,
-}
+import ./helpers { class_of, muddled_class }
 import ./history { History }
+import ./page_helpers { open_circle_class, open_class, open_histories, open_small_class }
 import ./teeth { Tooth }
 
 with test_tabs

@@ -1,9 +1,9 @@
-import json
 import test_tabs { BrowserTab, css, open_tab, role, wait }
-import ./helpers {
-  a, add_child, b, b, c, class_of, clear_class, heading, is_kept_anywhere, make_mystery,
+import ./helpers { a, c, class_of }
+import ./page_helpers {
+  add_child, box, clear_class, form_says, gap_count, heading, is_kept_anywhere, make_mystery,
   names_after_reload, names_shown, open_class, open_histories, open_small_class, open_three_twice,
-  remove_smile, store_class,
+  remove_smile, rename, saved_smile, storage_key, store_class, store_saved, toggle_tooth,
 }
 
 with test_tabs
@@ -12,8 +12,7 @@ test "removing the last smile leaves an empty class, and Undo brings it back" {
   tab = open_tab("/")
   add_child(tab, "Ada", [c, a])
   tab.reload()
-  tab.click("Ada's smile")
-  tab.click("Remove")
+  remove_smile(tab, "Ada")
   expect tab.is_visible("No smiles here yet")
   tab.click("Undo")
   expect names_shown(tab) == ["Ada"] and tab.count(css(".portrait .crown")) == 18
@@ -22,8 +21,7 @@ test "removing the last smile leaves an empty class, and Undo brings it back" {
 test "Undo doesn't give a second vote to a child who has added their smile again" {
   tab = open_tab("/")
   add_child(tab, "Ada", [c, a])
-  tab.click("Ada's smile")
-  tab.click("Remove")
+  remove_smile(tab, "Ada")
   add_child(tab, "Ada", [c])
   tab.click("Undo")
   expect tab.is_visible("There's another Ada in the class now.")
@@ -36,12 +34,9 @@ test "clearing the class asks first" {
   expect tab.is_visible("This erases 5 smiles, and can't be undone.")
   tab.press("escape")
   expect names_shown(tab).size == 5
-  tab.click("Clear class")
-  tab.click("Erase")
+  clear_class(tab)
   expect heading(tab) == "This grin needs a class"
-  tab.reload()
-  tab.click("Our class")
-  expect names_shown(tab) == []
+  expect names_after_reload(tab) == []
 }
 
 test "Clear class asks whether to clear, and declining keeps every smile" {
@@ -58,7 +53,7 @@ test "Clear class asks whether to clear, and declining keeps every smile" {
 test "a saved class that can't be read is owned up to" {
   tab = open_tab("/")
   expect tab.count(css(".alert")) == 0
-  tab.store(:local, "whole-class-smiles", `{"class":[{"id":1}]}`)
+  store_saved(tab, [`{"id":1}`], is_first_version: true)
   tab.reload()
   expect tab.count(css(".alert")) == 1
   add_child(tab, "Ada", [])
@@ -83,16 +78,15 @@ test "the show starts over when the class changes under it" {
 }
 
 test "a class that the first version saved keeps its smiles, under names that can be told apart" {
-  lost = `"history":{"lost":["bottom_left_front","top_left_front"]}`
-  saved_children = [
-    (3330359800, "Mary  Ann"),
-    (2788639468, "Mary Ann"),
-    (4196761589, "la\u{200B}te"),
-    (1236671816, "\u{200B}"),
-  ].map(((id, name)) => "\{\"id\":{id},\"name\":\{\"text\":\"{name}\"},{lost}}")
+  smiles = [
+    saved_smile(3330359800, "Mary  Ann", "CA"),
+    saved_smile(2788639468, "Mary Ann", "CA"),
+    saved_smile(4196761589, "la\u{200B}te", "CA"),
+    saved_smile(1236671816, "\u{200B}", "CA"),
+  ]
 
   tab = open_tab("/")
-  tab.store(:local, "whole-class-smiles", "\{\"class\":[{saved_children.join(",")}]}")
+  store_saved(tab, smiles, is_first_version: true)
   tab.reload()
   expect names_shown(tab) == ["Mary Ann", "Mary Ann 2", "Smile 2", "Smile 3"]
   expect tab.count(css(".alert")) == 0 and tab.count(css(".portrait .crown")) == 4 * 18
@@ -100,25 +94,18 @@ test "a class that the first version saved keeps its smiles, under names that ca
   add_child(tab, "Ada", [])
   tab.reload()
   expect names_shown(tab) == ["Ada", "Mary Ann", "Mary Ann 2", "Smile 2", "Smile 3"]
-  expect (tab.stored(:local, "whole-class-smiles") else "").starts_with(`{"stet_version":2,`)
+  expect (tab.stored(:local, storage_key) else "").starts_with(`{"stet_version":2,`)
 }
 
 // The page saved this class of ABC, ABC and BCA before it had mystery teeth.
 fn open_earlier_save() -> BrowserTab {
-  saved_children = [
-    (3330359800, "Ada", [a, b, c]),
-    (2788639468, "Bo", [a, b, c]),
-    (4196761589, "Cy", [b, c, a]),
-  ].map(((id, name, lost)) => {
-    "\{\"id\":{id},\"name\":\{\"text\":\"{name}\"},\"history\":\{\"lost\":{json.encode(lost)}}}"
-  })
-
   tab = open_tab("/")
-  tab.store(
-    :local,
-    "whole-class-smiles",
-    "\{\"stet_version\":2,\"class\":[{saved_children.join(",")}]}",
-  )
+  store_saved(tab, [
+    saved_smile(3330359800, "Ada", "ABC"),
+    saved_smile(2788639468, "Bo", "ABC"),
+    saved_smile(4196761589, "Cy", "BCA"),
+  ])
+
   tab.reload()
   tab
 }
@@ -138,28 +125,25 @@ test "a mystery tooth is a change that another tab can't save over, and that Und
   make_mystery(other, c)
   other.click("Save smile")
   tab.click("Save smile")
-  expect tab.has_text(css("#name-problem"), "changed in another tab")
+  expect form_says(tab, "changed in another tab")
 
-  other.click("Ada's smile")
-  other.click("Remove")
+  remove_smile(other, "Ada")
   other.click("Undo")
   other.click("Ada's smile")
   expect other.texts(css("dialog .marker")) == ["1", "2", "?"]
-  expect not other.is_checked("These came out after my numbered teeth")
+  expect not other.is_checked(box)
 }
 
 test "a tick in the box is guarded and brought back in the same way" {
   (tab, other) = (open_histories(class_of("AB(C)")), open_tab("/"))
-  box = "These came out after my numbered teeth"
   tab.click("Ada's smile")
   other.click("Ada's smile")
   other.click(box)
   other.click("Save smile")
   tab.click(each("Save smile", "Remove"))
-  expect tab.has_text(css("#name-problem"), "changed in another tab")
+  expect form_says(tab, "changed in another tab")
 
-  other.click("Ada's smile")
-  other.click("Remove")
+  remove_smile(other, "Ada")
   other.click("Undo")
   other.click("Ada's smile")
   expect other.is_checked(box)
@@ -168,39 +152,27 @@ test "a tick in the box is guarded and brought back in the same way" {
 // Two tabs show a class in which Ada has one gap.
 fn open_twice() -> (BrowserTab, BrowserTab) { (open_class([("Ada", [c])]), open_tab("/")) }
 
-fn give_ada_another_gap(tab: BrowserTab) {
-  tab.click("Ada's smile")
-  tab.click("Top left front tooth")
-  tab.click("Save smile")
-}
-
-fn gaps_shown(tab: BrowserTab) -> Int {
-  20 * names_shown(tab).size - tab.count(css(".portrait .crown"))
-}
-
 test "a form that was left open doesn't save over another tab's change" {
   (tab, other) = open_twice()
   tab.click("Ada's smile")
-  give_ada_another_gap(other)
+  toggle_tooth(other, "Ada", a)
   tab.type("First name or nickname", "Ada B")
   tab.click("Save smile")
-  expect names_shown(other) == ["Ada"] and gaps_shown(other) == 2
+  expect names_shown(other) == ["Ada"] and gap_count(other) == 2
   expect tab.has_text(role(:alert), "changed in another tab")
 
   tab.click("Cancel")
   tab.click("Leave")
-  tab.click("Ada's smile")
-  tab.type("First name or nickname", "Ada B")
-  tab.click("Save smile")
-  expect names_shown(other) == ["Ada B"] and gaps_shown(other) == 2
+  rename(tab, "Ada", "Ada B")
+  expect names_shown(other) == ["Ada B"] and gap_count(other) == 2
 }
 
 test "a form that was left open doesn't remove another tab's change, which Undo couldn't restore" {
   (tab, other) = open_twice()
   tab.click("Ada's smile")
-  give_ada_another_gap(other)
+  toggle_tooth(other, "Ada", a)
   tab.click("Remove")
-  expect gaps_shown(other) == 2
+  expect gap_count(other) == 2
   expect tab.has_text(role(:alert), "changed in another tab") and not tab.is_visible("Undo")
 }
 
@@ -211,7 +183,7 @@ test "Undo doesn't replace a smile that another tab has saved since" {
   // A form in an earlier version of the page would do this.
   store_class(tab, class_of("CA"))
   tab.click("Undo")
-  expect gaps_shown(other) == 2
+  expect gap_count(other) == 2
   expect tab.is_visible("Ada's smile is already back, from another tab.")
 }
 
@@ -225,12 +197,9 @@ test "clearing the class erases just the smiles that its question counted" {
 }
 
 test "clearing a class whose names were tidied as it loaded leaves no copy in the browser" {
-  tab = open_tab("/")
-  mary = `{"id":1,"name":{"text":"Mary  Ann"},"history":{"lost":["top_left_front"]}}`
-  tab.store(:local, "whole-class-smiles", "\{\"class\":[{mary}]}")
+  tab = open_with_mary(:untidy_name)
   expect is_kept_anywhere(tab, "Mary")
-  tab.click("Clear class")
-  tab.click("Erase")
+  clear_class(tab)
   expect not is_kept_anywhere(tab, "Mary")
 }
 
@@ -238,15 +207,15 @@ test "clearing a class whose names were tidied as it loaded leaves no copy in th
 type Origin = this_version | first_version | untidy_name | later_version | unreadable
 
 fn open_with_mary(origin: Origin) -> BrowserTab {
-  mary = `"id":1,"name":{"text":"Mary Ann"},"history":{"lost":["top_left_front"]}`
+  mary = saved_smile(1, "Mary Ann", "A")
   tab = open_tab("/")
-  tab.store(:local, "whole-class-smiles", match origin {
-    :this_version => "\{\"stet_version\":2,\"class\":[\{{mary}}]}"
-    :first_version => "\{\"class\":[\{{mary}}]}"
-    :untidy_name => "\{\"class\":[\{{mary.replace("Mary Ann", "Mary  Ann")}}]}"
-    :later_version => "\{\"stet_version\":2,\"class\":[\{{mary},\"hat\":true}]}"
-    :unreadable => "\{\"stet_version\":2,\"class\":[\{{mary}},\{}]}"
-  })
+  match origin {
+    :this_version => store_saved(tab, [mary])
+    :first_version => store_saved(tab, [mary], is_first_version: true)
+    :untidy_name => store_saved(tab, [saved_smile(1, "Mary  Ann", "A")], is_first_version: true)
+    :later_version => store_saved(tab, [mary.replace(`"id"`, `"hat":true,"id"`)])
+    :unreadable => store_saved(tab, [mary, `{}`])
+  }
 
   tab
 }
@@ -255,16 +224,14 @@ test "no name is left in the browser after clearing, however it was saved" {
   tab = open_with_mary(each(Origin.all))
   add_child(tab, "Ada", [c])
   expect is_kept_anywhere(tab, "Mary") and is_kept_anywhere(tab, "Ada")
-  tab.click("Clear class")
-  tab.click("Erase")
+  clear_class(tab)
   expect not is_kept_anywhere(tab, "Mary") and not is_kept_anywhere(tab, "Ada")
 }
 
 test "no copy of a removed smile is left in the browser, however it was saved" {
   // An unreadable class shows no smile to remove.
   tab = open_with_mary(each(Origin.all.filter(origin => origin != :unreadable)))
-  tab.click("Mary Ann's smile")
-  tab.click("Remove")
+  remove_smile(tab, "Mary Ann")
   expect not is_kept_anywhere(tab, "Mary")
   tab.click("Undo")
   expect is_kept_anywhere(tab, "Mary")
@@ -278,7 +245,7 @@ test "a form that was left open doesn't bring back a smile that another tab has 
   if is_cleared { clear_class(other) } else { remove_smile(other, "Ada") }
   tab.click("Save smile")
   expect not is_kept_anywhere(tab, "Ada")
-  expect tab.has_text(css("#name-problem"), "removed in another tab")
+  expect form_says(tab, "removed in another tab")
   expect names_after_reload(tab) == left
   add_child(tab, "Ada", [c])
   expect names_after_reload(tab) == ["Ada"] + left
@@ -292,11 +259,11 @@ test "no button of a form that was left open leads to an erased smile coming bac
     0 => clear_class(other)
     1 => remove_smile(other, "Ada")
     // A tab that's frozen doesn't hear of the change.
-    else => tab.store(:local, "whole-class-smiles", none, is_heard: false)
+    else => tab.store(:local, storage_key, none, is_heard: false)
   }
 
   tab.click(each("Save smile", "Remove"))
   if tab.is_visible("Undo") { tab.click("Undo") }
   expect not is_kept_anywhere(tab, "Ada")
-  expect tab.has_text(css("#name-problem"), "removed in another tab")
+  expect form_says(tab, "removed in another tab")
 }

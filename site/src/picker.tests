@@ -1,20 +1,11 @@
-import test_tabs { BrowserTab, css, open_blank_tab, open_tab, wait }
-import ./helpers {
-  a, b, c, class_of, d, fill_in, make_mystery, names_shown, open_histories, store_class,
+import test_tabs { BrowserTab, css, open_tab, wait }
+import ./helpers { a, b, c, class_of, d }
+import ./page_helpers {
+  box, click_or_tap, fill_in, hold_key, make_mystery, marks_shown, names_shown, open_histories,
+  open_touch_screen, three,
 }
 
 with test_tabs
-
-const box = "These came out after my numbered teeth"
-
-// What the gaps of A to D show, with "-" for a tooth that's in place.
-fn gaps_shown(tab: BrowserTab) -> Text {
-  [a, b, c, d]
-    .map(tooth => {
-      tab.texts(css(".tooth[aria-label='{tooth.title()}'] .marker")).first() else "-"
-    })
-    .join("")
-}
 
 fn scores_shown(tab: BrowserTab) -> List<Text> {
   tab.click("Show all")
@@ -30,9 +21,9 @@ fn open_form(child: Str) -> BrowserTab {
 test "mystery teeth are listed apart, the numbered ones close up, and that outlasts a reload" {
   tab = open_tab("/")
   fill_in(tab, "Ada", [a, c, b, d])
-  expect gaps_shown(tab) == "1324" and not tab.is_visible(box)
+  expect marks_shown(tab) == "1324" and not tab.is_visible(box)
   for tooth in each([c, d], [d, c]) { make_mystery(tab, tooth) }
-  expect gaps_shown(tab) == "12??" and not tab.is_checked(box)
+  expect marks_shown(tab) == "12??" and not tab.is_checked(box)
   expect tab.texts(css(".entry")) == ["1st top left front tooth", "2nd top right front tooth"]
   expect tab.texts(css(".mystery")) == ["? bottom left front tooth", "? bottom right front tooth"]
 
@@ -41,7 +32,7 @@ test "mystery teeth are listed apart, the numbered ones close up, and that outla
   expect scores_shown(tab) == ["uncertain", "uncertain", "uncertain", "uncertain"]
   expect tab.is_visible("190 pairs of teeth, 125 uncertain")
   tab.click("Ada's smile")
-  expect gaps_shown(tab) == "12??"
+  expect marks_shown(tab) == "12??"
 }
 
 test "the box is a change that's saved, and it starts unticked again after the mysteries run out" {
@@ -59,7 +50,7 @@ test "the box is a change that's saved, and it starts unticked again after the m
   tab.click("Make it 3rd: {d.label()}")
   expect tab.is_checked(box)
   tab.click("Make it 4th: {c.label()}")
-  expect gaps_shown(tab) == "1243" and not tab.is_visible(box)
+  expect marks_shown(tab) == "1243" and not tab.is_visible(box)
   make_mystery(tab, c)
   expect tab.is_visible(box) and not tab.is_checked(box)
 }
@@ -67,12 +58,12 @@ test "the box is a change that's saved, and it starts unticked again after the m
 test "a plain click still puts any lost tooth back, or adds the next numbered one" {
   tab = open_form("A+(BC)")
   tab.click(b.title())
-  expect gaps_shown(tab) == "1-?-" and tab.is_checked(box)
+  expect marks_shown(tab) == "1-?-" and tab.is_checked(box)
   tab.click(a.title())
-  expect gaps_shown(tab) == "--?-" and not tab.is_visible(box)
+  expect marks_shown(tab) == "--?-" and not tab.is_visible(box)
   expect not tab.has_text(css(".lost"), "Still have them all?")
   tab.click(b.title())
-  expect gaps_shown(tab) == "-1?-" and not tab.is_checked(box)
+  expect marks_shown(tab) == "-1?-" and not tab.is_checked(box)
   for tooth in [c, b] { tab.click(tooth.title()) }
   expect tab.has_text(css(".lost"), "Still have them all?")
 }
@@ -91,7 +82,7 @@ test "dragging a numbered tooth keeps the mystery teeth and the box" {
   set_time_limit(120s)
   tab = open_form("AB+(CD)")
   tab.drag("Move {b.title()}", "Move {a.title()}")
-  expect gaps_shown(tab) == "21??" and tab.is_checked(box)
+  expect marks_shown(tab) == "21??" and tab.is_checked(box)
 }
 
 test "a mouse that slips while it presses a tooth's button doesn't drag the row instead" {
@@ -101,33 +92,20 @@ test "a mouse that slips while it presses a tooth's button doesn't drag the row 
   tab.pointer_down()
   tab.point_at("Not sure when: {a.label()}", 35.0, 25.0)
   tab.pointer_up()
-  expect gaps_shown(tab) == "?1--"
+  expect marks_shown(tab) == "?1--"
 }
 
 test "the keyboard follows a tooth from list to list, and a held key moves it once" {
   tab = open_form("ABC")
   key = each("enter", "space")
-  tab.focus("Not sure when: {a.label()}")
-  tab.key_down(key)
-  wait(1s)
-  tab.key_repeat(key)
-  tab.key_up(key)
-  expect gaps_shown(tab) == "?12-" and tab.is_focused("Make it 3rd: {a.label()}")
+  hold_key(tab, "Not sure when: {a.label()}", key)
+  expect marks_shown(tab) == "?12-" and tab.is_focused("Make it 3rd: {a.label()}")
   tab.press("shift+tab")
   tab.press("space")
   expect tab.is_checked(box)
   tab.press("tab")
   tab.press(key)
-  expect gaps_shown(tab) == "312-" and tab.is_focused("Not sure when: {a.label()}")
-}
-
-fn open_phone(height: Int, lost: [Tooth]) -> BrowserTab {
-  tab = open_blank_tab()
-  tab.add_touch_screen()
-  tab.resize(360, height)
-  tab.visit("/")
-  fill_in(tab, "Ada", lost)
-  tab
+  expect marks_shown(tab) == "312-" and tab.is_focused("Not sure when: {a.label()}")
 }
 
 // The second press is on the same spot, whatever has moved there.
@@ -148,25 +126,27 @@ fn press_twice(tab: BrowserTab, target: Str, is_finger: Bool) {
 
 test "a double click or a double tap counts once, though the rows move under it" {
   set_time_limit(120s)
-  tab = open_phone(1000, [a, b, c])
+  tab = open_touch_screen(width: 360, height: 1000)
+  fill_in(tab, "Ada", [a, b, c])
   is_finger = each(false, true)
   press_twice(tab, "Not sure when: {a.label()}", is_finger)
-  expect gaps_shown(tab) == "?12-" and not tab.is_checked(box)
+  expect marks_shown(tab) == "?12-" and not tab.is_checked(box)
   press_twice(tab, "Not sure when: {c.label()}", is_finger)
-  expect gaps_shown(tab) == "?1?-" and not tab.is_checked(box)
+  expect marks_shown(tab) == "?1?-" and not tab.is_checked(box)
   press_twice(tab, "Make it 2nd: {a.label()}", is_finger)
-  expect gaps_shown(tab) == "21?-" and not tab.is_checked(box)
+  expect marks_shown(tab) == "21?-" and not tab.is_checked(box)
   press_twice(tab, box, is_finger)
   expect tab.is_checked(box)
   press_twice(tab, css(".mysteries label"), is_finger)
   expect not tab.is_checked(box)
   press_twice(tab, "Make it 3rd: {c.label()}", is_finger)
-  expect gaps_shown(tab) == "213-"
+  expect marks_shown(tab) == "213-"
 }
 
 test "on a phone, the buttons suit a finger, and the first mystery tooth brings the box into view" {
   set_time_limit(120s)
-  tab = open_phone(640, Tooth.all[2..10])
+  tab = open_touch_screen(width: 360, height: 640)
+  fill_in(tab, "Ada", Tooth.all[2..10])
   tab.tap("Not sure when: {Tooth.all[2].label()}")
   wait(1s)
   (mysteries, footer) =
@@ -177,33 +157,21 @@ test "on a phone, the buttons suit a finger, and the first mystery tooth brings 
   expect not tab.overflows_horizontally(css("dialog"))
 }
 
-fn open_touch_screen(children: Str) -> BrowserTab {
-  tab = open_blank_tab()
-  tab.add_touch_screen()
-  tab.visit("/")
-  store_class(tab, class_of(children))
-  tab
-}
-
-fn press(tab: BrowserTab, target: Str, is_finger: Bool) {
-  if is_finger { tab.tap(target) } else { tab.click(target) }
-}
-
 test "Not sure when makes its own tooth a mystery, after a tap on a row's dots" {
   set_time_limit(120s)
-  tab = open_touch_screen("ABC ABC BCA")
+  tab = open_touch_screen(three)
   is_finger = each(false, true)
   (tooth, gaps) = each((c, "12?-"), (a, "?12-"))
   tab.click("Ada's smile")
-  press(tab, "Move {a.title()}", is_finger)
+  click_or_tap(tab, "Move {a.title()}", is_finger)
   wait(3s)
-  press(tab, "Not sure when: {tooth.label()}", is_finger)
+  click_or_tap(tab, "Not sure when: {tooth.label()}", is_finger)
   tab.click("Save smile")
   tab.type("Tooth A", a.title())
   tab.type("Tooth B", c.title())
   expect tab.texts(css(".ballot .rope span")) == ["1", "1"]
   tab.click("Ada's smile")
-  expect gaps_shown(tab) == gaps and not tab.is_checked(box)
+  expect marks_shown(tab) == gaps and not tab.is_checked(box)
 }
 
 // What a child may have done just before a press. None of these changes the order.
@@ -212,13 +180,13 @@ type Prelude = nothing | first_dots | last_dots | dots_twice | row_words | space
 fn play_prelude(tab: BrowserTab, prelude: Prelude, is_finger: Bool) {
   match prelude {
     :nothing => {}
-    :first_dots => press(tab, "Move {a.title()}", is_finger)
-    :last_dots => press(tab, "Move {c.title()}", is_finger)
+    :first_dots => click_or_tap(tab, "Move {a.title()}", is_finger)
+    :last_dots => click_or_tap(tab, "Move {c.title()}", is_finger)
     :dots_twice => for _ in 0..2 {
-      press(tab, "Move {b.title()}", is_finger)
+      click_or_tap(tab, "Move {b.title()}", is_finger)
       wait(600ms)
     }
-    :row_words => press(tab, css(".entry", text: "2nd {b.label()}"), is_finger)
+    :row_words => click_or_tap(tab, css(".entry", text: "2nd {b.label()}"), is_finger)
     :space_and_arrow => {
       tab.press_in("Move {a.title()}", "space")
       tab.press("right")
@@ -231,7 +199,7 @@ fn play_prelude(tab: BrowserTab, prelude: Prelude, is_finger: Bool) {
 // The form's gaps and its box, or if it has closed, whether Ada is still in the class.
 fn outcome(tab: BrowserTab) -> Text {
   if tab.count(css(".editor")) == 0 { return "closed, leaving {names_shown(tab).size}" }
-  gaps_shown(tab) + if tab.count(css(".mysteries :checked")) == 1 { " ticked" } else { "" }
+  marks_shown(tab) + if tab.count(css(".mysteries :checked")) == 1 { " ticked" } else { "" }
 }
 
 // Presses each kind of control in a fresh form for ABC(D), and lists those that did something else.
@@ -252,9 +220,9 @@ fn misfires(prelude: Prelude, is_finger: Bool) -> List<(Text, Text)> {
     ("Remove", "closed, leaving 0"),
   ] {
     tab.click("Ada's smile")
-    if gaps_shown(tab) != "123?" { found.push((control, "opened as {gaps_shown(tab)}")) }
+    if marks_shown(tab) != "123?" { found.push((control, "opened as {marks_shown(tab)}")) }
     play_prelude(tab, prelude, is_finger)
-    press(tab, control, is_finger)
+    click_or_tap(tab, control, is_finger)
     wait(600ms)
     if outcome(tab) != promised { found.push((control, outcome(tab))) }
     if tab.count(css(".lifted")) > 0 { found.push((control, "left a row lifted")) }
@@ -277,10 +245,11 @@ test "every control in the form does what it says on the first tap, whatever cam
 
 test "a double click or a double tap counts once while a row is lifted" {
   set_time_limit(120s)
-  tab = open_phone(1000, [a, b, c])
+  tab = open_touch_screen(width: 360, height: 1000)
+  fill_in(tab, "Ada", [a, b, c])
   tab.tap("Move {c.title()}")
   press_twice(tab, "Not sure when: {a.label()}", each(false, true))
-  expect gaps_shown(tab) == "?12-"
+  expect marks_shown(tab) == "?12-"
 }
 
 test "a row can be moved by a tap on its dots and one on its new place, or by the keys" {
@@ -290,7 +259,7 @@ test "a row can be moved by a tap on its dots and one on its new place, or by th
   tab.tap("Move {a.title()}")
   wait(1s)
   tab.tap(each("Move {c.title()}", css(".entry", text: "3rd {c.label()}")))
-  expect gaps_shown(tab) == "3124"
+  expect marks_shown(tab) == "3124"
 
   // A press on a button puts a lifted row back, and rows can still be moved afterward.
   wait(1s)
@@ -299,12 +268,13 @@ test "a row can be moved by a tap on its dots and one on its new place, or by th
   tab.press_in("Move {b.title()}", "space")
   tab.press("right")
   tab.press("space")
-  expect gaps_shown(tab) == "321?"
+  expect marks_shown(tab) == "321?"
 }
 
 test "a lifted row never takes a press from the buttons that it scrolls under" {
   set_time_limit(120s)
-  tab = open_phone(664, [a, b, c, d])
+  tab = open_touch_screen(width: 360, height: 664)
+  fill_in(tab, "Ada", [a, b, c, d])
   tab.tap("Move {d.title()}")
   for _ in 0..10 {
     tab.scroll_by(css(".mirror"), 0.0, -20.0)
@@ -319,7 +289,8 @@ test "a lifted row never takes a press from the buttons that it scrolls under" {
 
 test "a row that the keys are moving stays in sight, above the form's buttons" {
   set_time_limit(120s)
-  tab = open_phone(664, [a, b, c, d])
+  tab = open_touch_screen(width: 360, height: 664)
+  fill_in(tab, "Ada", [a, b, c, d])
   tab.scroll_by(css(".mirror"), 0.0, -1000.0)
   tab.press_in("Move {a.title()}", "space")
   for _ in 0..3 {
@@ -335,5 +306,5 @@ test "Enter on the box saves the smile as it is" {
   tab.press_in(box, "enter")
   expect tab.count(css(".editor")) == 0
   tab.click("Ada's smile")
-  expect gaps_shown(tab) == "12?-" and not tab.is_checked(box)
+  expect marks_shown(tab) == "12?-" and not tab.is_checked(box)
 }

@@ -1,9 +1,10 @@
 // What the page does when the browser won't store a change.
 import random
 import test_tabs { BrowserTab, css, open_tab }
-import ./helpers {
-  a, add_child, b, class_of, clear_class, is_kept_anywhere, lettered, names_after_reload,
-  names_shown, open_histories, open_three_twice, remove_smile,
+import ./helpers { a, b, class_of, lettered }
+import ./page_helpers {
+  add_child, clear_class, is_kept_anywhere, names_after_reload, names_shown, open_histories,
+  open_three_twice, remove_smile, saved_smile, storage_key, store_saved, toggle_tooth,
 }
 import ./teeth { Tooth }
 
@@ -79,7 +80,7 @@ test "Clear class says so if the browser refuses, and the next change erases the
 test "Clear class says so if it keeps a smile that was changed after it was counted" {
   (tab, other) = open_three_twice()
   tab.click("Clear class")
-  toggle_tooth(other, "Ada", 0)
+  toggle_tooth(other, "Ada", a)
   tab.click("Erase")
   expect names_shown(tab) == ["Ada"] and says(tab, "Ada's smile couldn't be erased")
 }
@@ -87,20 +88,19 @@ test "Clear class says so if it keeps a smile that was changed after it was coun
 test "Clear class erases the spare copies of several saves that couldn't be read" {
   tab = open_tab("/")
   for name in ["Mary", "Nia"] {
-    tab.store(:local, store_key, "\{\"class\":[\{\"name\":\"{name}\"}]}")
+    store_saved(tab, ["\{\"name\":\"{name}\"}"], is_first_version: true)
     tab.reload()
     add_child(tab, "Ada", [])
     expect is_kept_anywhere(tab, name)
   }
 
   clear_class(tab)
-  expect tab.stored_keys(:local) == [store_key]
+  expect tab.stored_keys(:local) == [storage_key]
 }
 
 test "a removal that's stored later leaves no spare copy of the smile" {
   tab = open_tab("/")
-  mary = `{"id":1,"name":{"text":"Mary  Ann"},"history":{"lost":[]}}`
-  tab.store(:local, store_key, "\{\"class\":[{mary}]}")
+  store_saved(tab, [saved_smile(1, "Mary  Ann", "")], is_first_version: true)
   tab.set_storage_full(true)
   remove_smile(tab, "Mary Ann")
   tab.set_storage_full(false)
@@ -124,16 +124,10 @@ test "a tab that was frozen with unsaved changes keeps what it didn't hear of" {
   (tab, other) = open_with_unsaved_di()
   other.close()
   tab.set_storage_full(false)
-  saved = tab.stored(:local, store_key) else ""
-  tab.store(:local, store_key, saved.replace("Bo", "Flo"), is_heard: false)
+  saved = tab.stored(:local, storage_key) else ""
+  tab.store(:local, storage_key, saved.replace("Bo", "Flo"), is_heard: false)
   add_child(tab, "Eve", [])
   expect names_after_reload(tab) == ["Ada", "Cy", "Di", "Eve", "Flo"]
-}
-
-fn toggle_tooth(tab: BrowserTab, name: Str, tooth: Size) {
-  tab.click("{name}'s smile")
-  tab.click(lettered[tooth].title())
-  tab.click("Save smile")
 }
 
 // A plain model of two tabs and their storage, written from the ticket. Nobody changes their name
@@ -166,7 +160,7 @@ fn described(class: Class) -> List<(Text, List<Tooth>)> {
 }
 
 fn in_storage(tab: BrowserTab) -> List<(Text, List<Tooth>)> {
-  saved = json.decode<Saved>(tab.stored(:local, store_key) else "")
+  saved = json.decode<Saved>(tab.stored(:local, storage_key) else "")
   saved.class.by_name().map(it => (it.name.text, it.history.numbered))
 }
 
@@ -174,7 +168,7 @@ fn in_storage(tab: BrowserTab) -> List<(Text, List<Tooth>)> {
 fn change_something(tab: BrowserTab, edit shown: Class, at: Size, roll: Size, born: Int) {
   if edit shown[at] is some(smile) and roll < 4 {
     tooth = lettered[roll]
-    toggle_tooth(tab, names[at], roll)
+    toggle_tooth(tab, names[at], tooth)
     smile.lost = if smile.lost.has(tooth) {
       smile.lost.filter(it => it != tooth)
     } else {
