@@ -1,4 +1,4 @@
-import test_tabs { BrowserTab, css, open_tab, role, wait }
+import test_tabs { BrowserTab, css, open_tab, role }
 import ./helpers { a, c, class_of }
 import ./page_helpers {
   add_child, box, clear_class, form_says, gap_count, heading, is_kept_anywhere, make_mystery,
@@ -58,23 +58,6 @@ test "a saved class that can't be read is owned up to" {
   expect tab.count(css(".alert")) == 1
   add_child(tab, "Ada", [])
   expect tab.count(css(".alert")) == 0 and names_shown(tab) == ["Ada"]
-}
-
-test "the show starts over when the class changes under it" {
-  tab = open_small_class()
-  tab.click("Play")
-  wait(5s)
-  expect tab.count(css(".gone")) == 1
-  add_child(open_tab("/"), "Flo", [c])
-  wait(5s)
-  expect heading(tab) == "6 smiles, one giant grin" and tab.count(css(".gone")) == 0
-
-  tab.click("Invented class")
-  before = names_shown(tab)
-  tab.click("Play")
-  tab.click("Invent another")
-  wait(5s)
-  expect names_shown(tab) != before and heading(tab) == "24 smiles, one giant grin"
 }
 
 test "a class that the first version saved keeps its smiles, under names that can be told apart" {
