@@ -1,9 +1,10 @@
+// Removing smiles and clearing the class, and forms that another tab has put out of date.
 import test_tabs { BrowserTab, css, open_tab, role }
 import ./helpers { a, c, class_of }
 import ./page_helpers {
   add_child, box, clear_class, form_says, gap_count, heading, is_kept_anywhere, make_mystery,
-  names_after_reload, names_shown, open_class, open_histories, open_small_class, open_three_twice,
-  remove_smile, rename, saved_smile, storage_key, store_class, store_saved, toggle_tooth,
+  names_after_reload, names_shown, open_class, open_earlier_save, open_histories, open_small_class,
+  open_three_twice, remove_smile, rename, storage_key, store_class, toggle_tooth,
 }
 
 with test_tabs
@@ -48,57 +49,6 @@ test "Clear class asks whether to clear, and declining keeps every smile" {
   expect tab.count(css("dialog")) == 0 and names_shown(tab) == ["Ada", "Bo"]
   tab.reload()
   expect names_shown(tab) == ["Ada", "Bo"]
-}
-
-test "a saved class that can't be read is owned up to" {
-  tab = open_tab("/")
-  expect tab.count(css(".alert")) == 0
-  store_saved(tab, [`{"id":1}`], is_first_version: true)
-  tab.reload()
-  expect tab.count(css(".alert")) == 1
-  add_child(tab, "Ada", [])
-  expect tab.count(css(".alert")) == 0 and names_shown(tab) == ["Ada"]
-}
-
-test "a class that the first version saved keeps its smiles, under names that can be told apart" {
-  smiles = [
-    saved_smile(3330359800, "Mary  Ann", "CA"),
-    saved_smile(2788639468, "Mary Ann", "CA"),
-    saved_smile(4196761589, "la\u{200B}te", "CA"),
-    saved_smile(1236671816, "\u{200B}", "CA"),
-  ]
-
-  tab = open_tab("/")
-  store_saved(tab, smiles, is_first_version: true)
-  tab.reload()
-  expect names_shown(tab) == ["Mary Ann", "Mary Ann 2", "Smile 2", "Smile 3"]
-  expect tab.count(css(".alert")) == 0 and tab.count(css(".portrait .crown")) == 4 * 18
-
-  add_child(tab, "Ada", [])
-  tab.reload()
-  expect names_shown(tab) == ["Ada", "Mary Ann", "Mary Ann 2", "Smile 2", "Smile 3"]
-  expect (tab.stored(:local, storage_key) else "").starts_with(`{"stet_version":2,`)
-}
-
-// The page saved this class of ABC, ABC and BCA before it had mystery teeth.
-fn open_earlier_save() -> BrowserTab {
-  tab = open_tab("/")
-  store_saved(tab, [
-    saved_smile(3330359800, "Ada", "ABC"),
-    saved_smile(2788639468, "Bo", "ABC"),
-    saved_smile(4196761589, "Cy", "BCA"),
-  ])
-
-  tab.reload()
-  tab
-}
-
-test "a class that was saved before mystery teeth opens with every tooth numbered" {
-  tab = open_earlier_save()
-  tab.click("Show all")
-  expect tab.texts(css(".slot:not(.last) .summary")) == ["2 to 1", "3 to 0", "3 to 0"]
-  tab.click("Cy's smile")
-  expect tab.texts(css("dialog .marker")) == ["3", "1", "2"]
 }
 
 test "a mystery tooth is a change that another tab can't save over, and that Undo brings back" {
@@ -177,47 +127,6 @@ test "clearing the class erases just the smiles that its question counted" {
   expect tab.is_visible("This erases 1 smile, and can't be undone.")
   tab.click("Erase")
   expect names_shown(other) == ["Bo"]
-}
-
-test "clearing a class whose names were tidied as it loaded leaves no copy in the browser" {
-  tab = open_with_mary(:untidy_name)
-  expect is_kept_anywhere(tab, "Mary")
-  clear_class(tab)
-  expect not is_kept_anywhere(tab, "Mary")
-}
-
-// The ways that the browser can come to hold Mary Ann's smile.
-type Origin = this_version | first_version | untidy_name | later_version | unreadable
-
-fn open_with_mary(origin: Origin) -> BrowserTab {
-  mary = saved_smile(1, "Mary Ann", "A")
-  tab = open_tab("/")
-  match origin {
-    :this_version => store_saved(tab, [mary])
-    :first_version => store_saved(tab, [mary], is_first_version: true)
-    :untidy_name => store_saved(tab, [saved_smile(1, "Mary  Ann", "A")], is_first_version: true)
-    :later_version => store_saved(tab, [mary.replace(`"id"`, `"hat":true,"id"`)])
-    :unreadable => store_saved(tab, [mary, `{}`])
-  }
-
-  tab
-}
-
-test "no name is left in the browser after clearing, however it was saved" {
-  tab = open_with_mary(each(Origin.all))
-  add_child(tab, "Ada", [c])
-  expect is_kept_anywhere(tab, "Mary") and is_kept_anywhere(tab, "Ada")
-  clear_class(tab)
-  expect not is_kept_anywhere(tab, "Mary") and not is_kept_anywhere(tab, "Ada")
-}
-
-test "no copy of a removed smile is left in the browser, however it was saved" {
-  // An unreadable class shows no smile to remove.
-  tab = open_with_mary(each(Origin.all.filter(origin => origin != :unreadable)))
-  remove_smile(tab, "Mary Ann")
-  expect not is_kept_anywhere(tab, "Mary")
-  tab.click("Undo")
-  expect is_kept_anywhere(tab, "Mary")
 }
 
 test "a form that was left open doesn't bring back a smile that another tab has erased" {

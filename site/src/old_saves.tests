@@ -1,3 +1,7 @@
+import test_tabs { css, open_tab }
+import ./page_helpers {
+  add_child, names_shown, open_earlier_save, saved_smile, storage_key, store_saved,
+}
 import ./teeth { Tooth }
 
 fn saved(names: [Text]) -> SavedV1 {
@@ -57,4 +61,43 @@ test "every child keeps their smile, whatever their name was" (spellings: List<L
 
 test "an old class that lists a child twice still isn't loaded" {
   expect saved(["Ada", "ADA"]) fails _
+}
+
+test "a class that the first version saved keeps its smiles, under names that can be told apart"
+    with test_tabs {
+  smiles = [
+    saved_smile(3330359800, "Mary  Ann", "CA"),
+    saved_smile(2788639468, "Mary Ann", "CA"),
+    saved_smile(4196761589, "la\u{200B}te", "CA"),
+    saved_smile(1236671816, "\u{200B}", "CA"),
+  ]
+
+  tab = open_tab("/")
+  store_saved(tab, smiles, is_first_version: true)
+  tab.reload()
+  expect names_shown(tab) == ["Mary Ann", "Mary Ann 2", "Smile 2", "Smile 3"]
+  expect tab.count(css(".alert")) == 0 and tab.count(css(".portrait .crown")) == 4 * 18
+
+  add_child(tab, "Ada", [])
+  tab.reload()
+  expect names_shown(tab) == ["Ada", "Mary Ann", "Mary Ann 2", "Smile 2", "Smile 3"]
+  expect (tab.stored(:local, storage_key) else "").starts_with(`{"stet_version":2,`)
+}
+
+test "a class that was saved before mystery teeth opens with every tooth numbered" with test_tabs {
+  tab = open_earlier_save()
+  tab.click("Show all")
+  expect tab.texts(css(".slot:not(.last) .summary")) == ["2 to 1", "3 to 0", "3 to 0"]
+  tab.click("Cy's smile")
+  expect tab.texts(css("dialog .marker")) == ["3", "1", "2"]
+}
+
+test "a saved class that can't be read is owned up to" with test_tabs {
+  tab = open_tab("/")
+  expect tab.count(css(".alert")) == 0
+  store_saved(tab, [`{"id":1}`], is_first_version: true)
+  tab.reload()
+  expect tab.count(css(".alert")) == 1
+  add_child(tab, "Ada", [])
+  expect tab.count(css(".alert")) == 0 and names_shown(tab) == ["Ada"]
 }

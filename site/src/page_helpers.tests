@@ -39,6 +39,19 @@ pub fn open_small_class() -> BrowserTab {
 // Each of the three teeth beats the next by 2 to 1, and reading order puts A first.
 pub fn open_circle_class() -> BrowserTab { open_histories(class_of("CDA DAC ACD")) }
 
+// The page saved this class of ABC, ABC and BCA before it had mystery teeth.
+pub fn open_earlier_save() -> BrowserTab {
+  tab = open_tab("/")
+  store_saved(tab, [
+    saved_smile(3330359800, "Ada", "ABC"),
+    saved_smile(2788639468, "Bo", "ABC"),
+    saved_smile(4196761589, "Cy", "BCA"),
+  ])
+
+  tab.reload()
+  tab
+}
+
 // Without `children`, nothing is saved, so the page opens on its invented class.
 pub fn open_touch_screen(
   children: Str? = none,

@@ -1,7 +1,8 @@
-// What the page does when the browser won't store a change.
+// What the page does when the browser won't store a change, and with the spare copies that it
+// keeps.
 import random
 import test_tabs { BrowserTab, css, open_tab }
-import ./helpers { a, b, class_of, lettered }
+import ./helpers { a, b, c, class_of, lettered }
 import ./page_helpers {
   add_child, clear_class, is_kept_anywhere, names_after_reload, names_shown, open_histories,
   open_three_twice, remove_smile, saved_smile, storage_key, store_saved, toggle_tooth,
@@ -85,6 +86,69 @@ test "Clear class says so if it keeps a smile that was changed after it was coun
   expect names_shown(tab) == ["Ada"] and says(tab, "Ada's smile couldn't be erased")
 }
 
+test "a removal that was undone before it was stored doesn't outlast another tab's" {
+  (tab, other) = open_three_twice()
+  tab.set_storage_full(true)
+  remove_smile(tab, "Ada")
+  tab.click("Undo")
+  expect not says(tab, not_saved)
+  tab.set_storage_full(false)
+  remove_smile(other, "Ada")
+  add_child(tab, "Di", [])
+  expect names_after_reload(tab) == ["Bo", "Cy", "Di"]
+}
+
+test "a tab that was frozen with unsaved changes keeps what it didn't hear of" {
+  (tab, other) = open_with_unsaved_di()
+  other.close()
+  tab.set_storage_full(false)
+  saved = tab.stored(:local, storage_key) else ""
+  tab.store(:local, storage_key, saved.replace("Bo", "Flo"), is_heard: false)
+  add_child(tab, "Eve", [])
+  expect names_after_reload(tab) == ["Ada", "Cy", "Di", "Eve", "Flo"]
+}
+
+// The ways that the browser can come to hold Mary Ann's smile.
+type Origin = this_version | first_version | untidy_name | later_version | unreadable
+
+fn open_with_mary(origin: Origin) -> BrowserTab {
+  mary = saved_smile(1, "Mary Ann", "A")
+  tab = open_tab("/")
+  match origin {
+    :this_version => store_saved(tab, [mary])
+    :first_version => store_saved(tab, [mary], is_first_version: true)
+    :untidy_name => store_saved(tab, [saved_smile(1, "Mary  Ann", "A")], is_first_version: true)
+    :later_version => store_saved(tab, [mary.replace(`"id"`, `"hat":true,"id"`)])
+    :unreadable => store_saved(tab, [mary, `{}`])
+  }
+
+  tab
+}
+
+test "clearing a class whose names were tidied as it loaded leaves no copy in the browser" {
+  tab = open_with_mary(:untidy_name)
+  expect is_kept_anywhere(tab, "Mary")
+  clear_class(tab)
+  expect not is_kept_anywhere(tab, "Mary")
+}
+
+test "no name is left in the browser after clearing, however it was saved" {
+  tab = open_with_mary(each(Origin.all))
+  add_child(tab, "Ada", [c])
+  expect is_kept_anywhere(tab, "Mary") and is_kept_anywhere(tab, "Ada")
+  clear_class(tab)
+  expect not is_kept_anywhere(tab, "Mary") and not is_kept_anywhere(tab, "Ada")
+}
+
+test "no copy of a removed smile is left in the browser, however it was saved" {
+  // An unreadable class shows no smile to remove.
+  tab = open_with_mary(each(Origin.all.filter(origin => origin != :unreadable)))
+  remove_smile(tab, "Mary Ann")
+  expect not is_kept_anywhere(tab, "Mary")
+  tab.click("Undo")
+  expect is_kept_anywhere(tab, "Mary")
+}
+
 test "Clear class erases the spare copies of several saves that couldn't be read" {
   tab = open_tab("/")
   for name in ["Mary", "Nia"] {
@@ -106,28 +170,6 @@ test "a removal that's stored later leaves no spare copy of the smile" {
   tab.set_storage_full(false)
   add_child(tab, "Ada", [])
   expect not is_kept_anywhere(tab, "Mary")
-}
-
-test "a removal that was undone before it was stored doesn't outlast another tab's" {
-  (tab, other) = open_three_twice()
-  tab.set_storage_full(true)
-  remove_smile(tab, "Ada")
-  tab.click("Undo")
-  expect not says(tab, not_saved)
-  tab.set_storage_full(false)
-  remove_smile(other, "Ada")
-  add_child(tab, "Di", [])
-  expect names_after_reload(tab) == ["Bo", "Cy", "Di"]
-}
-
-test "a tab that was frozen with unsaved changes keeps what it didn't hear of" {
-  (tab, other) = open_with_unsaved_di()
-  other.close()
-  tab.set_storage_full(false)
-  saved = tab.stored(:local, storage_key) else ""
-  tab.store(:local, storage_key, saved.replace("Bo", "Flo"), is_heard: false)
-  add_child(tab, "Eve", [])
-  expect names_after_reload(tab) == ["Ada", "Cy", "Di", "Eve", "Flo"]
 }
 
 // A plain model of two tabs and their storage, written from the ticket. Nobody changes their name
