@@ -1,8 +1,8 @@
 import test_tabs { BrowserTab, css, open_tab, wait }
 import ./helpers { a, c, class_of, d }
 import ./page_helpers {
-  add_child, fill_in, form_says, hold_key, names_shown, open_class, open_touch_screen, remove_smile,
-  rename, store_class, three, toggle_tooth,
+  add_child, fill_in, form_says, hold_key, names_after_reload, names_shown, open_class, open_three,
+  open_touch_screen, remove_smile, rename, store_class, three, toggle_tooth,
 }
 import ./teeth { Tooth }
 
@@ -108,6 +108,19 @@ test "changing an invented smile leaves the real class alone" {
   expect names_shown(tab)[0] == "Aaron" and names_shown(tab).size == 24
   tab.click("Our class")
   expect tab.is_visible("No smiles here yet") and tab.is_disabled("Play")
+}
+
+test "an invented smile can't be removed, and a change to it is gone after a reload" {
+  tab = open_three()
+  tab.click("Invented class")
+  tab.click("Hana's smile")
+  expect tab.texts(css(".editor footer button")) == ["Cancel", "Save smile"]
+  tab.type("First name or nickname", "Ada B")
+  tab.click("Save smile")
+  expect names_shown(tab).has("Ada B")
+  expect names_after_reload(tab) == ["Ada", "Bo", "Cy"]
+  tab.click("Invented class")
+  expect names_shown(tab).has("Hana") and not names_shown(tab).has("Ada B")
 }
 
 test "children at two tabs can add smiles at once, but not under one name" {

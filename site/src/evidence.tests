@@ -1,7 +1,10 @@
 import test_tabs { BrowserTab, css, open_tab, wait }
-import ./helpers { class_of, muddled_class }
+import ./helpers { c, class_of, d, muddled_class }
 import ./history { History }
-import ./page_helpers { open_circle_class, open_class, open_histories, open_small_class }
+import ./page_helpers {
+  add_child, groups_shown, open_circle_class, open_class, open_histories, open_small_class,
+  open_three,
+}
 import ./teeth { Tooth }
 
 with test_tabs
@@ -126,6 +129,18 @@ test "choosing tooth A as tooth B swaps the two" {
   tab = open_small_class()
   tab.type("Tooth B", "Bottom right front tooth")
   expect tab.value("Tooth A") == "top_left_front" and ballot(tab)[0] == "B first"
+}
+
+test "the grouping and the pair that were chosen outlast a new smile" {
+  set_time_limit(120s)
+  tab = open_three()
+  tab.click("Gaps")
+  tab.type("Tooth A", d.title())
+  tab.type("Tooth B", c.title())
+  expect tab.texts(css(".ballot .rope span")) == ["0", "3"]
+  add_child(tab, "Di", [d])
+  expect groups_shown(tab) == ["1 gap 1 Di", "3 gaps 3 Ada Bo Cy"]
+  expect ballot(tab)[0] == "B first" and tab.texts(css(".ballot .rope span")) == ["1", "3"]
 }
 
 test "the table's pages have each pair once, with its own votes and result" {

@@ -1,16 +1,10 @@
 // Regrouping the small smiles.
-import test_tabs { BrowserTab, css, open_tab }
+import test_tabs { css, open_tab }
 import ./helpers { c, class_of }
-import ./page_helpers { open_class, open_histories, open_small_class }
+import ./page_helpers { groups_shown, open_class, open_histories, open_small_class }
 import ./teeth { Tooth }
 
 with test_tabs
-
-fn groups_shown(tab: BrowserTab) -> List<Text> {
-  List.filled_by(tab.count(css(".group")), at => {
-    tab.texts(css(".group:nth-child({at + 1}) :is(h3, .size, .name)")).join(" ")
-  })
-}
 
 test "the smiles regroup, and nobody is lost on the way" {
   set_time_limit(120s)

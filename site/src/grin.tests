@@ -1,8 +1,8 @@
 import test_tabs { BrowserTab, css, open_tab, wait }
 import ./helpers { a, b, c, class_of, d }
 import ./page_helpers {
-  add_child, heading, hold_key, open_class, open_histories, open_three, open_touch_screen, rename,
-  storage_key,
+  add_child, box, fill_in, heading, hold_key, make_mystery, open_class, open_histories, open_three,
+  open_touch_screen, rename, storage_key,
 }
 
 with test_tabs
@@ -99,6 +99,29 @@ test "a guess leaves the votes and the smiles alone, and another class takes its
   expect line(tab) == ""
   tab.click("Our class")
   expect line(tab) == ""
+}
+
+test "a child with mystery teeth changes the line, the caption, the tray and the chart" {
+  tab = open_three()
+  fill_in(tab, "Di", [c, b, d])
+  for tooth in [b, d] { make_mystery(tab, tooth) }
+  tab.click(box)
+  tab.click("Save smile")
+  tab.click(button(d))
+  expect line(tab)
+    == "Good try! The top right front tooth comes before the bottom right front tooth, 3 to 0."
+  expect tab.texts(css(".caption p"))
+    == ["Uncertain: it ties 2 to 2 with the top left front tooth. Either could go first."]
+
+  tab.click("Show all")
+  expect tab.texts(css(".slot:not(.last)")) == [
+    "1st top right front uncertain",
+    "2nd bottom left front uncertain",
+    "3rd top left front uncertain",
+    "4th bottom right front 1 to 0",
+  ]
+
+  expect tab.is_visible("190 pairs of teeth, 122 uncertain")
 }
 
 test "the line stays until the show really moves" {

@@ -4,7 +4,7 @@ import ./helpers { a, c, class_of }
 import ./page_helpers {
   add_child, box, clear_class, form_says, gap_count, heading, is_kept_anywhere, make_mystery,
   names_after_reload, names_shown, open_class, open_earlier_save, open_histories, open_small_class,
-  open_three_twice, remove_smile, rename, storage_key, store_class, toggle_tooth,
+  open_three, open_three_twice, remove_smile, rename, storage_key, store_class, toggle_tooth,
 }
 
 with test_tabs
@@ -27,6 +27,15 @@ test "Undo doesn't give a second vote to a child who has added their smile again
   tab.click("Undo")
   expect tab.is_visible("There's another Ada in the class now.")
   expect names_shown(tab) == ["Ada"] and tab.count(css(".portrait .crown")) == 19
+}
+
+test "a removal can still be undone after the class is cleared" {
+  tab = open_three()
+  remove_smile(tab, "Ada")
+  clear_class(tab)
+  tab.click("Undo")
+  expect names_shown(tab) == ["Ada"]
+  expect ["Ada", "Bo", "Cy"].filter(name => is_kept_anywhere(tab, name)) == ["Ada"]
 }
 
 test "clearing the class asks first" {

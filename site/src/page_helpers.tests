@@ -150,6 +150,12 @@ pub fn names_after_reload(tab: BrowserTab) -> List<Text> {
   names_shown(tab)
 }
 
+pub fn groups_shown(tab: BrowserTab) -> List<Text> {
+  List.filled_by(tab.count(css(".group")), at => {
+    tab.texts(css(".group:nth-child({at + 1}) :is(h3, .size, .name)")).join(" ")
+  })
+}
+
 // The gaps in all of the small smiles together.
 pub fn gap_count(tab: BrowserTab) -> Int {
   20 * names_shown(tab).size - tab.count(css(".portrait .crown"))

@@ -2,7 +2,7 @@ import test_tabs { BrowserTab, css, open_tab, wait }
 import ./helpers { a, b, c, class_of, d }
 import ./page_helpers {
   box, click_or_tap, fill_in, hold_key, make_mystery, marks_shown, names_shown, open_histories,
-  open_touch_screen, three,
+  open_three, open_touch_screen, three,
 }
 
 with test_tabs
@@ -241,6 +241,36 @@ test "every control in the form does what it says on the first click, whatever c
 test "every control in the form does what it says on the first tap, whatever came before" {
   set_time_limit(5m)
   expect misfires(each(Prelude.all), true) == []
+}
+
+test "a tooth that's still in place can be pulled while a row is lifted" {
+  set_time_limit(120s)
+  tab = open_touch_screen(three)
+  is_finger = each(false, true)
+  tab.click("Ada's smile")
+  click_or_tap(tab, "Move {a.title()}", is_finger)
+  wait(1s)
+  expect tab.count(css(".lifted")) == 1
+  click_or_tap(tab, d.title(), is_finger)
+  expect tab.count(css(".lifted")) == 0
+  tab.click("Save smile")
+  tab.reload()
+  tab.click("Ada's smile")
+  expect marks_shown(tab) == "1234"
+}
+
+test "Escape puts back a row that the keys are moving, and only a second one closes the form" {
+  set_time_limit(120s)
+  tab = open_three()
+  tab.click("Ada's smile")
+  tab.press_in("Move {a.title()}", "space")
+  tab.press("right")
+  expect tab.count(css(".lifted")) == 1
+  tab.press("escape")
+  expect tab.texts(css(".entry")) == ["1st {a.label()}", "2nd {b.label()}", "3rd {c.label()}"]
+  expect tab.count(css(".lifted")) == 0
+  tab.press("escape")
+  expect tab.count(css("dialog")) == 0
 }
 
 test "a double click or a double tap counts once while a row is lifted" {

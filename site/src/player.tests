@@ -1,7 +1,7 @@
 // Playing the show, and stepping through it.
 import test_tabs { css, open_tab, wait }
 import ./helpers { c }
-import ./page_helpers { add_child, heading, names_shown, open_small_class }
+import ./page_helpers { add_child, heading, names_shown, open_small_class, open_three, rename }
 
 with test_tabs
 
@@ -88,4 +88,14 @@ test "the show starts over when the class changes under it" {
   tab.click("Invent another")
   wait(5s)
   expect names_shown(tab) != before and heading(tab) == "24 smiles, one giant grin"
+}
+
+test "a change of name restarts the show only if it puts the smiles' histories in another order" {
+  tab = open_three()
+  for _ in 0..4 { tab.click("Step forward") }
+  expect heading(tab) == "2nd: top right front tooth"
+  (name, expected) =
+    each(("Abe", "2nd: top right front tooth"), ("Zed", "3 smiles, one giant grin"))
+  rename(tab, "Ada", name)
+  expect heading(tab) == expected
 }

@@ -2,10 +2,11 @@
 // keeps.
 import random
 import test_tabs { BrowserTab, css, open_tab }
-import ./helpers { a, b, c, class_of, lettered }
+import ./helpers { a, b, c, class_of, d, lettered }
 import ./page_helpers {
-  add_child, clear_class, is_kept_anywhere, names_after_reload, names_shown, open_histories,
-  open_three_twice, remove_smile, saved_smile, storage_key, store_saved, toggle_tooth,
+  add_child, clear_class, is_kept_anywhere, marks_shown, names_after_reload, names_shown,
+  open_histories, open_three, open_three_twice, remove_smile, saved_smile, storage_key, store_saved,
+  toggle_tooth,
 }
 import ./teeth { Tooth }
 
@@ -98,6 +99,26 @@ test "a removal that was undone before it was stored doesn't outlast another tab
   expect names_after_reload(tab) == ["Bo", "Cy", "Di"]
 }
 
+test "a removal that couldn't be stored gives way to another tab's change, and the page says so" {
+  (tab, other) = open_three_twice()
+  tab.set_storage_full(true)
+  remove_smile(tab, "Ada")
+  expect tab.is_visible(
+    "Your changes couldn't be saved on this device. 1 smile couldn't be erased from it."
+  )
+
+  tab.click("OK")
+  expect not says(tab, not_saved)
+  tab.set_storage_full(false)
+  toggle_tooth(other, "Ada", d)
+  expect names_shown(tab) == ["Ada", "Bo", "Cy"]
+  expect tab.count(css(".portrait:first-child .crown")) == 16
+  expect tab.is_visible("Ada's smile couldn't be erased, because another tab changed it.")
+  tab.reload()
+  tab.click("Ada's smile")
+  expect marks_shown(tab) == "1234"
+}
+
 test "a tab that was frozen with unsaved changes keeps what it didn't hear of" {
   (tab, other) = open_with_unsaved_di()
   other.close()
@@ -147,6 +168,18 @@ test "no copy of a removed smile is left in the browser, however it was saved" {
   expect not is_kept_anywhere(tab, "Mary")
   tab.click("Undo")
   expect is_kept_anywhere(tab, "Mary")
+}
+
+test "a spare copy is kept until a change has to erase it" {
+  tab = open_three()
+  (replaced, unread) = ("{storage_key}.replaced", "{storage_key}.unread")
+  for key in [replaced, unread, "another-page"] { tab.store(:local, key, "Mary") }
+  add_child(tab, "Di", [])
+  expect tab.stored_keys(:local).sorted() == ["another-page", storage_key, replaced, unread]
+  remove_smile(tab, "Di")
+  expect tab.stored_keys(:local).sorted() == ["another-page", storage_key, unread]
+  clear_class(tab)
+  expect tab.stored_keys(:local).sorted() == ["another-page", storage_key]
 }
 
 test "Clear class erases the spare copies of several saves that couldn't be read" {
