@@ -2,13 +2,16 @@
 import ./lesson
 import ./mouth { Crown, Gums, Marker }
 import ./player
-import ./presses { is_repeat }
+import ./presses { SvgButton, click_timer }
 import ./shapes
 import ./show
 import ./teeth { Tooth }
 
 pub view Grin() {
   live gaps = Tooth.all.count(tooth => pose_of(tooth) is :gone(_, _))
+
+  // The teeth share this, since the second tap of a double one can easily land on a neighbor.
+  live timer = click_timer()
 
   <svg
     class="grin"
@@ -23,7 +26,7 @@ pub view Grin() {
     <Eye x={160}/>
     <path class="nose" d="M -42 -172 q 42 44 84 0"/>
     <Gums/>
-    for tooth in Tooth.all { <GiantTooth tooth={tooth}/> }
+    for tooth in Tooth.all { <GiantTooth tooth={tooth} timer={@timer}/> }
   </svg>
 }
 
@@ -67,36 +70,25 @@ fn glance(tooth: Tooth) -> F64 {
   if tooth.side == :left { -reach } else { reach }
 }
 
-// The teeth share this, since the second tap of a double one can easily land on a neighbor.
-var clicked_at: F64? = none
-
-view GiantTooth(tooth: Tooth) {
+view GiantTooth(tooth: Tooth, timer: click_timer) {
   live pose = pose_of(tooth)
   live letter = player.spotlight.letter_of(tooth)
   live can_guess = player.can_guess(tooth)
 
-  fn click(event: PointerEvent) {
-    if not @can_guess { return }
-    if not is_repeat(event, @clicked_at) { player.guess(tooth) }
-    @clicked_at = event.time_stamp
-  }
-
   // A tooth that can't be pressed is still a button, so that it keeps the focus when it falls.
-  <g
+  <SvgButton
+    timer={timer}
+    is_enabled={@can_guess}
     class="socket"
     class.left={tooth.side == :left}
     class.loose={@pose == :loose}
     class.gone={@pose is :gone(_, _)}
     data-socket={tooth.name}
     data-letter={@letter?.name}
-    role="button"
-    tabindex={if @can_guess { 0 } else { -1 }}
     aria-label="Guess the {tooth.label()}"
     aria-disabled={not @can_guess}
     transform={shapes.position(tooth)}
-    on.click={click(event)}
-    on.keydown.enter.prevent={if not event.repeat { player.guess(tooth) }}
-    on.keydown.space.prevent={if not event.repeat { player.guess(tooth) }}
+    on.press={player.guess(tooth)}
   >
     <path class="reach" transform={shapes.tilt(tooth)} d={shapes.outline(tooth)}/>
     if @pose is :gone(place, is_uncertain) {
@@ -112,5 +104,5 @@ view GiantTooth(tooth: Tooth) {
         }
       </g>
     </g>
-  </g>
+  </SvgButton>
 }

@@ -5,7 +5,7 @@ import extra/sortable { Sortable }
 import ./captions { ordinal }
 import ./history { History }
 import ./mouth { Crown, Gums, Marker }
-import ./presses { is_repeat }
+import ./presses { SvgButton, click_timer }
 import ./shapes
 import ./teeth { Tooth }
 
@@ -38,30 +38,22 @@ fn mark_of(history: History, tooth: Tooth) -> Text? {
   history.numbered.find(tooth).map(at => "{at + 1}")
 }
 
-// Young children often press twice, or hold a key down. That mustn't put the tooth back.
 view ToothButton(tooth: Tooth, mark: Text?, on.toggle) {
-  var clicked_at: F64? = none
+  // Each tooth has its own, so that a quick child can tap one tooth after another.
+  live timer = click_timer()
 
-  fn click(event: PointerEvent) {
-    if not is_repeat(event, @clicked_at) { on.toggle() }
-    @clicked_at = event.time_stamp
-  }
-
-  <g
+  <SvgButton
+    timer={@timer}
     class="tooth"
     class.unnumbered={mark == "?"}
-    role="button"
-    tabindex="0"
     aria-label={tooth.title()}
     aria-pressed={mark is not none}
     transform={shapes.position(tooth)}
-    on.click={click(event)}
-    on.keydown.enter.prevent={if not event.repeat { on.toggle() }}
-    on.keydown.space.prevent={if not event.repeat { on.toggle() }}
+    on.press={on.toggle()}
   >
     <Crown tooth={tooth}/>
     if mark is some(text) { <Marker text={text}/> }
-  </g>
+  </SvgButton>
 }
 
 // A row that a tap or a key has lifted, and that's waiting to be given its new place.
@@ -141,13 +133,7 @@ view LostList(edit history: History) {
 }
 
 view MysteryList(edit history: History) {
-  var clicked_at: F64? = none
-
-  // As with a tooth, a second press mustn't undo the first.
-  fn click_box(event: PointerEvent) {
-    if is_repeat(event, @clicked_at) { event.prevent_default() }
-    @clicked_at = event.time_stamp
-  }
+  live timer = click_timer()
 
   <section id="mysteries" class="mysteries" aria-labelledby="mysteries-title">
     <header>
@@ -157,7 +143,7 @@ view MysteryList(edit history: History) {
           <input
             type="checkbox"
             checked={@history.are_mysteries_last}
-            on.click={click_box(event)}
+            on.click={if not @timer.accept(event) { event.prevent_default() }}
             on.change={@history = History(@history.numbered, @history.mysteries, checked)}
           />
           "These came out after my numbered teeth"

@@ -55,6 +55,49 @@ test "the box is a change that's saved, and it starts unticked again after the m
   expect tab.is_visible(box) and not tab.is_checked(box)
 }
 
+type Gesture = click | double_click | tap | double_tap | enter | space | held_enter | held_space
+
+fn press_tooth(tab: BrowserTab, tooth: Tooth, gesture: Gesture) {
+  match gesture {
+    :click => tab.click(tooth.title())
+    :double_click => tab.double_click(tooth.title())
+    :tap => tab.tap(tooth.title())
+    :double_tap => {
+      tab.tap(tooth.title())
+      wait(150ms)
+      tab.tap(tooth.title())
+    }
+    :enter | :space => tab.press_in(tooth.title(), gesture.name)
+    :held_enter => hold_key(tab, tooth.title(), "enter")
+    :held_space => hold_key(tab, tooth.title(), "space")
+  }
+}
+
+test "however a tooth is pressed, it's pulled once, and a later press puts it back" {
+  set_time_limit(120s)
+  tab = open_touch_screen()
+  fill_in(tab, "Ada", [])
+  (left, right) = ("bottom left front tooth", "bottom right front tooth")
+  var miscounted = List<Gesture>()
+  for gesture in Gesture.all {
+    // These are neighbors, and the second is pressed with no pause.
+    for tooth in [c, d] { press_tooth(tab, tooth, gesture) }
+    pulled = tab.texts(css(".entry"))
+    for tooth in [d, c] {
+      wait(1s)
+      press_tooth(tab, tooth, gesture)
+    }
+
+    if pulled != ["1st {left}", "2nd {right}"] or tab.count(css(".entry")) > 0 {
+      miscounted.push(gesture)
+    }
+
+    wait(1s)
+  }
+
+  expect miscounted == []
+}
+
 test "a plain click still puts any lost tooth back, or adds the next numbered one" {
   tab = open_form("A+(BC)")
   tab.click(b.title())
