@@ -132,6 +132,23 @@ pub fn click_or_tap(tab: BrowserTab, target: Str, is_finger: Bool) {
   if is_finger { tab.tap(target) } else { tab.click(target) }
 }
 
+// Presses something in the form twice. The second press is on the same spot, whatever has moved
+// there.
+pub fn press_twice(tab: BrowserTab, target: Str, is_finger: Bool) {
+  wait(1s)
+  if not is_finger { return tab.double_click(target) }
+  (spot, form) = (tab.bounding_box(target), tab.bounding_box(css(".editor")))
+  for _ in 0..2 {
+    tab.finger_down(
+      css(".editor"),
+      spot.x + spot.width / 2.0 - form.x,
+      spot.y + spot.height / 2.0 - form.y,
+    )
+    tab.finger_up()
+    wait(150ms)
+  }
+}
+
 pub fn hold_key(tab: BrowserTab, target: Str, key: Str) {
   tab.focus(target)
   tab.key_down(key)

@@ -47,9 +47,6 @@ svg { display: block; width: 100%; max-height: max(11rem, 38dvh); outline: none;
 /* The form's buttons stick to the bottom, and would cover whatever was scrolled to. */
 .tile button, .mysteries, .mysteries input, .lost :global(.sortable-gap) { scroll-margin-bottom: 5rem; }
 
-/* A lifted row floats above those buttons, so what hangs over them is cut off. Its shadow stays. */
-.lost :global(.choosing .lifted) { clip-path: inset(-2rem -2rem var(--overhang)); }
-
 .mysteries { margin-top: 0.6rem; padding: 0.3rem 0.5rem; border: 2px dashed var(--uncertain); border-radius: 1rem; }
 .mysteries header { display: flex; flex-wrap: wrap; gap: 0 1rem; align-items: center; }
 .mysteries h3 { margin: 0.2rem 0; color: var(--uncertain); font-size: 0.95rem; }

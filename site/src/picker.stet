@@ -1,9 +1,8 @@
 // A mouth in which a child clicks the teeth that they've lost, and the list that this makes.
-import browser
-import page
 import extra/sortable { Sortable }
 import ./captions { ordinal }
 import ./history { History }
+import ./lifted_rows { LiftedRowFixes }
 import ./mouth { Crown, Gums, Marker }
 import ./presses { SvgButton, click_timer }
 import ./shapes
@@ -56,16 +55,7 @@ view ToothButton(tooth: Tooth, mark: Text?, on.toggle) {
   </SvgButton>
 }
 
-// A row that a tap or a key has lifted, and that's waiting to be given its new place.
-const lifted_row = ".sortable.choosing .lifted"
-
 view LostList(edit history: History) {
-  // This is the Sortable's key. Starting it afresh puts a lifted row back where it was.
-  var put_backs = 0
-
-  // How many pixels of a lifted row are below the top of the form's footer.
-  var overhang = 0.0
-
   fn reorder(move: sortable.Move<Tooth>) {
     var teeth = copy @history.numbered
     move.apply(edit teeth, tooth => tooth)
@@ -79,54 +69,35 @@ view LostList(edit history: History) {
     if @history.mysteries.size == 1 { Window.scroll_into_view("mysteries") }
   }
 
-  // After a tap on a row's dots, the Sortable takes the next click on any row as the place to move
-  // it to, and a button there never hears it. This listens from the start, so it hears it sooner.
-  task hear_buttons_first {
-    window.on_click(click => press_past_lifted_row(click), capture: true)
-  }
-
-  fn press_past_lifted_row(click: browser.PointerEvent) {
-    button = click.target_element?.closest(".sortable.choosing .tile button") else return
-    tooth = @history.numbered.first_where(it => switch_id(it) == button.id) else return
-    click.stop_immediate_propagation()
-    @put_backs += 1
-    make_mystery(tooth)
-  }
-
-  task measure_overhang {
-    loop {
-      await Window.wait_for_match(lifted_row)
-      while page.rect(lifted_row) is some(row) and page.rect(".editor footer") is some(footer) {
-        @overhang = row.y + row.height - footer.y
-        _ = await Window.next_frame()
-      }
-    }
-  }
-
-  <div class="lost" tabindex="-1" style.--overhang="{@overhang}px">
+  <div class="lost" tabindex="-1">
     if @history.gaps().is_empty() {
       <p class="muted">"Still have them all? That's a smile too, so go ahead and save it."</p>
     } else if @history.numbered.is_empty() {
       <p class="muted">"Click a gap to put its tooth back."</p>
     } else {
       <p class="muted">"Click a gap to put its tooth back, or drag these to change the order."</p>
-      <Sortable
-        key={@put_backs}
-        items={@history.numbered}
-        id={tooth => tooth}
-        name={tooth => tooth.title()}
-        label="Your lost teeth, in order"
-        flow={:across}
-        on.move={reorder(value)}
+      <LiftedRowFixes
+        teeth={@history.numbered}
+        button_id={switch_id}
+        on.press={make_mystery(value)}
       >
-        view row(tooth) {
-          at = @history.numbered.find(tooth) else return
-          <div class="tile">
-            <span class="entry"><b>{ordinal(at + 1)}</b>" {tooth.label()}"</span>
-            <SwitchButton tooth={tooth} words="Not sure when" on.press={make_mystery(tooth)}/>
-          </div>
-        }
-      </Sortable>
+        <Sortable
+          items={@history.numbered}
+          id={tooth => tooth}
+          name={tooth => tooth.title()}
+          label="Your lost teeth, in order"
+          flow={:across}
+          on.move={reorder(value)}
+        >
+          view row(tooth) {
+            at = @history.numbered.find(tooth) else return
+            <div class="tile">
+              <span class="entry"><b>{ordinal(at + 1)}</b>" {tooth.label()}"</span>
+              <SwitchButton tooth={tooth} words="Not sure when" on.press={make_mystery(tooth)}/>
+            </div>
+          }
+        </Sortable>
+      </LiftedRowFixes>
     }
     if not @history.mysteries.is_empty() { <MysteryList history={edit @history}/> }
   </div>
