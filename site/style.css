@@ -63,15 +63,6 @@ h1, h2, h3 { font-weight: 800; }
 /* These lines are far enough apart for the marks that Name.in_sentence keeps. */
 .with-name, .toast > span { margin-block: -0.3em; padding-block: 0.3em; line-height: 1.9; }
 
-/* Messages are drawn inside any open dialog. There they keep to the foot of the window, and scroll. */
-:root { --most-message-room: 33dvh; }
-dialog .toasts { max-height: var(--most-message-room) !important; overflow-y: auto; }
-
-@media (height < 36rem) {
-  .toasts { width: min(40rem, 100% - 2rem); }
-  dialog.confirm { margin-top: 3dvh; }
-}
-
 /* Whatever stands for tooth A or tooth B has its color, anywhere on the page. */
 [data-letter="a"] { --enamel: var(--color-a); --on-enamel: var(--ink); }
 [data-letter="b"] { --enamel: var(--color-b); --on-enamel: var(--ink); }

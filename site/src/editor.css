@@ -1,9 +1,6 @@
-/* The dialog hangs from the top, so that the teeth stay put while the list below them grows. */
 .editor {
   width: min(50rem, 100% - 1rem);
   max-width: none;
-  max-height: min(94dvh, 97dvh - 1.25rem - min(var(--message-room), var(--most-message-room)));
-  margin-top: 3dvh;
   padding: clamp(0.75rem, 3vw, 1.5rem);
   padding-bottom: 0;
 }

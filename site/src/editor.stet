@@ -1,11 +1,11 @@
 // The dialog in which a child adds their smile, or changes it.
-import browser
 import router
 import widgets/dialog
 import widgets/toasts
 import ./classroom { Child, Stale }
 import ./history { History }
 import ./lesson { Source }
+import ./message_room { DialogAboveMessages }
 import ./names { Name, NameProblem, max_letters }
 import ./picker { Picker }
 import ./player
@@ -55,10 +55,6 @@ view SmileForm(visit: Visit, on.close) {
   var history = visit.before?.history else History()
   var problem: Problem? = none
 
-  // The pixels that the form leaves below itself for messages. This never shrinks, or Save smile
-  // would move from under a finger as a message went.
-  var message_room = 0.0
-
   live title = if visit.before is some(child) {
     "{child.name.in_sentence()}'s smile"
   } else {
@@ -72,14 +68,6 @@ view SmileForm(visit: Visit, on.close) {
     run while @has_changed
 
     await router.ask_before_leaving("Leave without saving?")
-  }
-
-  task make_room_for_messages {
-    if document.query_selector(".toast") is none { await Window.wait_for_match(".toast") }
-    list = document.query_selector(".toasts") else panic("each toast is in the list")
-    ResizeObserver(_ => {
-      @message_room = max(@message_room, list.get_bounding_client_rect().height)
-    }).observe(list)
   }
 
   fn refuse(found: Problem) {
@@ -120,12 +108,7 @@ view SmileForm(visit: Visit, on.close) {
     await on.close()
   }
 
-  <dialog.AlertDialog
-    class="editor"
-    aria-labelledby="editor-title"
-    style.--message-room="{@message_room}px"
-    on.close={cancel()}
-  >
+  <DialogAboveMessages class="editor" aria-labelledby="editor-title" on.close={cancel()}>
     <form on.submit={save()}>
       <header>
         <h2 id="editor-title" class="with-name">{@title}</h2>
@@ -135,14 +118,14 @@ view SmileForm(visit: Visit, on.close) {
             id="name"
             autocomplete="off"
             aria-invalid={@problem is some(:name(_))}
-            aria-describedby="name-problem"
+            aria-describedby="form-problem"
             value={edit @name}
             on.input={@problem = none}
             on.keydown.enter.prevent={Window.focus("teeth")}
           />
         </label>
       </header>
-      <p id="name-problem" class="danger" role="alert">
+      <p id="form-problem" class="danger" role="alert">
         if @problem is some(found) { {explain(found)} }
       </p>
       <p>
@@ -163,9 +146,10 @@ view SmileForm(visit: Visit, on.close) {
         <button class="primary">"Save smile"</button>
       </footer>
     </form>
-  </dialog.AlertDialog>
+  </DialogAboveMessages>
 }
 
+// Why a smile wasn't saved or removed: its name was refused, or another tab got there first.
 type Problem = name(NameProblem) | stale(Stale)
 
 fn explain(problem: Problem) -> Text {

@@ -188,7 +188,7 @@ pub fn marks_shown(tab: BrowserTab) -> Text {
 }
 
 // Whether the form gives these words as its reason not to save or remove the smile.
-pub fn form_says(tab: BrowserTab, words: Str) -> Bool { tab.has_text(css("#name-problem"), words) }
+pub fn form_says(tab: BrowserTab, words: Str) -> Bool { tab.has_text(css("#form-problem"), words) }
 
 pub fn is_kept_anywhere(tab: BrowserTab, name: Str) -> Bool {
   [TabStorageArea.local, :session, :device, :tab, :unsent].any(area => {
