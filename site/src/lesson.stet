@@ -36,28 +36,18 @@ pub fn invent_another() { @invented_class = invent_class(Random.below(1_000_000_
 pub fn save(source: Source, child: Child, seen: Child?) {
   match source {
     :invented => @invented_class.put(child, seen: seen)
-    :ours => {
-      var class = saving.newest()
-      class.put(child, seen: seen)
-      saving.keep(class)
-    }
+    :ours => saving.put(child, seen)
   }
 
   @chosen = source
 }
 
 pub fn remove(seen: Child) {
-  var class = saving.newest()
-  class.remove(seen)
-  saving.keep(class)
+  saving.remove(seen)
   @chosen = :ours
 }
 
 pub fn clear(seen: [Child]) {
-  var class = saving.newest()
-  class.clear(seen)
-  saving.keep(class)
-  saving.erase_spare_copies()
-  for kept in seen.filter_map(child => class.smile_of(child.id)) { saving.say_not_erased(kept) }
+  saving.clear(seen)
   @chosen = :ours
 }

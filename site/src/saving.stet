@@ -1,27 +1,10 @@
 // The real class. It's what this browser has stored, with any changes of this tab's that the
-// browser wouldn't take.
-import json { Json }
+// browser wouldn't take. Every change to it goes through `change`.
 import router
-import storage
-import widgets/toasts
 import ./classroom { Child, Classroom }
+import ./device
 import ./merging { differences, merge }
-import ./old_saves { SavedV1 }
-
-data Saved { class: Classroom }
-
-Saved is Json {
-  is_saved = true
-  version = 2
-  fn upgrade(take old: SavedV1) -> Saved { Saved { class: old.upgraded() } }
-}
-
-const store_key = "whole-class-smiles"
-
-// A slot whose save has failed holds on to its own value, and stops hearing other tabs. So one slot
-// only writes, and the other only reads.
-live writer = storage.slot(store_key, Saved { class: Classroom() }, shows_notice: false)
-live reader = storage.slot(store_key, Saved { class: Classroom() }, on.outside_change: catch_up())
+import ./warnings
 
 // The class that this tab shows, and the stored one that it differs from.
 data Unsaved { base: Classroom, mine: Classroom }
@@ -29,8 +12,75 @@ data Unsaved { base: Classroom, mine: Classroom }
 var unsaved: Unsaved? = none
 var changes_made = 0
 
-pub live class = @unsaved?.mine else @reader.value.class
-pub live is_unreadable = @reader.is_unreadable
+pub live class = @unsaved?.mine else device.class
+pub live is_unreadable = device.is_unreadable
+
+pub fn put(child: Child, seen: Child?) { change(class => class.put(child, seen: seen)) }
+
+pub fn remove(seen: Child) { change(class => class.remove(seen)) }
+
+pub fn clear(seen: [Child]) {
+  rest = change(class => class.clear(seen), is_clearing: true)
+  for kept in seen.filter_map(child => rest.smile_of(child.id)) { warnings.say_not_erased(kept) }
+}
+
+// Shows the changed class, stores it if the browser will take it, and returns it. If `make_change`
+// fails, then nothing has changed.
+fn change<E>(
+  make_change: fn(edit Classroom) fails E,
+  is_clearing: Bool = false,
+) -> ignorable Classroom fails E {
+  // A tab that was frozen may not have heard of the latest save.
+  device.read_again()
+  var changed = @class
+  make_change(edit changed)
+
+  base = copy device.class
+  @unsaved = Unsaved { base, mine: changed }
+  @changes_made += 1
+  device.write(changed)
+
+  // Spare copies have names in them too. One that couldn't be read may be all that's left of an
+  // earlier class, so only clearing erases that.
+  if erased_count(base, changed) > 0 { erase_spare_copies(:replaced) }
+  if is_clearing { erase_spare_copies(:every_kind) }
+
+  // A change only counts as saved once it's been read back. If it isn't, `own_up` says so.
+  device.read_again()
+  catch_up()
+  changed
+}
+
+fn erase_spare_copies(copies: device.SpareCopies) {
+  for _ in 0..device.erase(copies) { warnings.say_spare_copy_left() }
+}
+
+// Brings the unsaved changes up to date with the stored class, and says which of them were lost.
+// device.stet calls this too, whenever it hears of a save.
+pub fn catch_up() {
+  Unsaved { base, mine } = copy @unsaved else return
+  theirs = device.class
+  merged = merge(base, mine, theirs)
+  for id in differences(base, mine).filter(id => merged.smile_of(id) != mine.smile_of(id)) {
+    if mine.smile_of(id) is some(child) {
+      warnings.say_not_kept(child)
+    } else if merged.smile_of(id) is some(child) {
+      warnings.say_not_erased(child)
+    }
+  }
+
+  is_all_stored = differences(theirs, merged).is_empty()
+  @unsaved = if is_all_stored { none } else { Unsaved { base: theirs, mine: merged } }
+}
+
+// The message goes when this stops or restarts, so there's only ever one.
+task own_up {
+  run while @unsaved is not none
+  restart on @changes_made
+
+  Unsaved { base, mine } = @unsaved else return
+  await warnings.say_not_saved(erased_count(base, mine))
+}
 
 task ask_before_leaving {
   run while @unsaved is not none
@@ -38,79 +88,6 @@ task ask_before_leaving {
   await router.ask_before_leaving("Leave, and lose the changes that couldn't be saved?")
 }
 
-// A toast with a button goes when its caller stops, so there's only ever one of these.
-task own_up {
-  run while @unsaved is not none
-  restart on @changes_made
-
-  Unsaved { base, mine } = @unsaved else return
-  var words = "Your changes couldn't be saved on this device."
-  left = erased_count(base, mine)
-  if left > 0 {
-    words.add(" {left.with_noun("smile", "smiles")} couldn't be erased from it.")
-  }
-
-  _ = await toasts.show_with_button(words, "OK", kind: :error, duration: 0s)
-}
-
 fn erased_count(before: Classroom, after: Classroom) -> Size {
   before.children.count(child => after.smile_of(child.id) is none)
-}
-
-// The class to make a change to. A tab that was frozen may not have heard of the latest save.
-pub fn newest() -> Classroom {
-  @reader.read_again()
-  @class
-}
-
-// Shows a class that was made from the `newest`, and stores it if the browser will take it.
-pub fn keep(take changed: Classroom) {
-  base = copy @reader.value.class
-  @unsaved = Unsaved { base, mine: changed }
-  @changes_made += 1
-  @writer.set(Saved { class: changed })
-  if erased_count(base, changed) > 0 { erase_spare_copies(kind: "replaced") }
-
-  // A change only counts as saved once it's been read back.
-  @reader.read_again()
-  catch_up()
-}
-
-// Brings the unsaved changes up to date with the stored class, and says which of them were lost.
-fn catch_up() {
-  Unsaved { base, mine } = copy @unsaved else return
-  stored = @reader.value.class
-  merged = merge(base, mine, stored)
-  for id in differences(base, mine).filter(id => merged.smile_of(id) != mine.smile_of(id)) {
-    if mine.smile_of(id) is some(child) {
-      say_not_kept(child)
-    } else if merged.smile_of(id) is some(child) {
-      say_not_erased(child)
-    }
-  }
-
-  is_all_stored = differences(stored, merged).is_empty()
-  @unsaved = if is_all_stored { none } else { Unsaved { base: stored, mine: merged } }
-}
-
-fn say_not_kept(child: Child) {
-  name = child.name.in_sentence()
-  warn("{name}'s smile from this tab couldn't be kept, because another tab saved first.")
-}
-
-pub fn say_not_erased(child: Child) {
-  warn("{child.name.in_sentence()}'s smile couldn't be erased, because another tab changed it.")
-}
-
-// This stays until it's dismissed, since the tab may well be out of sight.
-fn warn(words: Str) { toasts.show(words, kind: :error, duration: 0s) }
-
-// When a slot saves over a text that it read only in part, it keeps a spare copy as "replaced". If
-// it couldn't read it at all, that's "unread", "unread.2" and so on. These have names in them too.
-pub fn erase_spare_copies(kind: Str = "") {
-  for key in Storage.keys(:local) {
-    if key.starts_with("{store_key}.{kind}") and not Storage.set(:local, key, none) {
-      warn("A spare copy of the class couldn't be erased from this device.")
-    }
-  }
 }

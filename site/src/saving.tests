@@ -1,7 +1,9 @@
 // What the page does when the browser won't store a change, and with the spare copies that it
 // keeps.
+import json
 import random
 import test_tabs { BrowserTab, css, open_tab }
+import ./device { Saved }
 import ./helpers { a, b, c, class_of, d, lettered }
 import ./page_helpers {
   add_child, clear_class, is_kept_anywhere, marks_shown, names_after_reload, names_shown,
