@@ -1,6 +1,6 @@
 // What the page says under the giant grin.
 import ./show { Scene }
-import ./steps { Step }
+import ./steps { Doubts, Step }
 import ./teeth { Tooth }
 
 pub data Caption { heading: Text, detail: Text }
@@ -62,7 +62,7 @@ fn opening(class_size: Size, step_count: Size) -> Caption {
 fn reason(step: Step, class_size: Size) -> Text {
   losses = "{step.lost_by} of {class_size} lost this one"
   if step.score is none {
-    return "{losses}, and it's the only tooth left." + doubts(step)
+    return "{losses}, and it's the only tooth left." + why_uncertain(step.doubts)
   }
 
   contest = step.contest else {
@@ -72,27 +72,27 @@ fn reason(step: Step, class_size: Size) -> Text {
       ", and nobody lost a later tooth before it."
     }
 
-    return losses + ending + doubts(step)
+    return losses + ending + why_uncertain(step.doubts)
   }
 
   (rival, votes) = (contest.rival.label(), contest.votes)
-  match step.agreement() {
-    :agreed | :split =>
-      "It wins its closest remaining vote, {votes.first} to {votes.second}." + doubts(step)
-    :tied =>
+  match contest.outcome() {
+    :won => "It wins its closest remaining vote, {votes.first} to {votes.second}."
+      + why_uncertain(step.doubts)
+    :level =>
       "Uncertain: it ties {votes.first} to {votes.second} with the {rival}. Either could go first."
-    :circle => "Uncertain: the {rival} beats it {votes.second} to {votes.first}, but the votes go "
+    :lost => "Uncertain: the {rival} beats it {votes.second} to {votes.first}, but the votes go "
       + "round in a circle, and one tooth has to go."
   }
 }
 
 // This is for a tooth that no later one ties or beats, so any tie or defeat is with an earlier one.
-fn doubts(step: Step) -> Text {
-  match step.tied_with {
-    [] if step.is_on_circle => " Its place is uncertain, since it's on a circle of votes."
-    [] => missing_votes(step.unordered_with)
+fn why_uncertain(doubts: Doubts) -> Text {
+  match doubts.tied_with {
+    [] if doubts.is_on_circle => " Its place is uncertain, since it's on a circle of votes."
+    [] => missing_votes(doubts.unordered_with)
     [other] => " Its place is uncertain, since it tied with the {other.label()}."
-    else => " Its place is uncertain, since it tied with {step.tied_with.size} earlier teeth."
+    else => " Its place is uncertain, since it tied with {doubts.tied_with.size} earlier teeth."
   }
 }
 

@@ -58,12 +58,12 @@ test "a caption gives one true reason just when its tooth is uncertain" {
       expect words.contains("uncertain") == step.is_uncertain()
       expect words.contains("beats it") == is_beaten_later
       expect words.contains(" tie") == (ties and not is_beaten_later)
-      expect words.contains("circle") == (step.is_on_circle and not words.contains(" tie"))
+      expect words.contains("circle") == (step.doubts.is_on_circle and not words.contains(" tie"))
 
       lacks_votes =
         results.any(it => it.won + it.lost == 0 and steps.any(other => other.tooth == it.rival))
       expect words.contains("nobody remembers which went first")
-        == (lacks_votes and not ties and not step.is_on_circle)
+        == (lacks_votes and not ties and not step.doubts.is_on_circle)
     }
   }
 }

@@ -49,7 +49,7 @@ test "every answer in a muddled class agrees with a separate count" {
         expect line.contains(" the {guessed.label()}") and line.contains(", {won} to {lost}")
         expect line.contains("comes before") == (won > lost)
         expect line.contains("uncertain") == (won <= lost)
-        expect if line.contains("circle") { step.is_on_circle } else { won >= lost }
+        expect if line.contains("circle") { step.doubts.is_on_circle } else { won >= lost }
       }
     }
   }

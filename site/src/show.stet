@@ -38,7 +38,7 @@ pub fn scene_at(steps: [Step], beat: Size) -> Scene {
 pub fn Scene.duration(self) -> Duration {
   match self {
     :ready | :finished => 0s
-    :wobbling(_, step) => 800ms + 28ms * (step.doubt() * 100.0).to_int_clamped(0, 100)
+    :wobbling(_, step) => 800ms + 28ms * (step.hesitation() * 100.0).to_int_clamped(0, 100)
     // An uncertain step has more to read.
     :fallen(_, step) => if step.is_uncertain() { 4s } else { 2s }
   }

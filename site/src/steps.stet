@@ -5,27 +5,31 @@ import ./order { is_lost_by_anyone, shared_order }
 import ./teeth { Tooth }
 import ./votes { Tally, beats, remembers_before, tally, vote }
 
-// How a tooth fares against the teeth that fall after it, from most sure to least.
-pub type Agreement = agreed | split | tied | circle
-
 // A later tooth that some children lost first. The tally's first tooth is the one that's falling.
 pub data Contest { rival: Tooth, votes: Tally }
+
+// How the falling tooth fares against its rival.
+pub type Outcome = won | level | lost
 
 pub data Step {
   tooth: Tooth,
   lost_by: Size,
   // The hardest of this tooth's contests, unless nobody disagrees.
   contest: Contest?,
-  // Every tooth that this one is tied with, whether that falls before it or after.
-  tied_with: List<Tooth>,
-  // Whether a circle of votes runs through this tooth, even if the rest of it has already fallen.
-  is_on_circle: Bool,
-  // Every other tooth that falls, and has no votes either way with this one.
-  unordered_with: List<Tooth>,
   // Some child lost this tooth and a later one, and doesn't know which went first.
   may_be_out_of_turn: Bool,
   // This tooth's closest vote against one that's still in the grin. The twentieth has no such vote.
   score: Tally?,
+  doubts: Doubts,
+}
+
+// The three reasons for a tooth's place to be uncertain. Each looks at all the other teeth, whether
+// they fall before this one or after.
+pub data Doubts {
+  tied_with: List<Tooth>,
+  is_on_circle: Bool,
+  // The other teeth that fall, and have no votes either way with this one.
+  unordered_with: List<Tooth>,
 }
 
 // The tooth ties with another, is on a circle of votes, or has no votes with another that falls.
@@ -45,24 +49,41 @@ spec fn is_unordered(histories: [History], tooth: Tooth, other: Tooth) -> Bool {
 
 pub fn steps_of(histories: [History]) -> List<Step> {
   spec teeth = shared_order(histories)
-  claim result.size == teeth.size and every at, step in result { step.tooth == teeth[at] }
 
-  // The grin hesitates just when some child lost one of the later teeth before this one.
+  // The teeth. There's one step for each that falls, in order.
+  claim result.size == teeth.size and every at, step in result { step.tooth == teeth[at] }
+  claim every step in result {
+    step.lost_by == histories.count(history => history.has_lost(step.tooth))
+  }
+
+  // The contests. The grin hesitates just when some child lost a later tooth before this one.
   claim every at, step in result {
-    (step.agreement() != :agreed)
+    (step.contest is not none)
       == any rival in teeth[at + 1..] { tally(histories, step.tooth, rival).second > 0 }
   }
 
-  // Both teeth of a tied pair are marked, however far apart they fall.
-  claim every step in result {
-    every other: Tooth {
-      if tally(histories, step.tooth, other).verdict() == :tied { step.is_uncertain() }
-    }
+  // The rival that wobbles is the later tooth with the largest share of the votes against this one.
+  claim every at, step in result {
+    if step.contest is some(contest) { is_hardest(histories, step.tooth, teeth[at + 1..], contest) }
   }
 
-  // So is every tooth on a circle, and both teeth of a pair with no votes. No other tooth is.
+  // A tooth loses its contest just when a later tooth beats it.
+  claim every at, step in result {
+    (step.contest is some(contest) and contest.outcome() == :lost)
+      == any rival in teeth[at + 1..] { beats(histories, rival, step.tooth) }
+  }
+
+  // With no contest and no unknown order, every child who lost a later tooth lost this one first.
+  claim every at, step in result {
+    (step.contest is none and not step.may_be_out_of_turn)
+      == is_surely_first(histories, step.tooth, teeth[at + 1..])
+  }
+
+  // The marks. A step is uncertain just when its tooth is in doubt, so both teeth of a tie are.
   claim every step in result { step.is_uncertain() == is_in_doubt(histories, step.tooth) }
-  claim every step in result { step.is_on_circle == has_circle(histories, step.tooth) }
+  claim every step in result {
+    step.doubts.is_on_circle == has_circle(histories, step.tooth)
+  }
 
   // Where the order goes against a vote in the chart, neither of the two teeth is shown as sure.
   claim every later in 0..result.size {
@@ -73,42 +94,19 @@ pub fn steps_of(histories: [History]) -> List<Step> {
     }
   }
 
-  // A step is said to break a circle just when a later tooth beats this one.
-  claim every at, step in result {
-    (step.agreement() == :circle)
-      == any rival in teeth[at + 1..] { beats(histories, rival, step.tooth) }
-  }
-
-  // The rival that wobbles is the later tooth with the largest share of the votes against this one.
-  claim every at, step in result {
-    if step.contest is some(contest) { is_hardest(histories, step.tooth, teeth[at + 1..], contest) }
-  }
-
-  // The score in the tray is the vote on a real pair, and is the contest's if there is one.
-  claim every step in result {
-    if step.contest is some(contest) { step.score == contest.votes }
-  }
-
-  claim every at, step in result { is_fair_score(histories, teeth, at, step.score) }
-
-  // Without a contest, it's the one with the fewest votes.
-  claim every at, step in result {
-    if step.contest is none { is_fewest(histories, teeth, at, step.score) }
-  }
-
   // A step that's shown as sure has won the vote on every tooth that falls after it.
   claim every at, step in result {
     step.is_uncertain() or every rival in teeth[at + 1..] { beats(histories, step.tooth, rival) }
   }
 
-  // Unless a step owns up to some doubt, every child who lost a later tooth lost this one first.
-  claim every at, step in result {
-    (step.contest is none and not step.may_be_out_of_turn)
-      == is_surely_first(histories, step.tooth, teeth[at + 1..])
+  // The scores. Each is the vote on a real pair: the contest's, or else the one with fewest votes.
+  claim every at, step in result { is_fair_score(histories, teeth, at, step.score) }
+  claim every step in result {
+    if step.contest is some(contest) { step.score == contest.votes }
   }
 
-  claim every step in result {
-    step.lost_by == histories.count(history => history.has_lost(step.tooth))
+  claim every at, step in result {
+    if step.contest is none { is_fewest(histories, teeth, at, step.score) }
   }
 
   order = shared_order(histories)
@@ -134,15 +132,15 @@ fn step_at(histories: [History], order: [Tooth], at: Size) -> Step {
   proved require every tooth: Tooth { order.has(tooth) == is_lost_by_anyone(histories, tooth) }
 
   claim result.lost_by == histories.count(history => history.has_lost(order[at]))
-  claim if result.contest is none { is_fewest(histories, order, at, result.score) }
+  claim (result.contest is some(contest) and contest.outcome() == :lost)
+    == any rival in order[at + 1..] { beats(histories, rival, order[at]) }
   claim (result.contest is none and not result.may_be_out_of_turn)
     == is_surely_first(histories, order[at], order[at + 1..])
+  claim result.is_uncertain() == is_in_doubt(histories, order[at])
+  claim result.doubts.is_on_circle == has_circle(histories, order[at])
   claim is_fair_score(histories, order, at, result.score)
   claim if result.contest is some(contest) { result.score == contest.votes }
-  claim result.is_uncertain() == is_in_doubt(histories, order[at])
-  claim result.is_on_circle == has_circle(histories, order[at])
-  claim (result.agreement() == :circle)
-    == any rival in order[at + 1..] { beats(histories, rival, order[at]) }
+  claim if result.contest is none { is_fewest(histories, order, at, result.score) }
 
   tooth = order[at]
   contest = hardest_contest(histories, tooth, order[at + 1..])
@@ -157,11 +155,13 @@ fn step_at(histories: [History], order: [Tooth], at: Size) -> Step {
     tooth,
     lost_by: histories.count(history => history.has_lost(tooth)),
     contest,
-    tied_with: ties_of(histories, tooth),
-    is_on_circle: is_on_circle(histories, tooth),
-    unordered_with: without_votes(histories, tooth, order),
     may_be_out_of_turn: has_unknown_order(histories, tooth, order[at + 1..]),
     score,
+    doubts: Doubts {
+      tied_with: ties_of(histories, tooth),
+      is_on_circle: is_on_circle(histories, tooth),
+      unordered_with: without_votes(histories, tooth, order),
+    },
   }
 }
 
@@ -292,21 +292,22 @@ fn is_harder(a: Tally, b: Tally) -> Bool { Int(a.second) * b.first > Int(b.secon
 
 fn share_against(votes: Tally) -> F64 { F64(votes.second) / F64(votes.first + votes.second) }
 
-pub fn Step.agreement(self) -> Agreement {
-  contest = @contest else return :agreed
-  match contest.votes.verdict() {
-    :first_leads => :split
-    :tied | :no_evidence => :tied
-    :second_leads => :circle
+pub fn Contest.outcome(self) -> Outcome {
+  if @votes.first > @votes.second {
+    :won
+  } else if @votes.first < @votes.second {
+    :lost
+  } else {
+    :level
   }
 }
 
 pub fn Step.is_uncertain(self) -> Bool {
-  not @tied_with.is_empty() or @is_on_circle or not @unordered_with.is_empty()
+  not @doubts.tied_with.is_empty() or @doubts.is_on_circle or not @doubts.unordered_with.is_empty()
 }
 
 // This runs from 0, when nobody disagrees, to 1, when at least half of the voters do.
-pub fn Step.doubt(self) -> F64 {
+pub fn Step.hesitation(self) -> F64 {
   contest = @contest else return 0.0
   min(1.0, 2.0 * share_against(contest.votes))
 }

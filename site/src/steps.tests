@@ -1,9 +1,9 @@
 import ./helpers { a, any_class, b, c, class_of, d, votes_by_model }
 
-test "a class that agrees has no doubt" {
+test "a class that agrees has no contest, and nothing uncertain" {
   steps = steps_of(class_of("CD C -"))
   expect steps.map(step => step.lost_by) == [2, 1]
-  expect steps.all(step => step.agreement() == :agreed and step.doubt() == 0.0)
+  expect steps.all(step => step.contest is none and step.hesitation() == 0.0)
   expect not steps.any(step => step.is_uncertain())
 }
 
@@ -11,15 +11,15 @@ test "the rival is the tooth with the largest share of the votes" {
   // Here C beats D by 3 to 1, and A by 3 to 2.
   steps = steps_of(class_of("CD CD CD AD A"))
   expect steps[0].contest == Contest { rival: a, votes: Tally { first: 3, second: 2 } }
-  expect steps[0].agreement() == :split and steps[0].doubt() == 0.8
+  expect steps[0].contest?.outcome() == :won and steps[0].hesitation() == 0.8
   expect not steps[0].is_uncertain()
 }
 
 test "both teeth of a tie are uncertain" {
   steps = steps_of(class_of("CDA ACD"))
   expect steps.map(step => step.tooth) == [c, a, d]
-  expect steps.map(step => step.tied_with) == [[a], [c, d], [a]]
-  expect steps.map(step => step.agreement()) == [:tied, :tied, :agreed]
+  expect steps.map(step => step.doubts.tied_with) == [[a], [c, d], [a]]
+  expect steps.map(step => step.contest?.outcome()) == [:level, :level, none]
   expect steps.all(step => step.is_uncertain())
 }
 
@@ -27,7 +27,9 @@ test "a tooth that falls ahead of one that beats it is uncertain" {
   steps = steps_of(class_of("CDA DAC ACD"))
   expect steps.map(step => step.tooth) == [a, c, d]
   expect steps[0].contest == Contest { rival: d, votes: Tally { first: 1, second: 2 } }
-  expect steps[0].agreement() == :circle and steps[0].is_uncertain() and steps[0].doubt() == 1.0
+  expect steps[0].contest?.outcome() == :lost
+    and steps[0].is_uncertain()
+    and steps[0].hesitation() == 1.0
 }
 
 test "a tooth that only waits for a circle to be broken isn't uncertain" {
@@ -71,7 +73,7 @@ test "the uncertain teeth match a plain model, in classes that are full of ties 
     for step in steps_of(histories) {
       (ties, comes_back, lacks_votes) = doubts_by_model(histories, step.tooth)
       expect step.is_uncertain() == (ties or comes_back or lacks_votes)
-      expect step.is_on_circle == comes_back
+      expect step.doubts.is_on_circle == comes_back
       _ = kinds_seen.add((ties, comes_back, lacks_votes))
     }
   }
@@ -82,7 +84,7 @@ test "the uncertain teeth match a plain model, in classes that are full of ties 
 test "two teeth with no votes are both uncertain, but aren't a disagreement" {
   steps = steps_of(class_of("A+(BC)"))
   expect steps.map(step => step.is_uncertain()) == [false, true, true]
-  expect steps.all(step => step.contest is none and step.doubt() == 0.0)
+  expect steps.all(step => step.contest is none and step.hesitation() == 0.0)
 }
 
 test "a sure step's score is its closest vote, or else its unopposed one with the fewest votes" {
@@ -108,11 +110,11 @@ test "a sure step's score is its closest vote, or else its unopposed one with th
   }
 }
 
-test "a tooth that's both tied and beaten blames the circle" {
+test "a tooth that's both tied and beaten loses its contest" {
   // Here A ties with B, 3 to 3, and loses to D by 2 to 4.
   circle = class_of("CDA DAC ACD")
   histories = circle + circle.map(history => History([b] + history.numbered))
   step = step_at(histories, [a, b, c, d], 0)
-  expect step.tied_with == [b] and step.agreement() == :circle
+  expect step.doubts.tied_with == [b] and step.contest?.outcome() == :lost
   expect step.contest == Contest { rival: d, votes: Tally { first: 2, second: 4 } }
 }
