@@ -1,6 +1,6 @@
 // One child's lost teeth, with as much of their order as they remember.
 import json { Json }
-import ./teeth { Tooth }
+import ./teeth { Tooth, has_no_repeats }
 
 pub type History {
   pub readonly numbered: List<Tooth>,
@@ -11,9 +11,7 @@ pub type History {
 }
   // No tooth is lost twice.
   // allow(slow-guard): A list of over twenty teeth has a repeat among its first twenty-one.
-  claim every later in 0..@numbered.size {
-    every earlier in 0..later { @numbered[earlier] != @numbered[later] }
-  }
+  claim has_no_repeats(@numbered)
   // allow(slow-guard): By now, at most twenty teeth are numbered.
   claim every tooth in @mysteries { not @numbered.has(tooth) }
   // Mystery teeth are kept in reading order, so nothing can depend on which was clicked first.
@@ -37,7 +35,7 @@ pub fn History.new(
   claim result.are_mysteries_last == (are_mysteries_last and result.has_both_kinds())
 
   // Each change rebuilds the history from a list, whose order has to be kept.
-  claim if teeth.all_distinct(tooth => tooth) { result.numbered == teeth }
+  claim if has_no_repeats(teeth) { result.numbered == teeth }
 
   var numbered = List<Tooth>()
   for tooth in teeth {
@@ -57,12 +55,10 @@ pub fn History.has_lost(self, tooth: Tooth) -> Bool {
 
 // Every lost tooth, of either kind.
 pub fn History.gaps(self) -> List<Tooth> {
-  claim every later in 0..result.size {
-    every earlier in 0..later { result[earlier] != result[later] }
-  }
+  claim has_no_repeats(result)
 
-  prove Tooth.all.all_distinct(tooth => tooth)
-  prove @mysteries.all_distinct(tooth => tooth)
+  prove has_no_repeats(Tooth.all)
+  prove has_no_repeats(@mysteries)
   @numbered + @mysteries
 }
 

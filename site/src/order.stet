@@ -1,7 +1,7 @@
 // Combines the children's incomplete lists into one likely order.
 import ./circles { Chain, free_among, free_to_fall, is_chain, is_free, leads_to, may_fall }
 import ./history { History }
-import ./teeth { Tooth }
+import ./teeth { Tooth, has_no_repeats }
 import ./votes { beats, remembers_before, tally, wins }
 
 part order_proofs
@@ -11,9 +11,7 @@ pub fn shared_order(histories: [History]) -> List<Tooth> {
   claim terminates
   claim never panics
   claim every tooth: Tooth { result.has(tooth) == is_lost_by_anyone(histories, tooth) }
-  claim every later in 0..result.size {
-    every earlier in 0..later { result[earlier] != result[later] }
-  }
+  claim has_no_repeats(result)
 
   claim every at in 0..result.size { follows_the_votes(histories, result[..at], result[at]) }
 
@@ -29,7 +27,7 @@ pub fn shared_order(histories: [History]) -> List<Tooth> {
   // It only goes against an unopposed win if a circle of such wins runs through both teeth.
   claim every later in 0..result.size {
     every earlier in 0..later {
-      if is_unanimous(histories, result[later], result[earlier]) {
+      if is_unopposed(histories, result[later], result[earlier]) {
         leads_to(histories, :unopposed, result[earlier..], result[earlier], result[later])
       }
     }
@@ -41,9 +39,7 @@ pub fn shared_order(histories: [History]) -> List<Tooth> {
     decreases waiting.size
     invariant every tooth: Tooth { waiting.has(tooth) == is_waiting(histories, order, tooth) }
     invariant every tooth in order { is_lost_by_anyone(histories, tooth) }
-    invariant every later in 0..order.size {
-      every earlier in 0..later { order[earlier] != order[later] }
-    }
+    invariant has_no_repeats(order)
 
     invariant every at in 0..order.size {
       is_free(histories, still_waiting(histories, order[..at]), order[at])
@@ -64,16 +60,16 @@ pub fn shared_order(histories: [History]) -> List<Tooth> {
   order
 }
 
-// Without mystery teeth, the order never goes against something that the whole class agrees on.
+// Without mystery teeth, the order never goes against an unopposed win.
 pub proof fn follows_a_class_that_remembers(histories: [History], earlier: Size, later: Size) {
   spec order = shared_order(histories)
 
   require every history in histories { history.mysteries.is_empty() }
   require earlier < later < order.size
 
-  claim not is_unanimous(histories, order[later], order[earlier])
+  claim not is_unopposed(histories, order[later], order[earlier])
 
-  if is_unanimous(histories, order[later], order[earlier]) {
+  if is_unopposed(histories, order[later], order[earlier]) {
     nobody_turns_a_chain_round(histories, order[earlier..], order[earlier], order[later])
   }
 }
@@ -174,7 +170,7 @@ spec fn follows_the_votes(histories: [History], fallen: [Tooth], next: Tooth) ->
 }
 
 // Somebody puts `a` before `b`, and nobody puts `b` before `a`.
-spec fn is_unanimous(histories: [History], a: Tooth, b: Tooth) -> Bool {
+spec fn is_unopposed(histories: [History], a: Tooth, b: Tooth) -> Bool {
   (any history in histories { remembers_before(history, a, b) })
     and (every history in histories { not remembers_before(history, b, a) })
 }

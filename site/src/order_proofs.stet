@@ -18,9 +18,7 @@ proof fn may_come_next(histories: [History], fallen: [Tooth], waiting: [Tooth], 
 proof fn free_among_the_later(histories: [History], order: [Tooth], at: Int) {
   require 0 <= at < order.size
   require every tooth: Tooth { order.has(tooth) == is_lost_by_anyone(histories, tooth) }
-  require every later in 0..order.size {
-    every earlier in 0..later { order[earlier] != order[later] }
-  }
+  require has_no_repeats(order)
 
   require is_free(histories, still_waiting(histories, order[..at]), order[at])
   claim every later in at + 1..order.size { keeps_to_the_circles(histories, order, at, later) }
@@ -34,7 +32,7 @@ spec fn keeps_to_the_circles(histories: [History], order: [Tooth], at: Int, late
   (if beats(histories, order[later], order[at]) {
     leads_to(histories, :by_any_margin, order[at..], order[at], order[later])
   })
-    and if is_unanimous(histories, order[later], order[at]) {
+    and if is_unopposed(histories, order[later], order[at]) {
       leads_to(histories, :unopposed, order[at..], order[at], order[later])
     }
 }

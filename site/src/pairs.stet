@@ -1,17 +1,11 @@
 // Every pair of teeth, with its votes.
 import ./history { History }
 import ./order { shared_order }
-import ./teeth { Tooth }
+import ./teeth { Tooth, has_no_repeats }
 import ./votes { Tally, Verdict, tally }
 
 // `column` and `row` are the positions of `a` and `b` in the list that the pairs were made from.
 pub data Pair { a: Tooth, b: Tooth, column: Size, row: Size, votes: Tally }
-
-spec fn has_no_repeats(teeth: [Tooth]) -> Bool {
-  every later in 0..teeth.size {
-    every earlier in 0..later { teeth[earlier] != teeth[later] }
-  }
-}
 
 // The teeth that fall, in their order, and then the rest.
 pub fn all_teeth(order: [Tooth]) -> List<Tooth> {

@@ -2,7 +2,7 @@
 import ./circles { closes_circle, has_circle, is_on_circle }
 import ./history { History }
 import ./order { is_lost_by_anyone, shared_order }
-import ./teeth { Tooth }
+import ./teeth { Tooth, has_no_repeats }
 import ./votes { Tally, beats, remembers_before, tally, vote }
 
 // A later tooth that some children lost first. The tally's first tooth is the one that's falling.
@@ -125,9 +125,7 @@ pub fn steps_of(histories: [History]) -> List<Step> {
 
 fn step_at(histories: [History], order: [Tooth], at: Size) -> Step {
   require at < order.size
-  proved require every later in 0..order.size {
-    every earlier in 0..later { order[earlier] != order[later] }
-  }
+  proved require has_no_repeats(order)
 
   proved require every tooth: Tooth { order.has(tooth) == is_lost_by_anyone(histories, tooth) }
 

@@ -59,7 +59,18 @@ pub fn Tooth.twin(self) -> Tooth {
   Tooth.all[row_start + 9 - Int(self) % 10]
 }
 
+// No tooth is listed twice. This isn't a spec function, since a saved History is checked by it.
+pub fn has_no_repeats(teeth: [Tooth]) -> Bool {
+  claim result == teeth.all_distinct(tooth => tooth)
+
+  every later in 0..teeth.size {
+    every earlier in 0..later { teeth[earlier] != teeth[later] }
+  }
+}
+
 expect Tooth.bottom_left_pointy.label() == "bottom left pointy tooth"
 expect Tooth.top_right_molar.title() == "Top right first molar"
 expect Tooth.top_left_side.twin() == :top_right_side
 expect Tooth.all.all(tooth => tooth.name == "{tooth.jaw.name}_{tooth.side.name}_{tooth.kind.name}")
+expect has_no_repeats([]) and has_no_repeats(Tooth.all)
+expect Tooth.all.all(tooth => not has_no_repeats(Tooth.all + [tooth]))
