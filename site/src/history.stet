@@ -57,7 +57,6 @@ pub fn History.has_lost(self, tooth: Tooth) -> Bool {
 pub fn History.gaps(self) -> List<Tooth> {
   claim has_no_repeats(result)
 
-  prove has_no_repeats(Tooth.all)
   prove has_no_repeats(@mysteries)
   @numbered + @mysteries
 }

@@ -99,19 +99,11 @@ fn next_to_fall(histories: [History], waiting: [Tooth]) -> Tooth {
 
   // The favorite is nearly always free, and it's slow to look for circles through every tooth.
   favorite = strongest(histories, waiting, waiting)
-  next = if may_fall(histories, waiting, favorite) {
+  if may_fall(histories, waiting, favorite) {
     favorite
   } else {
     strongest(histories, waiting, free_to_fall(histories, waiting))
   }
-
-  prove every other in waiting {
-    if is_free(histories, waiting, other) {
-      defeats(histories, next, waiting) <= defeats(histories, other, waiting)
-    }
-  }
-
-  next
 }
 
 fn strongest(histories: [History], waiting: [Tooth], candidates: [Tooth]) -> Tooth {

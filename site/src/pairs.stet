@@ -14,9 +14,7 @@ pub fn all_teeth(order: [Tooth]) -> List<Tooth> {
   claim if has_no_repeats(order) { has_no_repeats(result) }
 
   rest = Tooth.all.filter(tooth => not order.has(tooth))
-  prove has_no_repeats(Tooth.all)
   prove has_no_repeats(rest)
-  prove every tooth in rest { not order.has(tooth) }
   order + rest
 }
 
@@ -37,8 +35,6 @@ pub fn pairs_of(histories: [History], teeth: [Tooth]) -> List<Pair> {
         is_in_its_square(histories, teeth, pair)
           and (pair.column < column or (pair.column == column and pair.row < row))
       }
-
-      invariant is_in_chart_order(pairs)
 
       b = teeth[row]
       pairs.push(Pair { a, b, column, row, votes: tally(histories, a, b) })

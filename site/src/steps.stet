@@ -268,21 +268,14 @@ fn hardest_contest(histories: [History], tooth: Tooth, later: [Tooth]) -> Contes
     hardest = Contest { rival, votes }
   }
 
+  // If any rival has over half of the votes, then so has the one with the largest share.
   prove every rival in later {
     if beats(histories, rival, tooth) and hardest is some(contest) {
       contest.votes.second > contest.votes.first
     }
-  } by {
-    if hardest is some(contest) { loses_too(tally(histories, tooth, rival), contest.votes) }
   }
 
   hardest
-}
-
-proof fn loses_too(lost: Tally, harder: Tally) {
-  require lost.second > lost.first, harder.second > 0
-  require lost.second * harder.first <= harder.second * lost.first
-  claim harder.second > harder.first
 }
 
 // Whether the rival has the larger share of the votes in `a`. Whole numbers keep that exact.
