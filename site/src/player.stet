@@ -25,14 +25,15 @@ task advance {
   @is_playing = false
 }
 
-// A different class has a different order, so its show starts from the top.
+// A different class has a different order, so its show starts from the top. The histories are
+// listed by name, so a change of name does this too if it puts them in another order.
 task start_over {
   restart on lesson.histories
 
   go_to(0)
 }
 
-// A change of name leaves the show where it is, but that's a change to the class too.
+// Any change to the class takes the line away, even a change of name that doesn't restart the show.
 task forget_guess {
   restart on lesson.children
 

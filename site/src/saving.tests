@@ -207,8 +207,9 @@ test "a removal that's stored later leaves no spare copy of the smile" {
   expect not is_kept_anywhere(tab, "Mary")
 }
 
-// A plain model of two tabs and their storage, written from the ticket. Nobody changes their name
-// in it, so a class is a smile or none for each of these.
+// A plain model of two tabs and their storage, which shares no code with the page. A tab shows its
+// own changes, and stores them all once there's room. It takes in whatever the other tab stores,
+// which wins any clash. Nobody changes their name, so a class is a smile or none for each of these.
 const names: List<Text> = ["Ada", "Bo", "Cy"]
 
 // `born` tells a smile from one that was added afresh under the same name.
