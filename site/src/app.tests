@@ -1,10 +1,28 @@
 // What has to hold all over the page.
-import test_tabs { css }
+import test_tabs { css, open_tab, wait }
+import ./helpers { a, b, c }
 import ./names { is_judging }
-import ./page_helpers { open_class, open_small_class }
+import ./page_helpers { add_child, heading, open_class, open_small_class }
 import ./teeth { Tooth }
 
 with test_tabs
+
+test "the lesson in README.md runs as it's shown" {
+  tab = open_tab("/")
+  add_child(tab, "Ada", [a, b, c])
+  add_child(tab, "Bo", [a, b, c])
+  add_child(tab, "Cy", [b, c, a])
+  tab.click("Play")
+  wait(100ms)
+  expect heading(tab) == "Hmm… A or B?"
+  if each(false, true) { tab.click("Show all") } else { wait(1m) }
+  expect tab.texts(css(".slot")) == [
+    "1st top left front 2 to 1",
+    "2nd top right front 3 to 0",
+    "3rd bottom left front 3 to 0",
+    "17 more no evidence uncertain",
+  ]
+}
 
 test "a child's left is on the left in every mouth" {
   set_time_limit(120s)
